@@ -1,0 +1,137 @@
+// What the host records: the menu, the guests, and who likes what.
+import json { Json }
+import unicode
+import ./combo { Combo, Slot, max_dishes }
+
+// Beyond this, the guests would be too small to make out on the table.
+pub const max_guests = 200
+
+pub const max_name_length = 30
+
+pub type Name = Text where not it.is_empty()
+
+pub data Dish is Json { key slot: Slot, name: Name, emoji: Text }
+pub data Guest is Json { key id: Int, name: Name, likes: Combo }
+
+pub type Refusal = blank | too_long | taken(Text) | menu_full | party_full
+
+pub type Party {
+  pub readonly dishes: List<Dish> = [],
+  pub readonly guests: List<Guest> = [],
+  // The dishes that are switched on.
+  pub readonly served: Combo = Combo {},
+} where guests.size <= max_guests
+  // No two dishes share a slot, and no two guests share an id.
+  claim every later in 0..@dishes.size {
+    every earlier in 0..later { @dishes[earlier].slot != @dishes[later].slot }
+  }
+  // allow(slow-guard): there are at most 200 guests.
+  claim every later in 0..@guests.size {
+    every earlier in 0..later { @guests[earlier].id < @guests[later].id }
+  }
+  // Only dishes on the menu are served or liked, so a new dish never inherits an old one's fans.
+  claim is_on_menu(@served, @dishes)
+  claim every guest in @guests { is_on_menu(guest.likes, @dishes) }
+
+pub Party is Json
+
+fn is_on_menu(combo: Combo, dishes: [Dish]) -> Bool {
+  every slot in 0..max_dishes { not combo.has(slot) or dishes.any(dish => dish.slot == slot) }
+}
+
+pub fn Party.new() -> Party { Party {} }
+
+pub fn Party.menu(self) -> Combo {
+  claim every slot: Slot {
+    result.has(slot) == any dish in @dishes { dish.slot == slot }
+  }
+
+  combo.combo_of(@dishes.map(dish => dish.slot))
+}
+
+pub fn Party.dish(self, slot: Slot) -> Dish? { @dishes.first_where(dish => dish.slot == slot) }
+pub fn Party.guest(self, id: Int) -> Guest? { @guests.first_where(guest => guest.id == id) }
+
+// Tidies a name that was typed, and refuses one that could be mistaken for any of `others`.
+fn checked_name(typed: Str, others: [Text]) -> Name {
+  name = unicode.trim(typed)
+  key = unicode.name_key(name)
+  if name.is_empty() or key.is_empty() { fail Refusal.blank }
+  if unicode.grapheme_count(name) > max_name_length { fail Refusal.too_long }
+  if others.first_where(other => unicode.name_key(other) == key) is some(other) {
+    fail Refusal.taken(other)
+  }
+
+  name
+}
+
+// The new dish goes straight onto the table.
+pub fn Party.add_dish(edit self, name: Str, emoji: Str) {
+  claim @guests == old @guests
+
+  menu = @menu()
+  for slot in 0..max_dishes {
+    if menu.has(slot) { continue }
+    @dishes.push(Dish { slot, name: checked_name(name, @dishes.map(dish => dish.name)), emoji })
+    @served = @served.setting(slot, true)
+    return
+  }
+
+  fail Refusal.menu_full
+}
+
+pub fn Party.rename_dish(edit self, slot: Slot, name: Str) {
+  at = @dishes.find_where(dish => dish.slot == slot) else return
+  others = @dishes.filter(dish => dish.slot != slot).map(dish => dish.name)
+  @dishes[at].name = checked_name(name, others)
+}
+
+pub fn Party.set_emoji(edit self, slot: Slot, emoji: Str) {
+  at = @dishes.find_where(dish => dish.slot == slot) else return
+  @dishes[at].emoji = emoji
+}
+
+pub fn Party.remove_dish(edit self, slot: Slot) {
+  at = @dishes.find_where(dish => dish.slot == slot) else return
+  @guests = @guests.map(guest => Guest { ..guest, likes: guest.likes.setting(slot, false) })
+  @served = @served.setting(slot, false)
+  _ = @dishes.remove(at)
+}
+
+pub fn Party.serve(edit self, dishes: Combo) {
+  // Switching dishes on and off never changes what anyone likes.
+  claim @guests == old @guests and @dishes == old @dishes
+
+  @served = dishes.among(@menu())
+}
+
+pub fn Party.add_guest(edit self, name: Str, likes: Combo) {
+  claim if fails { identical(self, old self) } else { @guests[..@guests.size - 1] == old @guests }
+
+  if @guests.size >= max_guests { fail Refusal.party_full }
+  @guests.push(Guest {
+    id: (@guests.last()?.id else 0) + 1,
+    name: checked_name(name, @guests.map(guest => guest.name)),
+    likes: likes.among(@menu()),
+  })
+}
+
+pub fn Party.rename_guest(edit self, id: Int, name: Str) {
+  at = @guests.find_where(guest => guest.id == id) else return
+  others = @guests.filter(guest => guest.id != id).map(guest => guest.name)
+  @guests[at].name = checked_name(name, others)
+}
+
+pub fn Party.set_like(edit self, id: Int, slot: Slot, is_liked: Bool) {
+  // Nobody else's tastes change.
+  claim @guests.size == old @guests.size
+  claim every at, guest in old @guests { guest.id == id or @guests[at] == guest }
+
+  at = @guests.find_where(guest => guest.id == id) else return
+  @guests[at].likes = @guests[at].likes.setting(slot, is_liked).among(@menu())
+}
+
+pub fn Party.remove_guest(edit self, id: Int) {
+  at = @guests.find_where(guest => guest.id == id) else return
+  _ = @guests.remove(at)
+}

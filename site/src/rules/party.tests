@@ -1,0 +1,55 @@
+import ./combo { combo_of }
+
+fn small_party() -> Party {
+  var party = Party()
+  party.add_dish("Pie", "🥧")
+  party.add_dish("Soup", "🍲")
+  party.add_guest("Ana", combo_of([0, 1]))
+  party.add_guest("Bo", combo_of([1]))
+  party
+}
+
+test "names are trimmed, and a blank, long or repeated one is refused" {
+  var party = small_party()
+  party.add_guest("  Cy ", Combo {})
+  expect party.guests.map(guest => guest.name) == ["Ana", "Bo", "Cy"]
+  expect party.add_guest(" \u{a0}", Combo {}) fails :blank
+  expect party.add_guest("x".repeat(31), Combo {}) fails :too_long
+  expect party.add_guest("ANA", Combo {}) fails :taken("Ana")
+  expect party.rename_guest(2, "ana") fails :taken("Ana")
+  expect party.rename_dish(0, "soup") fails :taken("Soup")
+}
+
+test "a name can be changed to another spelling of itself" {
+  var party = small_party()
+  party.rename_guest(1, "ANA")
+  party.rename_dish(1, "SOUP")
+  expect party.guest(1)?.name == "ANA" and party.dish(1)?.name == "SOUP"
+}
+
+test "the menu takes five dishes and no more" {
+  var party = small_party()
+  for name in ["Rice", "Tea", "Figs"] { party.add_dish(name, "🍽️") }
+  expect party.served.slots() == [0, 1, 2, 3, 4]
+  expect party.add_dish("Jam", "🍽️") fails :menu_full
+}
+
+test "the party takes 200 guests and no more" {
+  var party = Party()
+  for number in 1..=200 { party.add_guest("Guest {number}", Combo {}) }
+  expect party.add_guest("One more", Combo {}) fails :party_full
+}
+
+test "a dish that takes over a slot starts with no fans" {
+  var party = small_party()
+  party.remove_dish(0)
+  party.add_dish("Cake", "🍰")
+  expect party.dish(0)?.name == "Cake"
+  expect party.guests.map(guest => guest.likes.slots()) == [[1], [1]]
+}
+
+test "a saved party reads back, unless it likes a dish that isn't on the menu" {
+  saved = json.encode(small_party())
+  expect json.try_decode<Party>(saved) == small_party()
+  expect json.try_decode<Party>(saved.replace(`"bits":2`, `"bits":4`)) is none
+}
