@@ -22,10 +22,10 @@ pub type Party {
   pub readonly served: Combo = Combo {},
 } where guests.size <= max_guests
   // No two dishes share a slot, and no two guests share an id.
+  // allow(slow-guard): there are at most five dishes and 200 guests.
   claim every later in 0..@dishes.size {
     every earlier in 0..later { @dishes[earlier].slot != @dishes[later].slot }
   }
-  // allow(slow-guard): there are at most 200 guests.
   claim every later in 0..@guests.size {
     every earlier in 0..later { @guests[earlier].id < @guests[later].id }
   }

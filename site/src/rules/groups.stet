@@ -1,0 +1,55 @@
+// Sorts the guests by exactly which of the served dishes they like. Every count that the page shows
+// for a combination is the size of one of these groups.
+import ./combo { Combo, Slot, combo_count }
+import ./party { Guest }
+
+pub data Group { combo: Combo, guests: List<Guest> }
+
+// Whether `combo` has every served dish that the guest likes, and no other dish.
+pub spec fn describes(combo: Combo, guest: Guest, served: Combo) -> Bool {
+  every slot: Slot {
+    combo.has(slot) == (served.has(slot) and guest.likes.has(slot))
+  }
+}
+
+fn members_of(combo: Combo, guests: [Guest], served: Combo) -> List<Guest> {
+  claim result == guests.filter(guest => describes(combo, guest, served))
+  claim every guest in guests { result.has(guest) == (guest.likes.among(served) == combo) }
+
+  guests.filter(guest => guest.likes.among(served) == combo)
+}
+
+// Lists the groups that have anyone in them, largest first.
+pub fn group_guests(guests: [Guest], served: Combo) -> List<Group> {
+  // A group has just the guests whom its combination describes, so its size is their exact count.
+  claim every group in result {
+    group.guests == guests.filter(guest => describes(group.combo, guest, served))
+  }
+
+  claim every group in result { not group.guests.is_empty() }
+
+  // Nobody is left out, and nobody is counted twice.
+  claim every guest in guests { result.count(group => group.guests.has(guest)) == 1 }
+
+  var groups = List<Group>()
+  for bits in 0..combo_count {
+    invariant every group in groups {
+      group.guests == guests.filter(guest => describes(group.combo, guest, served))
+    }
+
+    invariant every guest in guests {
+      groups.count(group => group.guests.has(guest)) == Int(guest.likes.among(served).bits < bits)
+    }
+
+    combo = Combo { bits }
+    members = members_of(combo, guests, served)
+    if not members.is_empty() { groups.push(Group { combo, guests: members }) }
+  }
+
+  groups.sort_by(group => -group.guests.size)
+  groups
+}
+
+pub fn count_fans(guests: [Guest], slot: Slot) -> Int {
+  guests.count(guest => guest.likes.has(slot))
+}
