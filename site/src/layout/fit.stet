@@ -1,0 +1,113 @@
+// Slides and sizes platters so that each region's area is close to its number of guests.
+//
+// Think of the guests as air. A region with too little room for its guests presses its rims
+// outward, harder the smaller it gets, and one with room to spare is squeezed. The platters move
+// with those pressures until they balance. An area of 1 here is the room for one guest.
+import math { pi, tau }
+import random
+import ../rules/combo { Combo, Slot, combo_count, max_dishes }
+import ./regions { Platter }
+import ./vector { Vector, heading }
+
+// How many guests each combination has, by its bits.
+pub type Counts = [Size; combo_count]
+
+const starts = 24
+const steps = 90
+
+// Counting every region as a little larger than it is keeps its pressure finite.
+const cushion = 0.02
+
+// How much a whole platter's size matters, beside the sizes of its regions.
+const platter_weight = 0.5
+
+pub fn fans_of(slot: Slot, counts: Counts) -> Int {
+  var fans = 0
+  for bits, count in counts {
+    if Combo { bits }.has(slot) { fans += count }
+  }
+
+  fans
+}
+
+// The direction in which a dish's platter prefers to lie from the middle of the table.
+pub fn home_of(slot: Slot) -> Vector { heading(pi + tau * F64(slot) / F64(max_dishes)) }
+
+// Layouts for the dishes that have fans, the best first. The pressures can balance in a poor
+// layout, so this starts from many. The same counts always give the same layouts.
+pub fn fit_platters(counts: Counts) -> List<List<Platter>> {
+  var dice = random.new(1), fitted = List<(F64, List<Platter>)>()
+  for _ in 0..starts {
+    var platters = scatter(counts, edit dice)
+    balance(edit platters, counts)
+    fitted.push((misfit(platters, counts), platters))
+  }
+
+  fitted.sort_with((a, b) => a.0 < b.0)
+  fitted.map(((_, platters)) => platters)
+}
+
+// Platters that are apart feel nothing of each other, so they all start over the middle.
+fn scatter(counts: Counts, edit dice: random.Rng) -> List<Platter> {
+  var platters = List<Platter>()
+  for slot in 0..max_dishes {
+    radius = (F64(fans_of(slot, counts)) / pi).sqrt()
+    if radius == 0.0 { continue }
+    center = heading(tau * dice.float()) * (radius * (0.3 + 0.6 * dice.float()))
+    platters.push(Platter { slot, center, radius })
+  }
+
+  platters
+}
+
+// What the pressures add up to on one platter.
+data Push { slide: Vector = Vector {}, swell: F64 = 0.0 }
+Push is vector
+
+fn balance(edit platters: List<Platter>, counts: Counts) {
+  fans = platters.map(platter => F64(fans_of(platter.slot, counts)))
+  var momentum = List.filled(platters.size, Push {}), stride = 0.12
+  for _ in 0..steps {
+    areas = regions.region_areas(platters)
+    for at, platter in platters {
+      momentum[at] = momentum[at] * 0.7 + push_on(platter, platters, areas, counts, fans[at])
+    }
+
+    for at, edit platter in platters {
+      platter.center += momentum[at].slide * (stride * platter.radius)
+      platter.radius *= 1.0 + momentum[at].swell * stride * 0.5
+    }
+
+    stride *= 0.96
+  }
+}
+
+fn push_on(platter: Platter, platters: [Platter], areas: [F64], counts: Counts, fans: F64) -> Push {
+  var push = Push { swell: platter_weight * tau * pressure(fans, platter.area()) }
+  for arc in regions.arcs_of(platter, platters) {
+    (inside, outside) = (arc.inside.bits, arc.outside.bits)
+    outer = if outside == 0 { 0.0 } else { pressure(F64(counts[outside]), areas[outside]) }
+    net = pressure(F64(counts[inside]), areas[inside]) - outer
+    push += Push { slide: arc.outward(), swell: arc.to - arc.from } * net
+  }
+
+  // A tiny region can press very hard, and mustn't throw its platter across the table.
+  push * (1.0 / (2.0 + push.slide.length() + push.swell.abs()))
+}
+
+fn pressure(guests: F64, area: F64) -> F64 { guests / (max(area, 0.0) + cushion) - 1.0 }
+
+// The energy of which `pressure` is the slope. It's least when the area equals the number of
+// guests.
+fn strain(guests: F64, area: F64) -> F64 { area - guests * (max(area, 0.0) + cushion).ln() }
+
+fn misfit(platters: [Platter], counts: Counts) -> F64 {
+  areas = regions.region_areas(platters)
+  var total = 0.0
+  for bits in 1..combo_count { total += strain(F64(counts[bits]), areas[bits]) }
+  for platter in platters {
+    total += platter_weight * strain(F64(fans_of(platter.slot, counts)), platter.area())
+  }
+
+  total
+}
