@@ -2,7 +2,7 @@
 //
 // Think of the guests as air. A region with too little room for its guests presses its rims
 // outward, harder the smaller it gets, and one with room to spare is squeezed. The platters move
-// with those pressures until they balance. An area of 1 here is the room for one guest.
+// with those pressures until they balance. Lengths are in seat radii.
 import math { pi, tau }
 import random
 import ../rules/combo { Combo, Slot, combo_count, max_dishes }
@@ -11,6 +11,9 @@ import ./vector { Vector, heading }
 
 // How many guests each combination has, by its bits.
 pub type Counts = [Size; combo_count]
+
+// One guest's share of a platter, which is about four times what they cover.
+pub const share = 12.0
 
 const starts = 24
 const steps = 90
@@ -51,7 +54,7 @@ pub fn fit_platters(counts: Counts) -> List<List<Platter>> {
 fn scatter(counts: Counts, edit dice: random.Rng) -> List<Platter> {
   var platters = List<Platter>()
   for slot in 0..max_dishes {
-    radius = (F64(fans_of(slot, counts)) / pi).sqrt()
+    radius = (F64(fans_of(slot, counts)) * share / pi).sqrt()
     if radius == 0.0 { continue }
     center = heading(tau * dice.float()) * (radius * (0.3 + 0.6 * dice.float()))
     platters.push(Platter { slot, center, radius })
@@ -60,29 +63,50 @@ fn scatter(counts: Counts, edit dice: random.Rng) -> List<Platter> {
   platters
 }
 
+// The textbook diagram, with equal platters in a ring. Its areas mean nothing, but with up to three
+// platters it has a region for every combination.
+pub fn rosette(counts: Counts) -> List<Platter> {
+  slots = Combo { bits: combo_count - 1 }.slots().filter(slot => fans_of(slot, counts) > 0)
+  radius = (F64(counts[1..].max() else 0) * share * 2.0).sqrt()
+  List.filled_by(slots.size, at => {
+    center = heading(tau * F64(at) / F64(slots.size)) * (0.58 * radius)
+    Platter { slot: slots[at], center, radius }
+  })
+}
+
 // What the pressures add up to on one platter.
 data Push { slide: Vector = Vector {}, swell: F64 = 0.0 }
 Push is vector
 
 fn balance(edit platters: List<Platter>, counts: Counts) {
-  fans = platters.map(platter => F64(fans_of(platter.slot, counts)))
   var momentum = List.filled(platters.size, Push {}), stride = 0.12
   for _ in 0..steps {
-    areas = regions.region_areas(platters)
-    for at, platter in platters {
-      momentum[at] = momentum[at] * 0.7 + push_on(platter, platters, areas, counts, fans[at])
-    }
-
-    for at, edit platter in platters {
-      platter.center += momentum[at].slide * (stride * platter.radius)
-      platter.radius *= 1.0 + momentum[at].swell * stride * 0.5
+    for at, push in pushes(platters, counts) {
+      momentum[at] = momentum[at] * 0.7 + push
+      yield_to(edit platters[at], momentum[at] * stride)
     }
 
     stride *= 0.96
   }
 }
 
-fn push_on(platter: Platter, platters: [Platter], areas: [F64], counts: Counts, fans: F64) -> Push {
+// Takes one step toward truer areas.
+pub fn nudge(edit platters: List<Platter>, counts: Counts, stride: F64) {
+  for at, push in pushes(platters, counts) { yield_to(edit platters[at], push * stride) }
+}
+
+fn yield_to(edit platter: Platter, push: Push) {
+  platter.center += push.slide * platter.radius
+  platter.radius *= 1.0 + push.swell / 2.0
+}
+
+fn pushes(platters: [Platter], counts: Counts) -> List<Push> {
+  areas = regions.region_areas(platters)
+  platters.map(platter => push_on(platter, platters, areas, counts))
+}
+
+fn push_on(platter: Platter, platters: [Platter], areas: [F64], counts: Counts) -> Push {
+  fans = F64(fans_of(platter.slot, counts))
   var push = Push { swell: platter_weight * tau * pressure(fans, platter.area()) }
   for arc in regions.arcs_of(platter, platters) {
     (inside, outside) = (arc.inside.bits, arc.outside.bits)
@@ -95,11 +119,13 @@ fn push_on(platter: Platter, platters: [Platter], areas: [F64], counts: Counts, 
   push * (1.0 / (2.0 + push.slide.length() + push.swell.abs()))
 }
 
-fn pressure(guests: F64, area: F64) -> F64 { guests / (max(area, 0.0) + cushion) - 1.0 }
+// How many guests an area has room for.
+fn capacity(area: F64) -> F64 { max(area, 0.0) / share + cushion }
 
-// The energy of which `pressure` is the slope. It's least when the area equals the number of
-// guests.
-fn strain(guests: F64, area: F64) -> F64 { area - guests * (max(area, 0.0) + cushion).ln() }
+fn pressure(guests: F64, area: F64) -> F64 { guests / capacity(area) - 1.0 }
+
+// The energy of which `pressure` is the slope. It's least when the guests just fill the area.
+fn strain(guests: F64, area: F64) -> F64 { capacity(area) - guests * capacity(area).ln() }
 
 fn misfit(platters: [Platter], counts: Counts) -> F64 {
   areas = regions.region_areas(platters)

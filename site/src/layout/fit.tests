@@ -9,7 +9,10 @@ fn worst_gap(sizes: [Size]) -> F64 {
   counts = counts_of(sizes)
   areas = regions.region_areas(fit_platters(counts)[0])
   var worst = 0.0
-  for bits in 1..combo_count { worst = max(worst, (areas[bits] - F64(counts[bits])).abs()) }
+  for bits in 1..combo_count {
+    worst = max(worst, (areas[bits] / share - F64(counts[bits])).abs())
+  }
+
   worst
 }
 

@@ -1,0 +1,45 @@
+import random
+
+fn counts_from(sizes: [Size]) -> Counts {
+  var counts: Counts = [0; combo_count]
+  for bits, size in sizes { counts[bits] = size }
+  counts
+}
+
+// How many guests who like something are left without a seat that the rules would accept.
+fn unseated(counts: Counts, dishes: Int) -> Int {
+  served = Combo { bits: (1 << dishes) - 1 }
+  proposal = propose(counts, served)
+  var missing = 0
+  for bits in 1..combo_count {
+    spots = proposal.spots[bits]
+    expect seating.are_good_seats(spots, Combo { bits }, served, proposal.platters)
+    missing += counts[bits] - spots.size
+  }
+
+  missing
+}
+
+test "three dishes need no side plate, whichever combinations are liked" {
+  set_time_limit(120s)
+  liked = each(0..128)
+  size = each(1, 4)
+  expect unseated(counts_from(List.filled_by(8, bits => ((liked << 1 >> bits) & 1) * size)), 3) == 0
+}
+
+test "three dishes need no side plate, even if some groups dwarf the others" {
+  set_time_limit(120s)
+  var dice = random.new(each(0..300))
+  sizes: List<Size> = [0, 0, 1, 1, 2, 5, 28]
+  counts = counts_from(List.filled_by(8, _ => sizes[dice.below(sizes.size)]))
+  expect unseated(counts, 3) == 0
+}
+
+test "four circles make 13 regions at most, so of all 15 combinations, just two are set aside" {
+  expect unseated(counts_from(List.filled(16, 2)), 4) == 4
+}
+
+test "the largest party fits on one platter, or on five that coincide" {
+  expect unseated(counts_from([0, 200]), 1) == 0
+  expect unseated(counts_from(List.filled(31, 0) + [200]), 5) == 0
+}
