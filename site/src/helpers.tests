@@ -1,0 +1,69 @@
+// Measures the picture as Chromium has drawn it, without any of the code that laid it out.
+import test_tabs { BoundingBox, BrowserTab, css, open_blank_tab }
+import ./picture/wording { nickname }
+import ./rules/party { Party }
+
+// A tab in which nothing glides, so that everything can be measured at once.
+pub fn open_still_tab(address: Str = "/") -> BrowserTab {
+  tab = open_blank_tab()
+  tab.set_reduced_motion(true)
+  tab.resize(1280, 800)
+  tab.visit(address)
+  tab
+}
+
+pub data Disc { x: F64, y: F64, radius: F64 }
+
+pub fn Disc.gap_to(self, other: Disc) -> F64 { (@x - other.x).hypot(@y - other.y) }
+pub fn Disc.contains(self, other: Disc) -> Bool { @gap_to(other) + other.radius <= @radius }
+pub fn Disc.is_clear_of(self, other: Disc) -> Bool { @gap_to(other) >= @radius + other.radius }
+
+pub fn discs(tab: BrowserTab, selector: Str) -> List<Disc> {
+  tab.bounding_boxes(css(selector)).map(box => {
+    Disc { x: box.x + box.width / 2.0, y: box.y + box.height / 2.0, radius: box.width / 2.0 }
+  })
+}
+
+// Each side plate's count and label.
+pub fn side_labels(tab: BrowserTab) -> List<Text> {
+  List.filled_by(tab.count(css(".side-plate")), at => {
+    tab.texts(css(".side-plate:nth-of-type({at + 1}) text")).join(" ")
+  })
+}
+
+// Checks that the page shows each of the party's guests once, in the frame, clear of all the
+// others, and either inside exactly the served platters that they like or on a side plate that
+// names them.
+pub fn expect_truthful(tab: BrowserTab, party: Party) {
+  served = party.dishes.filter(dish => party.served.has(dish.slot))
+  expect tab.texts(css(".guest text")) == party.guests.map(guest => nickname(guest.name))
+  expect tab.count(css(".platter")) == served.size
+
+  platters = served.flat_map(dish => discs(tab, ".platter.dish-{dish.slot} .glaze"))
+  (faces, plates, labels) = (discs(tab, ".guest .skin"), discs(tab, ".saucer"), side_labels(tab))
+  stage = tab.bounding_box(css("#stage"))
+  for circle in platters + plates + faces { expect is_within(circle, stage) }
+
+  for at, guest in party.guests {
+    face = faces[at]
+    expect faces[..at].all(other => other.is_clear_of(face))
+
+    if plates.find_where(plate => plate.contains(face)) is some(plate) {
+      liked = served.filter(dish => guest.likes.has(dish.slot)).map(dish => dish.name)
+      label = if liked.is_empty() { "None of these" } else { liked.join(" + ") }
+      expect labels[plate] == "{faces.count(other => plates[plate].contains(other))} {label}"
+      expect platters.all(platter => platter.is_clear_of(face))
+      continue
+    }
+
+    for index, dish in served {
+      expect platters[index].contains(face) == guest.likes.has(dish.slot)
+      expect platters[index].is_clear_of(face) != guest.likes.has(dish.slot)
+    }
+  }
+}
+
+fn is_within(circle: Disc, box: BoundingBox) -> Bool {
+  box.x + circle.radius <= circle.x <= box.x + box.width - circle.radius
+    and box.y + circle.radius <= circle.y <= box.y + box.height - circle.radius
+}

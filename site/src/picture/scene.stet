@@ -1,0 +1,24 @@
+// The parts of the picture, in the units of its viewBox.
+import ../layout/regions { Platter }
+import ../layout/vector { Vector }
+import ../rules/combo { Combo }
+import ../rules/party { Guest }
+
+// The room that the picture has. It grows downward if it needs more.
+pub data Frame { width: F64, height: F64 }
+
+pub const wide_frame = Frame { width: 860.0, height: 570.0 }
+pub const narrow_frame = Frame { width: 400.0, height: 420.0 }
+
+pub data Box { x: F64, y: F64, width: F64, height: F64 }
+
+pub fn Box.middle(self) -> Vector { Vector { x: @x + @width / 2.0, y: @y + @height / 2.0 } }
+
+// One guest's face.
+pub data Token { guest: Guest, combo: Combo, at: Vector, radius: F64 }
+
+// The things that glide from one picture to the next.
+pub data Cast { height: F64, platters: List<Platter>, tokens: List<Token> }
+
+// An element that's moved in the document doesn't glide, so the tokens always keep one order.
+pub fn in_guest_order(tokens: [Token]) -> List<Token> { tokens.sorted_by(token => token.guest.id) }

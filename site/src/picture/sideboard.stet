@@ -1,0 +1,118 @@
+// Sets out the side plates in rows, each with its label beneath it.
+import math
+import unicode
+import ../layout/vector { Vector }
+import ../rules/geometry { Point, seat_radius }
+import ../rules/groups { Group }
+import ../rules/party { Dish }
+import ../rules/seating { Sitting }
+import ./scene { Box, Token }
+import ./wording
+
+pub const line_height = 15.0
+
+const letter_width = 7.0
+const padding = 10.0
+const heading_height = 28.0
+
+// How far a plate reaches beyond its guests, in seat radii.
+const lip = 0.4
+
+pub data SidePlate {
+  group: Group,
+  center: Vector,
+  radius: F64,
+  label: List<Text>,
+  tokens: List<Token>,
+}
+
+pub data Sideboard { box: Box, plates: List<SidePlate> }
+
+// A point of the seating rules, in seat radii.
+pub fn in_seats(point: Point) -> Vector {
+  Vector { x: F64(point.x), y: F64(point.y) } * (1.0 / F64(seat_radius))
+}
+
+// A sitting's guests, drawn with the radius `scale`, and with the rules' origin at `origin`.
+pub fn tokens_of(sitting: Sitting, origin: Vector, scale: F64) -> List<Token> {
+  List.filled_by(sitting.spots.size, at => Token {
+    guest: sitting.group.guests[at],
+    combo: sitting.group.combo,
+    at: origin + in_seats(sitting.spots[at]) * scale,
+    radius: scale,
+  })
+}
+
+// Fills `space` with the sittings that have side plates, and makes it taller if they need that.
+pub fn set_out(sittings: [Sitting], dishes: [Dish], space: Box, scale: F64) -> Sideboard {
+  inner_width = space.width - 2.0 * padding
+  plates = sittings.filter_map(sitting => plate_for(sitting, dishes, scale, inner_width))
+  rows = in_rows(plates, inner_width)
+  needed = heading_height + math.sum(rows.map(row => row_height(row)))
+  gap = max(0.0, space.height - needed) / F64(rows.size + 1)
+
+  var placed = List<SidePlate>(), y = space.y + heading_height + gap
+  for row in rows {
+    var x = space.middle().x - row_width(row) / 2.0
+    for plate in row {
+      placed.push(plate.moved_to(Vector {
+        x: x + plate.width() / 2.0,
+        y: y + padding + widest(row),
+      }))
+
+      x += plate.width()
+    }
+
+    y += row_height(row) + gap
+  }
+
+  Sideboard { box: Box { ..space, height: max(space.height, needed) }, plates: placed }
+}
+
+// A plate at the origin. One that would be too large is shrunk, along with its guests.
+fn plate_for(sitting: Sitting, dishes: [Dish], scale: F64, room: F64) -> SidePlate? {
+  radius = F64((try sitting.side_plate).radius) / F64(seat_radius) + lip
+  own_scale = min(scale, (min(room, 400.0) / 2.0 - padding) / radius)
+  SidePlate {
+    group: sitting.group,
+    center: Vector {},
+    radius: radius * own_scale,
+    label: wording.combo_lines(sitting.group.combo, dishes, 16),
+    tokens: tokens_of(sitting, Vector {}, own_scale),
+  }
+}
+
+fn SidePlate.moved_to(self, center: Vector) -> SidePlate {
+  SidePlate {
+    ..self,
+    center,
+    tokens: @tokens.map(token => Token { ..token, at: token.at + center }),
+  }
+}
+
+pub fn SidePlate.width(self) -> F64 {
+  letters = @label.map(line => unicode.display_width(line)).max() else 0
+  max(2.0 * @radius, letter_width * F64(letters)) + 2.0 * padding
+}
+
+fn in_rows(plates: [SidePlate], width: F64) -> List<List<SidePlate>> {
+  var rows = List<List<SidePlate>>()
+  for plate in plates {
+    if rows.last() is some(row) and row_width(row) + plate.width() <= width {
+      rows[rows.size - 1].push(plate)
+    } else {
+      rows.push([plate])
+    }
+  }
+
+  rows
+}
+
+fn row_width(row: [SidePlate]) -> F64 { math.sum(row.map(plate => plate.width())) }
+
+fn widest(row: [SidePlate]) -> F64 { row.map(plate => plate.radius).max() else 0.0 }
+
+fn row_height(row: [SidePlate]) -> F64 {
+  lines = row.map(plate => plate.label.size).max() else 0
+  2.0 * (widest(row) + padding) + line_height * F64(lines)
+}

@@ -1,0 +1,45 @@
+// Turns combinations and names into words that fit.
+import unicode
+import ../rules/combo { Combo }
+import ../rules/party { Dish }
+
+pub fn dishes_in(combo: Combo, dishes: [Dish]) -> List<Dish> {
+  dishes.filter(dish => combo.has(dish.slot))
+}
+
+pub fn combo_name(combo: Combo, dishes: [Dish]) -> Text {
+  if combo.is_empty() { return "None of these" }
+  dishes_in(combo, dishes).map(dish => dish.name).join(" + ")
+}
+
+pub fn shortened(text: Str, most: Int) -> Text {
+  if unicode.grapheme_count(text) <= most { return text }
+  "{unicode.first_graphemes(text, most - 1).trim()}…"
+}
+
+// What fits on a guest's face, such as "Ana" or "Ana S" for Ana Silva.
+pub fn nickname(name: Str) -> Text {
+  if unicode.grapheme_count(name) <= 6 { return name }
+  (first, some(rest)) = name.cut(' ') else return shortened(name, 6)
+  "{unicode.first_graphemes(first, 4)} {unicode.first_graphemes(rest.trim(), 1)}"
+}
+
+// A combination's name, broken between its dishes into lines of about `width` letters.
+pub fn combo_lines(combo: Combo, dishes: [Dish], width: Int) -> List<Text> {
+  if combo.is_empty() { return [combo_name(combo, dishes)] }
+
+  var lines = List<Text>()
+  for dish in dishes_in(combo, dishes) {
+    word = if lines.is_empty() { copy dish.name } else { "+ {dish.name}" }
+    if lines.last() is some(line) and unicode.display_width("{line} {word}") <= width {
+      lines[lines.size - 1].add(" {word}")
+    } else {
+      lines.push(word)
+    }
+  }
+
+  lines
+}
+
+expect ["Priya", "Ana Silva", "Bartholomew"].map(name => nickname(name))
+  == ["Priya", "Ana S", "Barth…"]

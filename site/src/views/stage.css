@@ -1,0 +1,45 @@
+svg { display: block; width: 100%; user-select: none; -webkit-user-select: none }
+
+.china, .platter, .guest, .side-plate {
+  transition: translate 0.85s, scale 0.85s;
+  transition-timing-function: cubic-bezier(0.5, 0, 0.15, 1);
+}
+
+.china, .platter, .guest { animation: set-down 0.7s cubic-bezier(0.3, 0, 0.2, 1) }
+.sideboard, .side-plate { animation: appear 0.6s }
+
+@keyframes set-down { from { opacity: 0; transform: scale(0.4) } }
+@keyframes appear { from { opacity: 0 } }
+
+.china { fill: var(--china); filter: drop-shadow(0 2px 2.5px #2a180840) }
+
+.glaze {
+  fill: var(--dish);
+  fill-opacity: 0.2;
+  stroke: var(--dish);
+  stroke-width: 3.5;
+  vector-effect: non-scaling-stroke;
+}
+
+.beading {
+  fill: none;
+  stroke: var(--dish);
+  stroke-width: 1.5;
+  stroke-dasharray: 0 1;
+  stroke-linecap: round;
+  opacity: 0.6;
+}
+
+.sideboard > rect { fill: var(--wood) }
+.sideboard text { fill: var(--foreground); text-anchor: middle }
+.sideboard .heading { font: italic 600 16px var(--font-heading) }
+
+.saucer { fill: var(--china); filter: drop-shadow(0 2px 2px #2a180840) }
+.bare .saucer { fill: #ece7de; stroke: #8a7d6d; stroke-width: 1.5; stroke-dasharray: 5 4 }
+.caption { font-size: 12.5px; font-weight: 600 }
+circle.count { fill: var(--ink) }
+.sideboard text.count { fill: white; font-size: 11px; font-weight: 700 }
+
+@media (prefers-reduced-motion: reduce) {
+  svg * { transition: none !important; animation: none !important }
+}

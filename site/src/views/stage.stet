@@ -1,0 +1,85 @@
+// The picture. Platters and guests keep their elements from one layout to the next, so that the
+// style sheet can make them glide.
+import ../layout/regions { Platter }
+import ../picture/scene { Token }
+import ../picture/sideboard { SidePlate, Sideboard, line_height }
+import ../picture/wording
+import ../state/display
+import ../state/potluck
+import ./face { ColorRing, Face, face_radius }
+
+// A platter is drawn at this radius, and then scaled.
+const unit = 100.0
+
+pub view Stage() {
+  <svg
+    id="stage"
+    viewBox="0 0 {display.frame.width} {display.cast.height}"
+    role="group"
+    aria-label="The table"
+  >
+    if display.top.sideboard is some(board) { <SideboardView board={board}/> }
+    // All the china goes under all the glaze, so that the colors mix where platters overlap.
+    for platter in display.cast.platters {
+      <Placed class="china" platter={platter}><circle r={unit}/></Placed>
+    }
+    for platter in display.cast.platters {
+      <Placed class="platter dish-{platter.slot}" platter={platter}>
+        <circle class="glaze" r={unit}/>
+        <circle class="beading" r={unit * 0.955} pathLength="72"/>
+      </Placed>
+    }
+    for token in display.cast.tokens key token.guest.id { <GuestView token={token}/> }
+  </svg>
+}
+
+view Placed(platter: Platter, children: view(), ...g) {
+  <g
+    ...
+    style.translate="{platter.center.x}px {platter.center.y}px"
+    style.scale="{platter.radius / unit}"
+  >
+    children()
+  </g>
+}
+
+view GuestView(token: Token) {
+  <g
+    class="guest"
+    role="img"
+    aria-label="{token.guest.name}: {wording.combo_name(token.combo, potluck.dishes)}"
+    style.translate="{token.at.x}px {token.at.y}px"
+    style.scale="{token.radius / face_radius}"
+    style.transition-delay="{token.guest.id % 12 * 18}ms"
+  >
+    <Face name={token.guest.name} combo={token.combo}/>
+  </g>
+}
+
+view SideboardView(board: Sideboard) {
+  box = board.box
+
+  <g class="sideboard">
+    <rect x={box.x} y={box.y} width={box.width} height={box.height}/>
+    <text class="heading" x={box.middle().x} y={box.y + 24.0}>"On the side"</text>
+    for plate in board.plates key plate.group.combo.bits { <SidePlateView plate={plate}/> }
+  </g>
+}
+
+view SidePlateView(plate: SidePlate) {
+  corner = plate.radius * 0.74
+
+  <g
+    class="side-plate"
+    class.bare={plate.group.combo.is_empty()}
+    style.translate="{plate.center.x}px {plate.center.y}px"
+  >
+    <circle class="saucer" r={plate.radius}/>
+    <ColorRing combo={plate.group.combo} radius={plate.radius}/>
+    <circle class="count" cx={corner + 7.0} cy={-corner - 4.0} r="10"/>
+    <text class="count" x={corner + 7.0} y={-corner}>"{plate.group.guests.size}"</text>
+    for at, line in plate.label key at {
+      <text class="caption" y={plate.radius + 2.0 + line_height * F64(at + 1)}>{line}</text>
+    }
+  </g>
+}
