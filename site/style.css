@@ -52,3 +52,7 @@ main { display: grid; grid-template-columns: minmax(0, 1fr) 380px; gap: 20px; al
   .page { padding-inline: 10px }
   .masthead h1 { font-size: 1.5rem }
 }
+
+@media (prefers-reduced-motion: reduce) {
+  #stage * { transition: none !important; animation: none !important }
+}

@@ -1,5 +1,5 @@
 import test_tabs { css, open_tab }
-import ./helpers { expect_truthful, open_still_tab, side_labels }
+import ./helpers { discs, expect_truthful, open_still_tab, side_labels }
 import ./rules/combo { Combo }
 import ./samples
 
@@ -28,4 +28,26 @@ test "a switch counts its dish's fans, and those left with nothing get a plate t
     == ["12 fans", "11 fans", "9 fans", "8 fans", "6 fans"]
   for dish in ["Salad", "Dumplings", "Pie"] { tab.click("Serve {dish}") }
   expect side_labels(tab) == ["10 None of these"]
+}
+
+test "each platter's tag names its dish, is tied to its rim, and hides nobody" {
+  tab = open_still_tab()
+  for (slot, name) in [
+    (0, "🌮 Tacos"), (1, "🍛 Curry"), (2, "🥗 Salad"), (3, "🥟 Dumplings"), (4, "🥧 Pie"),
+  ] {
+    expect tab.texts(css(".tag.dish-{slot}")) == [name]
+    (knot, platter) =
+      (discs(tab, ".tag.dish-{slot} circle")[0], discs(tab, ".dish-{slot} .glaze")[0])
+    expect (knot.gap_to(platter) - platter.radius).abs() < 3.0
+
+    tag = tab.bounding_box(css(".tag.dish-{slot} rect"))
+    expect not tab.bounding_boxes(css(".guest text")).any(text => text.overlaps(tag))
+  }
+}
+
+test "only the regions where nobody sits are hatched" {
+  tab = open_tab("/")
+  expect tab.count(css(".region:not(.vacant)")) == 12 and tab.count(css(".vacant")) > 0
+  for dish in ["Salad", "Dumplings", "Pie"] { tab.click("Serve {dish}") }
+  expect tab.count(css(".region")) == 3 and tab.count(css(".vacant")) == 0
 }

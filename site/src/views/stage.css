@@ -39,7 +39,3 @@ svg { display: block; width: 100%; user-select: none; -webkit-user-select: none 
 .caption { font-size: 12.5px; font-weight: 600 }
 circle.count { fill: var(--ink) }
 .sideboard text.count { fill: white; font-size: 11px; font-weight: 700 }
-
-@media (prefers-reduced-motion: reduce) {
-  svg * { transition: none !important; animation: none !important }
-}

@@ -6,6 +6,7 @@ import ../picture/sideboard { SidePlate, Sideboard, line_height }
 import ../picture/wording
 import ../state/display
 import ../state/potluck
+import ./decor { Regions, Tags }
 import ./face { ColorRing, Face, face_radius }
 
 // A platter is drawn at this radius, and then scaled.
@@ -29,6 +30,8 @@ pub view Stage() {
         <circle class="beading" r={unit * 0.955} pathLength="72"/>
       </Placed>
     }
+    <Regions/>
+    <Tags/>
     for token in display.cast.tokens key token.guest.id { <GuestView token={token}/> }
   </svg>
 }

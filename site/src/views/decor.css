@@ -1,0 +1,12 @@
+pattern path { stroke: #35281f; stroke-opacity: 0.3; stroke-width: 1.2 }
+
+.region { fill: transparent; animation: arrive 0.35s 0.75s backwards }
+.region.vacant { fill: url(#hatching) }
+
+.tag { pointer-events: none; animation: arrive 0.35s 0.6s backwards }
+.tag line { stroke: var(--dish); stroke-width: 2 }
+.tag circle { fill: var(--dish) }
+.tag rect { fill: var(--china); stroke: var(--dish); stroke-width: 2.5 }
+.tag text { fill: var(--ink); font: 700 15px var(--font-heading); text-anchor: middle }
+
+@keyframes arrive { from { opacity: 0 } }

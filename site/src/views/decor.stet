@@ -1,0 +1,49 @@
+// What lies on the table besides platters and guests: the dishes' name tags, and the hatching.
+import ../picture/outlines
+import ../picture/tags { Tag, place_tags, tag_height }
+import ../state/display
+import ../state/potluck
+
+// Circles make some overlaps that nobody asked for, and hatching owns up to them.
+pub view Regions() {
+  live traced = outlines.trace_regions(display.top.cast.platters)
+  live seated = potluck.sittings
+    .filter(sitting => sitting.side_plate is none)
+    .map(sitting => sitting.group.combo)
+
+  <pattern
+    id="hatching"
+    width="7"
+    height="7"
+    patternUnits="userSpaceOnUse"
+    patternTransform="rotate(40)"
+  >
+    <path d="M1 0v7"/>
+  </pattern>
+
+  // A new key starts the fade again, so the outlines wait for the platters to arrive.
+  for outline in @traced key "{outline.combo.bits} {outline.path}" {
+    <path class="region" class.vacant={not @seated.has(outline.combo)} d={outline.path}/>
+  }
+}
+
+pub view Tags() {
+  live placed = place_tags(display.top.cast, potluck.dishes, display.top.cloth)
+
+  for tag in @placed key "{tag.dish.slot} {tag.center.x} {tag.center.y}" { <TagView tag={tag}/> }
+}
+
+view TagView(tag: Tag) {
+  <g class="tag dish-{tag.dish.slot}">
+    <line x1={tag.knot.x} y1={tag.knot.y} x2={tag.center.x} y2={tag.center.y}/>
+    <circle cx={tag.knot.x} cy={tag.knot.y} r="4"/>
+    <rect
+      x={tag.center.x - tag.width / 2.0}
+      y={tag.center.y - tag_height / 2.0}
+      width={tag.width}
+      height={tag_height}
+      rx={tag_height / 2.0}
+    />
+    <text x={tag.center.x} y={tag.center.y + 5.0}>{tag.text}</text>
+  </g>
+}
