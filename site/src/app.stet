@@ -1,3 +1,4 @@
+import ./views/caption { Caption }
 import ./views/stage { Stage }
 import ./views/switches { Switches }
 
@@ -13,6 +14,7 @@ view Page() {
       <section class="spread" aria-label="The picture">
         <Switches/>
         <div class="cloth"><Stage/></div>
+        <Caption/>
       </section>
     </main>
   </div>

@@ -1,4 +1,5 @@
 // How the party is being looked at. None of this is saved.
+import ../picture/chart { unfold }
 import ../picture/scene { narrow_frame, wide_frame }
 import ../picture/tabletop { lay_table }
 import ./potluck
@@ -14,6 +15,12 @@ task follow_window {
   }
 }
 
-pub live frame = if @window_width < narrow_below { narrow_frame } else { wide_frame }
+pub var shows_bars = false
+
+pub live is_wide = @window_width >= narrow_below
+pub live frame = if @is_wide { wide_frame } else { narrow_frame }
 pub live top = lay_table(potluck.platters, potluck.sittings, potluck.dishes, @frame)
-pub live cast = @top.cast
+pub live chart = unfold(potluck.sittings, potluck.served, potluck.apparent_counts, @frame)
+pub live cast = if @shows_bars { @chart.cast } else { @top.cast }
+
+pub fn toggle_bars() { @shows_bars = not @shows_bars }

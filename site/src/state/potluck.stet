@@ -18,6 +18,8 @@ live proposal = propose.propose(@counts, @served)
 
 pub live platters = tabletop.served_platters(@proposal.platters, @served)
 pub live sittings = seating.seat_guests(@guests, @served, @proposal)
+pub live apparent_counts = propose.apparent_counts(@platters, @counts)
+pub live accuracy = propose.accuracy(@platters, @counts)
 
 pub fn serve(chosen: Combo) { @party.serve(chosen) }
 pub fn set_served(slot: Slot, is_on: Bool) { serve(@served.setting(slot, is_on)) }

@@ -1,4 +1,5 @@
-svg { display: block; width: 100%; user-select: none; -webkit-user-select: none }
+svg { display: block; width: 100%; user-select: none; -webkit-user-select: none; transition: background 0.6s }
+svg.unfolded { background: var(--panel) }
 
 .china, .platter, .guest, .side-plate {
   transition: translate 0.85s, scale 0.85s;
@@ -20,6 +21,8 @@ svg { display: block; width: 100%; user-select: none; -webkit-user-select: none 
   stroke-width: 3.5;
   vector-effect: non-scaling-stroke;
 }
+
+.unfolded .glaze { stroke-width: 2 }
 
 .beading {
   fill: none;

@@ -6,6 +6,7 @@ import ../picture/sideboard { SidePlate, Sideboard, line_height }
 import ../picture/wording
 import ../state/display
 import ../state/potluck
+import ./bars { Bars, ColumnNames }
 import ./decor { Regions, Tags }
 import ./face { ColorRing, Face, face_radius }
 
@@ -15,11 +16,16 @@ const unit = 100.0
 pub view Stage() {
   <svg
     id="stage"
+    class.unfolded={display.shows_bars}
     viewBox="0 0 {display.frame.width} {display.cast.height}"
     role="group"
     aria-label="The table"
   >
-    if display.top.sideboard is some(board) { <SideboardView board={board}/> }
+    if display.shows_bars {
+      <Bars chart={display.chart}/>
+    } else if display.top.sideboard is some(board) {
+      <SideboardView board={board}/>
+    }
     // All the china goes under all the glaze, so that the colors mix where platters overlap.
     for platter in display.cast.platters {
       <Placed class="china" platter={platter}><circle r={unit}/></Placed>
@@ -30,8 +36,12 @@ pub view Stage() {
         <circle class="beading" r={unit * 0.955} pathLength="72"/>
       </Placed>
     }
-    <Regions/>
-    <Tags/>
+    if display.shows_bars {
+      <ColumnNames heads={display.chart.cast.platters}/>
+    } else {
+      <Regions/>
+      <Tags/>
+    }
     for token in display.cast.tokens key token.guest.id { <GuestView token={token}/> }
   </svg>
 }

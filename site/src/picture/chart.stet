@@ -1,0 +1,72 @@
+// Unfolds the table into bars. Each platter shrinks to head a column, each combination gets a row,
+// and its guests line up to make its bar.
+import ../layout/regions { Platter }
+import ../layout/vector { Vector }
+import ../rules/combo { Combo }
+import ../rules/groups { Group }
+import ../rules/seating { Sitting }
+import ./scene { Box, Cast, Frame, Token }
+
+const header_height = 70.0
+const edge = 14.0
+const longest_step = 130.0
+
+pub data Bar {
+  group: Group,
+  box: Box,
+  is_aside: Bool,
+  // Where the bar would end if it went by its region's area, and not by its count.
+  apparent_end: F64,
+}
+
+// `step` is the length that each guest adds to a bar.
+pub data Chart { cast: Cast, bars: List<Bar>, start: F64, step: F64 }
+
+// `apparent` has the number of guests that each combination's area suggests.
+pub fn unfold(sittings: [Sitting], served: Combo, apparent: [F64], frame: Frame) -> Chart {
+  is_wide = frame.width > frame.height
+  (column_width, notes_width) = if is_wide { (56.0, 130.0) } else { (26.0, 44.0) }
+  heads = column_heads(served, column_width)
+  start = 2.0 * edge + column_width * F64(heads.size)
+
+  most =
+    sittings.map(sitting => max(F64(sitting.spots.size), apparent[sitting.group.combo.bits])).max()
+  step = min(longest_step, (frame.width - start - notes_width) / (most else 1.0))
+  room = frame.height - header_height - edge
+  pitch = (room / F64(max(1, sittings.size))).clamp(34.0, 60.0)
+
+  bars = List.filled_by(sittings.size, row => {
+    group = sittings[row].group
+    y = header_height + pitch * F64(row)
+    Bar {
+      group,
+      box: Box { x: start, y: y + 2.0, width: step * F64(group.guests.size), height: pitch - 7.0 },
+      is_aside: sittings[row].side_plate is not none,
+      apparent_end: start + step * apparent[group.combo.bits],
+    }
+  })
+
+  height = max(frame.height, header_height + pitch * F64(bars.size) + edge)
+  tokens = scene.in_guest_order(bars.flat_map(bar => line_up(bar, step)))
+  Chart { cast: Cast { height, platters: heads, tokens }, bars, start, step }
+}
+
+fn column_heads(served: Combo, column_width: F64) -> List<Platter> {
+  slots = served.slots()
+  List.filled_by(slots.size, at => Platter {
+    slot: slots[at],
+    center: Vector { x: edge + column_width * (F64(at) + 0.5), y: 32.0 },
+    radius: min(18.0, column_width / 2.0 - 2.0),
+  })
+}
+
+// Each guest stands at the start of their own step of the bar.
+fn line_up(bar: Bar, step: F64) -> List<Token> {
+  cell = min(step, bar.box.height)
+  List.filled_by(bar.group.guests.size, at => Token {
+    guest: bar.group.guests[at],
+    combo: bar.group.combo,
+    at: Vector { x: bar.box.x + step * F64(at) + cell / 2.0, y: bar.box.middle().y },
+    radius: 0.47 * cell,
+  })
+}
