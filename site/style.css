@@ -44,6 +44,13 @@ main { display: grid; grid-template-columns: minmax(0, 1fr) 380px; gap: 20px; al
   box-shadow: 0 0 0 1px var(--border), 0 6px 18px -8px #3a251055;
 }
 
+.panel {
+  padding: 6px 18px 14px;
+  border-radius: 16px;
+  background: var(--panel);
+  box-shadow: 0 0 0 1px var(--border);
+}
+
 @media (max-width: 1040px) {
   main { grid-template-columns: minmax(0, 1fr) }
 }

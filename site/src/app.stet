@@ -1,3 +1,4 @@
+import ./views/advice { Advice }
 import ./views/caption { Caption }
 import ./views/stage { Stage }
 import ./views/switches { Switches }
@@ -16,6 +17,7 @@ view Page() {
         <div class="cloth"><Stage/></div>
         <Caption/>
       </section>
+      <aside class="panel"><Advice/></aside>
     </main>
   </div>
 }

@@ -17,6 +17,16 @@ pub fn shortened(text: Str, most: Int) -> Text {
   "{unicode.first_graphemes(text, most - 1).trim()}…"
 }
 
+// Lists some names as a sentence would, and sums up any beyond the first `most`.
+pub fn roll_call(names: [Text], most: Size) -> Text {
+  if names.size > most + 1 {
+    return "{names[..most].join(", ")} and {names.size - most} others"
+  }
+
+  if names.size < 2 { return names.join("") }
+  "{names[..names.size - 1].join(", ")} and {names[names.size - 1]}"
+}
+
 // What fits on a guest's face, such as "Ana" or "Ana S" for Ana Silva.
 pub fn nickname(name: Str) -> Text {
   if unicode.grapheme_count(name) <= 6 { return name }
@@ -43,3 +53,6 @@ pub fn combo_lines(combo: Combo, dishes: [Dish], width: Int) -> List<Text> {
 
 expect ["Priya", "Ana Silva", "Bartholomew"].map(name => nickname(name))
   == ["Priya", "Ana S", "Barth…"]
+
+expect roll_call(["A"], 2) == "A" and roll_call(["A", "B", "C"], 2) == "A, B and C"
+expect roll_call(["A", "B", "C", "D"], 2) == "A, B and 2 others"

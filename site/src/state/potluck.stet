@@ -3,6 +3,7 @@ import ../layout/propose
 import ../picture/tabletop
 import ../rules/combo { Combo, Slot }
 import ../rules/groups { group_guests }
+import ../rules/pairs { rank_pairs }
 import ../rules/seating
 import ../samples
 
@@ -11,6 +12,8 @@ var party = samples.block_party()
 pub live dishes = @party.dishes
 pub live guests = @party.guests
 pub live served = @party.served
+pub live menu = @party.menu()
+pub live ranking = rank_pairs(@dishes, @guests)
 
 // The layout is the slow part, and depends only on these counts, so a new name doesn't redo it.
 pub live counts = propose.counts_of(group_guests(@guests, @served))
