@@ -1,15 +1,36 @@
+import widgets/shortcuts { Command }
+import widgets/tooltips
+import ./state/potluck
 import ./views/advice { Advice }
 import ./views/caption { Caption }
 import ./views/stage { Stage }
 import ./views/switches { Switches }
+import ./views/toolbar { Toolbar }
+
+type Shortcut = undo | redo
+
+const commands = [
+  Command { id: Shortcut.undo, label: "Undo", keys: "mod+z" },
+  Command { id: Shortcut.redo, label: "Redo", keys: "mod+shift+z" },
+]
+
+var listener = shortcuts.Listener()
+
+fn hear(key: KeyEvent) {
+  match (@listener.press(key, commands) else return) {
+    :undo => potluck.step_back()
+    :redo => potluck.step_forward()
+  }
+}
 
 view Page() {
-  <div class="page">
+  <div class="page" on.keydown={hear(event)}>
     <header class="masthead">
       <hgroup>
         <h1>"Plates That Overlap"</h1>
-        <p>"Every guest sits inside exactly the dishes they like."</p>
+        <p>"A potluck, seated by taste."</p>
       </hgroup>
+      <Toolbar/>
     </header>
     <main>
       <section class="spread" aria-label="The picture">
@@ -19,5 +40,6 @@ view Page() {
       </section>
       <aside class="panel"><Advice/></aside>
     </main>
+    <tooltips.Tooltips/>
   </div>
 }

@@ -1,14 +1,21 @@
 // The party, and all that follows from it. Other files change it only through the functions here.
+import storage
+import extra/undo
 import ../layout/propose
 import ../picture/tabletop
 import ../rules/combo { Combo, Slot }
 import ../rules/groups { group_guests }
 import ../rules/pairs { rank_pairs }
+import ../rules/party { Party }
 import ../rules/seating
 import ../samples
 
-var party = samples.block_party()
+var history = undo.History<Party>.new(max_steps: 200)
 
+// Undoing past another tab's change would erase it.
+live store = storage.slot("party", samples.block_party(), on.outside_change: @history.clear())
+
+pub live party = @store.value
 pub live dishes = @party.dishes
 pub live guests = @party.guests
 pub live served = @party.served
@@ -24,5 +31,25 @@ pub live sittings = seating.seat_guests(@guests, @served, @proposal)
 pub live apparent_counts = propose.apparent_counts(@platters, @counts)
 pub live accuracy = propose.accuracy(@platters, @counts)
 
-pub fn serve(chosen: Combo) { @party.serve(chosen) }
+pub live can_undo = @history.can_undo()
+pub live can_redo = @history.can_redo()
+
+// Makes a change as one step to undo. A change that fails partway leaves nothing behind.
+fn change<E>(make_change: fn(edit Party) fails E) fails E {
+  var changed = copy @party
+  @history.change(edit changed, make_change)
+  if changed != @party { @store.set(changed) }
+}
+
+pub fn step_back() {
+  var earlier = copy @party
+  if @history.undo(edit earlier) { @store.set(earlier) }
+}
+
+pub fn step_forward() {
+  var later = copy @party
+  if @history.redo(edit later) { @store.set(later) }
+}
+
+pub fn serve(chosen: Combo) { change(it => it.serve(chosen)) }
 pub fn set_served(slot: Slot, is_on: Bool) { serve(@served.setting(slot, is_on)) }
