@@ -23,6 +23,8 @@
 
 html, body { background: var(--paper) }
 
+h2, h3 { font-family: var(--font-heading) }
+
 .page { max-width: 1400px; margin-inline: auto; padding: 14px 20px 28px }
 
 .masthead { display: flex; flex-wrap: wrap; align-items: center; gap: 8px 16px; margin-bottom: 14px }
@@ -50,6 +52,8 @@ main { display: grid; grid-template-columns: minmax(0, 1fr) 380px; gap: 20px; al
   background: var(--panel);
   box-shadow: 0 0 0 1px var(--border);
 }
+
+.panel [role="tabpanel"] { padding-top: 16px }
 
 @media (max-width: 1040px) {
   main { grid-template-columns: minmax(0, 1fr) }

@@ -1,8 +1,9 @@
 import widgets/shortcuts { Command }
+import widgets/toasts
 import widgets/tooltips
 import ./state/potluck
-import ./views/advice { Advice }
 import ./views/caption { Caption }
+import ./views/panel { Panel }
 import ./views/stage { Stage }
 import ./views/switches { Switches }
 import ./views/toolbar { Toolbar }
@@ -38,8 +39,9 @@ view Page() {
         <div class="cloth"><Stage/></div>
         <Caption/>
       </section>
-      <aside class="panel"><Advice/></aside>
+      <Panel/>
     </main>
+    <toasts.ToastList/>
     <tooltips.Tooltips/>
   </div>
 }

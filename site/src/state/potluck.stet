@@ -6,7 +6,7 @@ import ../picture/tabletop
 import ../rules/combo { Combo, Slot }
 import ../rules/groups { group_guests }
 import ../rules/pairs { rank_pairs }
-import ../rules/party { Party }
+import ../rules/party { Party, Refusal }
 import ../rules/seating
 import ../samples
 
@@ -53,3 +53,17 @@ pub fn step_forward() {
 
 pub fn serve(chosen: Combo) { change(it => it.serve(chosen)) }
 pub fn set_served(slot: Slot, is_on: Bool) { serve(@served.setting(slot, is_on)) }
+
+// Adds everyone in a list that's separated by commas or lines, or nobody if any name is refused.
+pub fn add_guests(list: Str, likes: Combo) {
+  names = list.replace("\n", ",").split(',').list().filter(name => not name.is_blank())
+  if names.is_empty() { fail Refusal.blank }
+  change(it => for name in names { it.add_guest(name, likes) })
+}
+
+pub fn rename_guest(id: Int, name: Str) { change(it => it.rename_guest(id, name)) }
+pub fn remove_guest(id: Int) { change(it => it.remove_guest(id)) }
+
+pub fn set_like(id: Int, slot: Slot, is_liked: Bool) {
+  change(it => it.set_like(id, slot, is_liked))
+}

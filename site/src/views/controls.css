@@ -1,0 +1,29 @@
+.name-field { width: 100%; min-width: 0; padding-inline: 6px; text-overflow: ellipsis }
+.name-field:not(:hover, :focus) { border-color: transparent; background: transparent; box-shadow: none }
+
+.like { position: relative; display: inline-grid; flex: none; width: 30px; height: 30px; vertical-align: middle }
+.like input { position: absolute; inset: 0; z-index: 1; width: 100%; height: 100%; margin: 0; opacity: 0; cursor: pointer }
+
+.like span {
+  display: grid;
+  place-items: center;
+  width: 30px;
+  height: 30px;
+  border: 1px dashed var(--input);
+  border-radius: 50%;
+  font-size: 15px;
+  line-height: 1;
+  opacity: 0.5;
+  filter: grayscale(1);
+  transition: 0.15s;
+}
+
+.like:hover span { opacity: 0.8; filter: none }
+.like :focus-visible + span { outline: 2px solid var(--ring); outline-offset: 1px; opacity: 0.8 }
+
+.like :checked + span {
+  border: 2px solid var(--dish);
+  background: color-mix(in srgb, var(--dish) 20%, transparent);
+  opacity: 1;
+  filter: none;
+}

@@ -1,0 +1,111 @@
+// Where the host records who's coming, and what each of them likes.
+import fields { Fields }
+import icons { Icon }
+import extra/data_table
+import ../rules/combo { Combo }
+import ../state/potluck
+import ./controls { LikeBox, NameField, complain, explain }
+
+// A short list is quicker to scan than to search.
+const searchable_from = 10
+
+data Row { id: Int, name: Text, likes: Combo }
+Row is Fields
+
+const columns = [
+  data_table.column("name", "Name"),
+  data_table.column("liked", "Likes", width: 168, has_data: false),
+  data_table.actions_column("Remove", width: 48),
+]
+
+pub view GuestList() {
+  // The newest come first, so a guest who's just been added is right under the form.
+  live rows = potluck.guests.reversed()
+    .map(guest => Row { id: guest.id, name: guest.name, likes: guest.likes })
+  live table = data_table.table(@rows, row => "{row.id}", columns, is_paged: false)
+
+  <NewGuests/>
+  if @rows.size >= searchable_from or not @table.shown_query.search.is_empty() {
+    <data_table.Search table={@table} label="Find a guest" class="search"/>
+  }
+  <data_table.Table
+    table={@table}
+    label="Guests"
+    empty="No guests yet. Add the first one above."
+    cards={false}
+    class="guests"
+  >
+    view cell(row, field) {
+      match field {
+        "name" => <NameField
+          name={row.name}
+          label="Name of {row.name}"
+          on.rename={potluck.rename_guest(row.id, value) catch refusal { complain(refusal) }}
+        />
+        "liked" => <Likes id={row.id} name={row.name} likes={row.likes}/>
+        else => <button
+          class="ghost icon small"
+          aria-label="Remove {row.name}"
+          on.click={potluck.remove_guest(row.id)}
+        >
+          <Icon name={icons.x}/>
+        </button>
+      }
+    }
+  </data_table.Table>
+}
+
+view Likes(id: Int, name: Str, likes: Combo) {
+  <div class="likes">
+    for dish in potluck.dishes {
+      <LikeBox
+        dish={dish}
+        label="{name} likes {dish.name}"
+        is_liked={likes.has(dish.slot)}
+        on.toggle={potluck.set_like(id, dish.slot, value)}
+      />
+    }
+  </div>
+}
+
+view NewGuests() {
+  var names = ""
+  var likes = Combo {}
+  var problem: Text? = none
+
+  fn submit() {
+    Window.focus("new-guests")
+    potluck.add_guests(@names, @likes) catch refusal {
+      @problem = explain(refusal)
+      return
+    }
+
+    (@names, @likes, @problem) = ("", Combo {}, none)
+  }
+
+  <form class="new-guests" on.submit={submit()}>
+    // This is a textarea so that a pasted column of names keeps its lines.
+    <textarea
+      id="new-guests"
+      rows="1"
+      aria-label="New guests"
+      placeholder="A name, or several with commas"
+      value={edit @names}
+      on.input={@problem = none}
+      on.keydown.enter.prevent={submit()}
+    ></textarea>
+    <div class="likes">
+      if not potluck.dishes.is_empty() { <span class="muted">"Likes"</span> }
+      for dish in potluck.dishes {
+        <LikeBox
+          dish={dish}
+          label="New guests like {dish.name}"
+          is_liked={@likes.has(dish.slot)}
+          on.toggle={@likes = @likes.setting(dish.slot, value)}
+        />
+      }
+      <button>"Add guest"</button>
+    </div>
+    if @problem is some(message) { <p class="danger" role="alert">{message}</p> }
+  </form>
+}
