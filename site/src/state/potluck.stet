@@ -2,6 +2,7 @@
 import storage
 import extra/undo
 import ../layout/propose
+import ../pantry
 import ../picture/tabletop
 import ../rules/combo { Combo, Slot }
 import ../rules/groups { group_guests }
@@ -67,3 +68,8 @@ pub fn remove_guest(id: Int) { change(it => it.remove_guest(id)) }
 pub fn set_like(id: Int, slot: Slot, is_liked: Bool) {
   change(it => it.set_like(id, slot, is_liked))
 }
+
+pub fn add_dish(name: Str) { change(it => it.add_dish(name, pantry.emoji_for(name))) }
+pub fn rename_dish(slot: Slot, name: Str) { change(it => it.rename_dish(slot, name)) }
+pub fn set_emoji(slot: Slot, emoji: Str) { change(it => it.set_emoji(slot, emoji)) }
+pub fn remove_dish(slot: Slot) { change(it => it.remove_dish(slot)) }

@@ -3,8 +3,9 @@ import widgets/tabs
 import ../state/potluck
 import ./advice { Advice }
 import ./guest_list { GuestList }
+import ./menu { Menu }
 
-pub type Tab = advice | guests
+pub type Tab = advice | guests | menu
 
 var tab = Tab.advice
 
@@ -15,6 +16,7 @@ pub view Panel() {
         match item {
           :advice => "Best pair"
           :guests => "Guests ({potluck.guests.size})"
+          :menu => "Menu ({potluck.dishes.size})"
         }
       }
     </tabs.Tabs>
@@ -22,6 +24,7 @@ pub view Panel() {
       match @tab {
         :advice => <Advice/>
         :guests => <GuestList/>
+        :menu => <Menu/>
       }
     </tabs.Panel>
   </aside>

@@ -1,0 +1,87 @@
+// Where the host adds, renames and removes dishes.
+import icons { Icon }
+import widgets/menus
+import ../pantry
+import ../rules/combo { max_dishes }
+import ../rules/party { Dish }
+import ../state/potluck
+import ./controls { NameField, complain, explain }
+
+pub view Menu() {
+  <ul class="dishes" tabindex="-1">
+    for dish in potluck.dishes { <DishRow dish={dish}/> }
+  </ul>
+  if potluck.dishes.size < max_dishes {
+    <NewDish/>
+  } else {
+    <p class="muted">"Five dishes is a full menu. Rename one, or remove it to make room."</p>
+  }
+}
+
+view DishRow(dish: Dish) {
+  <li class="dish-{dish.slot}">
+    <menus.Popover
+      class="plain picture"
+      aria-label="Picture for {dish.name}"
+      popup_label="Pictures"
+    >
+      view label() { {dish.emoji} }
+      <div class="pantry">
+        for picture in pantry.pictures {
+          <button
+            class="ghost"
+            aria-label={picture.words[0]}
+            aria-pressed={picture.emoji == dish.emoji}
+            on.click={
+              potluck.set_emoji(dish.slot, picture.emoji)
+              menus.close_popover()
+            }
+          >
+            {picture.emoji}
+          </button>
+        }
+      </div>
+    </menus.Popover>
+    <NameField
+      name={dish.name}
+      label="Name of {dish.name}"
+      on.rename={potluck.rename_dish(dish.slot, value) catch refusal { complain(refusal) }}
+    />
+    <button
+      class="ghost icon small"
+      aria-label="Remove {dish.name}"
+      on.click={potluck.remove_dish(dish.slot)}
+    >
+      <Icon name={icons.x}/>
+    </button>
+  </li>
+}
+
+view NewDish() {
+  var name = ""
+  var problem: Text? = none
+
+  fn submit() {
+    Window.focus("new-dish")
+    potluck.add_dish(@name) catch refusal {
+      @problem = explain(refusal)
+      return
+    }
+
+    (@name, @problem) = ("", none)
+  }
+
+  <form on.submit={submit()}>
+    <input
+      id="new-dish"
+      aria-label="New dish"
+      placeholder="A dish, such as Lemon cake"
+      autocomplete="off"
+      value={edit @name}
+      on.input={@problem = none}
+    />
+    <button>"Add dish"</button>
+    if @problem is some(message) { <p class="danger" role="alert">{message}</p> }
+  </form>
+  <p class="muted">"Add up to {max_dishes} dishes, and then tick who likes them under Guests."</p>
+}
