@@ -1,6 +1,7 @@
 import widgets/shortcuts { Command }
 import widgets/toasts
 import widgets/tooltips
+import ./state/pointing
 import ./state/potluck
 import ./views/caption { Caption }
 import ./views/panel { Panel }
@@ -8,11 +9,12 @@ import ./views/stage { Stage }
 import ./views/switches { Switches }
 import ./views/toolbar { Toolbar }
 
-type Shortcut = undo | redo
+type Shortcut = undo | redo | let_go
 
 const commands = [
   Command { id: Shortcut.undo, label: "Undo", keys: "mod+z" },
   Command { id: Shortcut.redo, label: "Redo", keys: "mod+shift+z" },
+  Command { id: Shortcut.let_go, label: "Let go of the guest", keys: "escape" },
 ]
 
 var listener = shortcuts.Listener()
@@ -21,6 +23,7 @@ fn hear(key: KeyEvent) {
   match (@listener.press(key, commands) else return) {
     :undo => potluck.step_back()
     :redo => potluck.step_forward()
+    :let_go => pointing.clear()
   }
 }
 

@@ -24,6 +24,8 @@ pub fn discs(tab: BrowserTab, selector: Str) -> List<Disc> {
   })
 }
 
+pub fn face_of(name: Str) -> Text { css(".guest[aria-label^=\"{name}:\"]") }
+
 // Each side plate's count and label.
 pub fn side_labels(tab: BrowserTab) -> List<Text> {
   List.filled_by(tab.count(css(".side-plate")), at => {

@@ -3,6 +3,7 @@ import ../picture/wording
 import ../rules/combo { Combo, combo_of }
 import ../rules/groups { count_fans }
 import ../rules/pairs { Pair }
+import ../state/pointing
 import ../state/potluck
 
 fn dishes_of(pair: Pair) -> Combo { combo_of([pair.first.slot, pair.second.slot]) }
@@ -62,6 +63,8 @@ view Rival(pair: Pair) {
     aria-label="Serve just {name_of(pair)}, which pleases {pair.pleased}"
     aria-pressed={potluck.served == dishes_of(pair)}
     on.click={potluck.serve(dishes_of(pair))}
+    on.pointerenter={pointing.point_at(:any_of(dishes_of(pair)))}
+    on.pointerleave={pointing.leave(event)}
   >
     <span class="pair-name">{name_of(pair)}</span>
     <span class="meter">

@@ -10,6 +10,7 @@ text { fill: var(--foreground) }
 
 .row { fill: transparent }
 .bar:nth-of-type(odd) .row { fill: light-dark(#35281f09, #ffffff08) }
+.bar.lit .row { fill: light-dark(#35281f1c, #ffffff1c) }
 
 .link { stroke: var(--muted-foreground); stroke-width: 2 }
 .dot { fill: var(--muted-foreground); opacity: 0.3 }

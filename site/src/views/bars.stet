@@ -3,6 +3,7 @@ import ../layout/regions { Platter }
 import ../picture/chart { Bar, Chart }
 import ../picture/wording
 import ../state/display
+import ../state/pointing
 import ../state/potluck
 
 const letter_width = 7.2
@@ -36,9 +37,12 @@ view BarView(bar: Bar, chart: Chart) {
   <g
     class="bar"
     class.bare={combo.is_empty()}
+    class.lit={pointing.spotlight == :exactly(combo)}
     role="img"
     aria-label="{wording.combo_name(combo, potluck.dishes)}: {count}"
     style.translate="0 {box.middle().y}px"
+    on.pointerenter={pointing.point_at(:exactly(combo))}
+    on.pointerleave={pointing.leave(event)}
   >
     <rect
       class="row"

@@ -1,11 +1,23 @@
-// The strip under the picture, which says how far the picture can be trusted.
+// The strip under the picture. It describes whatever is pointed at or picked, and otherwise says
+// how far the picture can be trusted.
 import icons { Icon }
+import ../picture/wording
+import ../rules/combo { Combo }
+import ../rules/party { Guest }
 import ../state/display
+import ../state/pointing
 import ../state/potluck
+import ./controls { LikeBox }
 
 pub view Caption() {
   <div class="caption">
-    <div class="words" role="status"><Admission/></div>
+    if pointing.picked is some(guest) {
+      <GuestCard guest={guest}/>
+    } else if pointing.spotlight is some(:exactly(combo)) {
+      <div class="words"><Headcount combo={combo}/></div>
+    } else {
+      <div class="words" role="status"><Admission/></div>
+    }
     <button class="primary" on.click={display.toggle_bars()}>
       if display.shows_bars {
         <Icon name={icons.blend}/>
@@ -16,6 +28,49 @@ pub view Caption() {
       }
     </button>
   </div>
+}
+
+view GuestCard(guest: Guest) {
+  <div class="guest-card">
+    <b>"{guest.name} likes"</b>
+    for dish in potluck.dishes {
+      <LikeBox
+        dish={dish}
+        label="Likes {dish.name}"
+        is_liked={guest.likes.has(dish.slot)}
+        on.toggle={potluck.set_like(guest.id, dish.slot, value)}
+      />
+    }
+    <button class="ghost" on.click={pointing.clear()}>"Done"</button>
+  </div>
+}
+
+view Headcount(combo: Combo) {
+  live sitting = potluck.sittings.first_where(sitting => sitting.group.combo == combo)
+  live names = if @sitting is some(found) {
+    found.group.guests.map(guest => guest.name)
+  } else {
+    []
+  }
+
+  <b>
+    if not combo.is_empty() { "Just " }
+    "{wording.combo_name(combo, potluck.dishes)}: {@names.size.with_noun("guest", "guests")}"
+  </b>
+  <span>
+    if @sitting is some(found) {
+      "{wording.roll_call(@names, 5)}. "
+      if found.side_plate is none {
+        "Their area is the size for {potluck.apparent_counts[combo.bits].to_fixed(1)}."
+      } else if combo.is_empty() {
+        "Nothing on the table tempts them."
+      } else {
+        "The circles have no room for this combination."
+      }
+    } else {
+      "Nobody likes exactly this. The space is only here because platters are round."
+    }
+  </span>
 }
 
 view Admission() {
@@ -36,7 +91,7 @@ view Admission() {
   } else if @aside > 0 {
     <b>"These circles can't tell the whole truth."</b>
     <span>
-      "They have no place for {@aside.with_noun("guest", "guests")}, who got a side plate instead. "
+      "They leave {@aside.with_noun("guest", "guests")} on the side. "
       <AreaNote percent={@percent}/>
     </span>
   } else {

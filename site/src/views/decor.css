@@ -2,6 +2,7 @@ pattern path { stroke: #35281f; stroke-opacity: 0.3; stroke-width: 1.2 }
 
 .region { fill: transparent; animation: arrive 0.35s 0.75s backwards }
 .region.vacant { fill: url(#hatching) }
+.region.lit { stroke: var(--ink); stroke-width: 3.5; stroke-linejoin: round }
 
 .tag { pointer-events: none; animation: arrive 0.35s 0.6s backwards }
 .tag line { stroke: var(--dish); stroke-width: 2 }

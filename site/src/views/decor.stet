@@ -2,6 +2,7 @@
 import ../picture/outlines
 import ../picture/tags { Tag, place_tags, tag_height }
 import ../state/display
+import ../state/pointing
 import ../state/potluck
 
 // Circles make some overlaps that nobody asked for, and hatching owns up to them.
@@ -23,7 +24,14 @@ pub view Regions() {
 
   // A new key starts the fade again, so the outlines wait for the platters to arrive.
   for outline in @traced key "{outline.combo.bits} {outline.path}" {
-    <path class="region" class.vacant={not @seated.has(outline.combo)} d={outline.path}/>
+    <path
+      class="region"
+      class.vacant={not @seated.has(outline.combo)}
+      class.lit={pointing.spotlight == :exactly(outline.combo)}
+      d={outline.path}
+      on.pointerenter={pointing.point_at(:exactly(outline.combo))}
+      on.pointerleave={pointing.leave(event)}
+    />
   }
 }
 

@@ -11,7 +11,13 @@ var tab = Tab.advice
 
 pub view Panel() {
   <aside class="panel">
-    <tabs.Tabs id="panel" aria-label="Plan the potluck" items={Tab.all} selected={@tab} on.select={@tab = value}>
+    <tabs.Tabs
+      id="panel"
+      aria-label="Plan the potluck"
+      items={Tab.all}
+      selected={@tab}
+      on.select={@tab = value}
+    >
       view label(item) {
         match item {
           :advice => "Best pair"

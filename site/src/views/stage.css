@@ -6,6 +6,12 @@ svg.unfolded { background: var(--panel) }
   transition-timing-function: cubic-bezier(0.5, 0, 0.15, 1);
 }
 
+.guest { cursor: pointer; transition-property: translate, scale, opacity; transition-duration: 0.85s, 0.85s, 0.2s }
+.guest.dim { opacity: 0.3 }
+
+.halo { fill: none }
+.picked .halo { stroke: var(--ink); stroke-width: 2 }
+
 .china, .platter, .guest { animation: set-down 0.7s cubic-bezier(0.3, 0, 0.2, 1) }
 .sideboard, .side-plate { animation: appear 0.6s }
 

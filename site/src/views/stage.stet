@@ -5,6 +5,7 @@ import ../picture/scene { Token }
 import ../picture/sideboard { SidePlate, Sideboard, line_height }
 import ../picture/wording
 import ../state/display
+import ../state/pointing
 import ../state/potluck
 import ./bars { Bars, ColumnNames }
 import ./decor { Regions, Tags }
@@ -20,6 +21,7 @@ pub view Stage() {
     viewBox="0 0 {display.frame.width} {display.cast.height}"
     role="group"
     aria-label="The table"
+    on.click={if event.target_is_self { pointing.clear() }}
   >
     if display.shows_bars {
       <Bars chart={display.chart}/>
@@ -59,13 +61,21 @@ view Placed(platter: Platter, children: view(), ...g) {
 view GuestView(token: Token) {
   <g
     class="guest"
+    class.dim={
+      pointing.spotlight is some(light) and not light.shines_on(token.guest, potluck.served)
+    }
+    class.picked={pointing.picked?.id == token.guest.id}
     role="img"
     aria-label="{token.guest.name}: {wording.combo_name(token.combo, potluck.dishes)}"
     style.translate="{token.at.x}px {token.at.y}px"
     style.scale="{token.radius / face_radius}"
-    style.transition-delay="{token.guest.id % 12 * 18}ms"
+    style.transition-delay="{token.guest.id % 12 * 18}ms, {token.guest.id % 12 * 18}ms, 0s"
+    on.pointerenter={pointing.point_at(:exactly(token.combo))}
+    on.pointerleave={pointing.leave(event)}
+    on.click={pointing.toggle_pick(token.guest.id)}
   >
     <Face name={token.guest.name} combo={token.combo}/>
+    <circle class="halo" r={face_radius + 3.0}/>
   </g>
 }
 
@@ -86,6 +96,8 @@ view SidePlateView(plate: SidePlate) {
     class="side-plate"
     class.bare={plate.group.combo.is_empty()}
     style.translate="{plate.center.x}px {plate.center.y}px"
+    on.pointerenter={pointing.point_at(:exactly(plate.group.combo))}
+    on.pointerleave={pointing.leave(event)}
   >
     <circle class="saucer" r={plate.radius}/>
     <ColorRing combo={plate.group.combo} radius={plate.radius}/>

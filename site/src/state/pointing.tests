@@ -1,0 +1,60 @@
+import test_tabs { BrowserTab, css }
+import ../helpers { face_of, open_still_tab }
+
+with test_tabs
+
+fn lit_guests(tab: BrowserTab) -> List<Text> { tab.texts(css(".guest:not(.dim) text")) }
+
+fn caption(tab: BrowserTab) -> List<Text> { tab.texts(css(".caption .words > *")) }
+
+test "pointing at a guest lights up their combination and gives its exact count" {
+  tab = open_still_tab()
+  tab.hover(face_of("Mei"))
+  expect lit_guests(tab) == ["Dev", "Mei", "Lou"] and tab.count(css(".region.lit")) == 1
+  expect caption(tab)[0] == "Just Tacos + Curry + Dumplings: 3 guests"
+
+  tab.hover(face_of("Eli"))
+  expect caption(tab)
+    == ["Just Tacos + Salad + Pie: 1 guest", "Eli. The circles have no room for this combination."]
+
+  tab.hover(css("h1"))
+  expect lit_guests(tab).size == 26
+    and caption(tab)[0] == "These circles can't tell the whole truth."
+}
+
+test "where the areas are true, a region's size matches its count" {
+  tab = open_still_tab()
+  tab.click("Serve just Tacos + Curry, which pleases 16")
+  tab.hover(css("h1"))
+  expect caption(tab)[1] == "The areas are about 100% right."
+  tab.hover(face_of("Priya"))
+  expect caption(tab)
+    == ["Just Curry: 4 guests", "Priya, Isla, Noor and Uma. Their area is the size for 4.0."]
+}
+
+test "pointing at a pair lights up the guests that it pleases" {
+  tab = open_still_tab()
+  tab.hover("Serve just Dumplings + Pie, which pleases 12")
+  expect lit_guests(tab).join(" ") == "Dev Mei Lou Hugo June Wes Gus Yuki Cleo Jin Eli Uma"
+}
+
+test "a picked guest's tastes can be changed from the caption, until Escape" {
+  tab = open_still_tab()
+  tab.click(face_of("Gus"))
+  expect tab.is_visible("Gus likes") and tab.is_checked("Likes Pie")
+  tab.click("Likes Salad")
+  expect tab.name_of(face_of("Gus")) == "Gus: Salad + Pie"
+  tab.press("escape")
+  expect not tab.is_visible("Gus likes")
+}
+
+test "a newcomer doesn't inherit the pick of a guest who was removed" {
+  tab = open_still_tab()
+  tab.click(face_of("Max"))
+  expect tab.count(css(".picked")) == 1
+  tab.click("Guests (26)")
+  tab.click("Remove Max")
+  tab.type("New guests", "Nia")
+  tab.click("Add guest")
+  expect tab.count(css(".picked")) == 0
+}
