@@ -1,6 +1,7 @@
 import widgets/shortcuts { Command }
 import widgets/toasts
 import widgets/tooltips
+import ./state/dragging
 import ./state/pointing
 import ./state/potluck
 import ./views/caption { Caption }
@@ -23,7 +24,10 @@ fn hear(key: KeyEvent) {
   match (@listener.press(key, commands) else return) {
     :undo => potluck.step_back()
     :redo => potluck.step_forward()
-    :let_go => pointing.clear()
+    :let_go => {
+      dragging.cancel()
+      pointing.clear()
+    }
   }
 }
 
@@ -32,7 +36,7 @@ view Page() {
     <header class="masthead">
       <hgroup>
         <h1>"Plates That Overlap"</h1>
-        <p>"A potluck, seated by taste."</p>
+        <p>"A potluck, seated by taste. Switch a dish off, or drag a guest somewhere new."</p>
       </hgroup>
       <Toolbar/>
     </header>

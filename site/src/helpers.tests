@@ -4,8 +4,9 @@ import ./picture/wording { nickname }
 import ./rules/party { Party }
 
 // A tab in which nothing glides, so that everything can be measured at once.
-pub fn open_still_tab(address: Str = "/") -> BrowserTab {
+pub fn open_still_tab(address: Str = "/", has_touch: Bool = false) -> BrowserTab {
   tab = open_blank_tab()
+  if has_touch { tab.add_touch_screen() }
   tab.set_reduced_motion(true)
   tab.resize(1280, 800)
   tab.visit(address)

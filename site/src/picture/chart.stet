@@ -51,6 +51,11 @@ pub fn unfold(sittings: [Sitting], served: Combo, apparent: [F64], frame: Frame)
   Chart { cast: Cast { height, platters: heads, tokens }, bars, start, step }
 }
 
+// The combination of the row that a point is in.
+pub fn Chart.combo_at(self, point: Vector, frame: Frame) -> Combo? {
+  @bars.first_where(bar => Box { ..bar.box, x: 0.0, width: frame.width }.has(point))?.group.combo
+}
+
 fn column_heads(served: Combo, column_width: F64) -> List<Platter> {
   slots = served.slots()
   List.filled_by(slots.size, at => Platter {

@@ -14,6 +14,10 @@ pub data Box { x: F64, y: F64, width: F64, height: F64 }
 
 pub fn Box.middle(self) -> Vector { Vector { x: @x + @width / 2.0, y: @y + @height / 2.0 } }
 
+pub fn Box.has(self, point: Vector) -> Bool {
+  @x <= point.x <= @x + @width and @y <= point.y <= @y + @height
+}
+
 // One guest's face.
 pub data Token { guest: Guest, combo: Combo, at: Vector, radius: F64 }
 

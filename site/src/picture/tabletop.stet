@@ -54,6 +54,13 @@ pub fn lay_table(
   Tabletop { cast, cloth, sideboard: board }
 }
 
+// The combination that a point stands for. The bare cloth is for guests who like nothing.
+pub fn Tabletop.combo_at(self, point: Vector) -> Combo? {
+  if @cloth.has(point) { return regions.combo_at(@cast.platters, point) }
+  plates = (try @sideboard).plates
+  plates.first_where(plate => plate.center.distance_to(point) <= plate.radius)?.group.combo
+}
+
 // Shares the frame out. The side plates go in a column beside the platters if they fit there, and
 // otherwise in rows below.
 fn divide(

@@ -38,6 +38,13 @@ pub fn Combo.among(self, other: Combo) -> Combo {
   Combo { bits: @bits & other.bits }
 }
 
+// The same dishes, except that within `scope` they're those of `other`.
+pub fn Combo.replacing(self, scope: Combo, other: Combo) -> Combo {
+  claim every slot: Slot { result.has(slot) == if scope.has(slot) { other.has(slot) } else { @has(slot) } }
+
+  Combo { bits: (@bits & ~scope.bits) | (other.bits & scope.bits) }
+}
+
 pub fn Combo.slots(self) -> List<Slot> {
   claim every slot: Slot { result.has(slot) == @has(slot) }
 

@@ -131,6 +131,21 @@ pub fn Party.set_like(edit self, id: Int, slot: Slot, is_liked: Bool) {
   @guests[at].likes = @guests[at].likes.setting(slot, is_liked).among(@menu())
 }
 
+// Has a guest like exactly `place` among the served dishes.
+pub fn Party.move_guest(edit self, id: Int, place: Combo) {
+  claim @guests.size == old @guests.size
+  claim every at, guest in old @guests {
+    every slot: Slot {
+      // The dishes that are off the table aren't in the picture, so a move says nothing about them.
+      @guests[at].likes.has(slot)
+        == if guest.id == id and @served.has(slot) { place.has(slot) } else { guest.likes.has(slot) }
+    }
+  }
+
+  at = @guests.find_where(guest => guest.id == id) else return
+  @guests[at].likes = @guests[at].likes.replacing(@served, place)
+}
+
 pub fn Party.remove_guest(edit self, id: Int) {
   at = @guests.find_where(guest => guest.id == id) else return
   _ = @guests.remove(at)

@@ -1,7 +1,9 @@
 // How the party is being looked at. None of this is saved.
+import ../layout/vector { Vector }
 import ../picture/chart { unfold }
 import ../picture/scene { narrow_frame, wide_frame }
 import ../picture/tabletop { lay_table }
+import ../rules/combo { Combo }
 import ./potluck
 
 const narrow_below = 640
@@ -22,5 +24,9 @@ pub live frame = if @is_wide { wide_frame } else { narrow_frame }
 pub live top = lay_table(potluck.platters, potluck.sittings, potluck.dishes, @frame)
 pub live chart = unfold(potluck.sittings, potluck.served, potluck.apparent_counts, @frame)
 pub live cast = if @shows_bars { @chart.cast } else { @top.cast }
+
+pub fn combo_at(point: Vector) -> Combo? {
+  if @shows_bars { @chart.combo_at(point, @frame) } else { @top.combo_at(point) }
+}
 
 pub fn toggle_bars() { @shows_bars = not @shows_bars }

@@ -2,14 +2,21 @@
 import ../rules/combo { Combo }
 import ../rules/party { Guest }
 import ./display
+import ./dragging
 import ./potluck
 
 // The guests to light up: those of one combination, or the fans of any of some dishes.
 pub type Spotlight = exactly(Combo) | any_of(Combo)
 
-pub var spotlight: Spotlight? = none
-
+var pointed: Spotlight? = none
 var picked_id: Int? = none
+
+// While a guest is carried, the light is on where they would land.
+pub live spotlight: Spotlight? = if dragging.carried_id is none {
+  @pointed
+} else {
+  dragging.target.map(combo => Spotlight.exactly(combo))
+}
 
 pub live picked = potluck.guests.first_where(guest => guest.id == @picked_id)
 
@@ -17,7 +24,7 @@ pub live picked = potluck.guests.first_where(guest => guest.id == @picked_id)
 task forget_spotlight {
   restart on potluck.counts, display.shows_bars
 
-  @spotlight = none
+  @pointed = none
 }
 
 // A later guest may be given the id of one who has been removed.
@@ -27,18 +34,18 @@ task forget_removed_guest {
   @picked_id = none
 }
 
-pub fn point_at(target: Spotlight) { @spotlight = target }
+pub fn point_at(target: Spotlight) { @pointed = target }
 
 // A finger leaves as soon as it lifts, so what it has tapped stays lit until the next tap.
 pub fn leave(pointer: PointerEvent) {
-  if not pointer.touch { @spotlight = none }
+  if not pointer.touch { @pointed = none }
 }
 
 pub fn toggle_pick(id: Int) {
   @picked_id = if @picked_id == id { none } else { id }
 }
 
-pub fn clear() { (@spotlight, @picked_id) = (none, none) }
+pub fn clear() { (@pointed, @picked_id) = (none, none) }
 
 pub fn Spotlight.shines_on(self, guest: Guest, served: Combo) -> Bool {
   match self {

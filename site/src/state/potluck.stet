@@ -63,6 +63,7 @@ pub fn add_guests(list: Str, likes: Combo) {
 }
 
 pub fn rename_guest(id: Int, name: Str) { change(it => it.rename_guest(id, name)) }
+pub fn move_guest(id: Int, place: Combo) { change(it => it.move_guest(id, place)) }
 pub fn remove_guest(id: Int) { change(it => it.remove_guest(id)) }
 
 pub fn set_like(id: Int, slot: Slot, is_liked: Bool) {

@@ -5,13 +5,16 @@ import ../picture/wording
 import ../rules/combo { Combo }
 import ../rules/party { Guest }
 import ../state/display
+import ../state/dragging
 import ../state/pointing
 import ../state/potluck
 import ./controls { LikeBox }
 
 pub view Caption() {
   <div class="caption">
-    if pointing.picked is some(guest) {
+    if potluck.guests.first_where(guest => guest.id == dragging.carried_id) is some(guest) {
+      <div class="words"><Landing name={guest.name}/></div>
+    } else if pointing.picked is some(guest) {
       <GuestCard guest={guest}/>
     } else if pointing.spotlight is some(:exactly(combo)) {
       <div class="words"><Headcount combo={combo}/></div>
@@ -28,6 +31,16 @@ pub view Caption() {
       }
     </button>
   </div>
+}
+
+view Landing(name: Str) {
+  if dragging.target is some(combo) {
+    <b>"Move {name} to {wording.combo_name(combo, potluck.dishes)}"</b>
+    <span>"Let go to change what {name} likes, or press Escape."</span>
+  } else {
+    <b>"There's no seat here."</b>
+    <span>"Let go, and {name} will go back."</span>
+  }
 }
 
 view GuestCard(guest: Guest) {

@@ -6,8 +6,15 @@ svg.unfolded { background: var(--panel) }
   transition-timing-function: cubic-bezier(0.5, 0, 0.15, 1);
 }
 
-.guest { cursor: pointer; transition-property: translate, scale, opacity; transition-duration: 0.85s, 0.85s, 0.2s }
-.guest.dim { opacity: 0.3 }
+.guest {
+  cursor: grab;
+  transition-property: translate, scale, opacity;
+  transition-duration: 0.85s, 0.85s, 0.2s;
+  transition-delay: var(--lag), var(--lag), 0s;
+}
+
+.guest.dim { opacity: 0.35 }
+.guest.carried { cursor: grabbing; opacity: 1; transition: none; filter: drop-shadow(0 4px 3px #2a180870) }
 
 .halo { fill: none }
 .picked .halo { stroke: var(--ink); stroke-width: 2 }

@@ -5,6 +5,7 @@ import ../picture/scene { Token }
 import ../picture/sideboard { SidePlate, Sideboard, line_height }
 import ../picture/wording
 import ../state/display
+import ../state/dragging
 import ../state/pointing
 import ../state/potluck
 import ./bars { Bars, ColumnNames }
@@ -22,6 +23,9 @@ pub view Stage() {
     role="group"
     aria-label="The table"
     on.click={if event.target_is_self { pointing.clear() }}
+    on.pointermove={dragging.carry(event)}
+    on.pointerup={dragging.release(event)}
+    on.pointercancel={dragging.cancel()}
   >
     if display.shows_bars {
       <Bars chart={display.chart}/>
@@ -59,20 +63,28 @@ view Placed(platter: Platter, children: view(), ...g) {
 }
 
 view GuestView(token: Token) {
+  live is_carried = dragging.carried_id == token.guest.id
+  live at = if @is_carried { dragging.position else token.at } else { token.at }
+
   <g
     class="guest"
     class.dim={
       pointing.spotlight is some(light) and not light.shines_on(token.guest, potluck.served)
     }
+    class.carried={@is_carried}
     class.picked={pointing.picked?.id == token.guest.id}
     role="img"
     aria-label="{token.guest.name}: {wording.combo_name(token.combo, potluck.dishes)}"
-    style.translate="{token.at.x}px {token.at.y}px"
+    style.translate="{@at.x}px {@at.y}px"
     style.scale="{token.radius / face_radius}"
-    style.transition-delay="{token.guest.id % 12 * 18}ms, {token.guest.id % 12 * 18}ms, 0s"
+    style.--lag="{token.guest.id % 12 * 18}ms"
     on.pointerenter={pointing.point_at(:exactly(token.combo))}
     on.pointerleave={pointing.leave(event)}
-    on.click={pointing.toggle_pick(token.guest.id)}
+    on.pointerdown={dragging.grab(token.guest.id, event)}
+    // Having this handler keeps the pointer captured. The stage is what follows the moves.
+    on.pointermove={}
+    // Browsers ignore touch-action inside an SVG, so this is what stops a drag from scrolling.
+    on.touchstart.prevent={}
   >
     <Face name={token.guest.name} combo={token.combo}/>
     <circle class="halo" r={face_radius + 3.0}/>

@@ -1,0 +1,62 @@
+// Carrying a guest to another place in the picture, which changes what they like.
+import ../layout/vector { Vector }
+import ../rules/combo { Combo }
+import ./display
+import ./pointing
+import ./potluck
+
+// A press that moves less than this many pixels is a click.
+const wobble = 6.0
+
+// `pressed_at` is in the window's pixels. `carried_to` is in the picture's units, once it has
+// moved.
+data Grip { guest_id: Int, pointer_id: Int, pressed_at: Vector, carried_to: Vector? = none }
+
+var grip: Grip? = none
+
+pub live carried_id = if @grip?.carried_to is none { none } else { @grip?.guest_id }
+pub live position = @grip?.carried_to
+
+// The combination that the guest would have if they were dropped now.
+pub live target: Combo? = if @position is some(point) { display.combo_at(point) } else { none }
+
+// The picture can change under a held guest, by a key or from another tab.
+task let_go_on_change {
+  restart on potluck.party, display.shows_bars
+
+  cancel()
+}
+
+fn in_window(pointer: PointerEvent) -> Vector {
+  Vector { x: pointer.client_x, y: pointer.client_y }
+}
+
+pub fn grab(guest_id: Int, pointer: PointerEvent) {
+  if pointer.button != 0 { return }
+  @grip = Grip { guest_id, pointer_id: pointer.id, pressed_at: in_window(pointer) }
+}
+
+// The event has to be the stage's own, so that it's measured from the picture's corner.
+pub fn carry(pointer: PointerEvent) {
+  held = copy (@grip else return)
+  if pointer.id != held.pointer_id { return }
+  if held.carried_to is none and held.pressed_at.distance_to(in_window(pointer)) < wobble { return }
+
+  point = Vector { x: pointer.x, y: pointer.y } * (display.frame.width / pointer.width)
+  @grip = Grip { ..held, carried_to: point }
+}
+
+pub fn release(pointer: PointerEvent) {
+  held = copy (@grip else return)
+  if pointer.id != held.pointer_id { return }
+
+  if held.carried_to is none {
+    pointing.toggle_pick(held.guest_id)
+  } else if copy @target is some(combo) {
+    potluck.move_guest(held.guest_id, combo)
+  }
+
+  cancel()
+}
+
+pub fn cancel() { @grip = none }

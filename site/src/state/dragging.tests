@@ -1,0 +1,90 @@
+import test_tabs { BrowserTab, css }
+import ../helpers { expect_truthful, face_of, open_still_tab }
+import ../rules/combo { combo_of }
+import ../samples
+
+with test_tabs
+
+// Moves the pointer to a guest's seat, by way of the stage so that it doesn't matter who's on top.
+fn point_at_seat(tab: BrowserTab, name: Str) {
+  (seat, stage) = (tab.bounding_box(face_of(name)), tab.bounding_box(css("#stage")))
+  tab.point_at(
+    css("#stage"),
+    seat.x + seat.width / 2.0 - stage.x,
+    seat.y + seat.height / 2.0 - stage.y,
+  )
+}
+
+fn carry_to_seat(tab: BrowserTab, name: Str, neighbor: Str) {
+  point_at_seat(tab, name)
+  tab.pointer_down()
+  point_at_seat(tab, neighbor)
+}
+
+test "a guest who's dropped in a region comes to like exactly its dishes" {
+  tab = open_still_tab()
+  carry_to_seat(tab, "Max", "Zoe")
+  expect tab.is_visible("Move Max to Tacos + Curry")
+  tab.pointer_up()
+
+  var party = samples.block_party()
+  party.move_guest(26, combo_of([0, 1]))
+  expect_truthful(tab, party)
+  expect tab.count(css(".picked")) == 0
+}
+
+test "a move keeps a guest's liking for dishes that are off the table" {
+  tab = open_still_tab()
+  tab.click("Serve Pie")
+  carry_to_seat(tab, "June", "Ana")
+  tab.pointer_up()
+  tab.click("Serve Pie")
+  expect tab.name_of(face_of("June")) == "June: Tacos + Pie"
+}
+
+test "a guest can be dropped on a side plate, on the bare cloth or on a bar" {
+  tab = open_still_tab()
+  carry_to_seat(tab, "Ana", "Eli")
+  tab.pointer_up()
+  expect tab.name_of(face_of("Ana")) == "Ana: Tacos + Salad + Pie"
+
+  point_at_seat(tab, "Ben")
+  tab.pointer_down()
+  tab.point_at(css("#stage"), 12.0, 12.0)
+  tab.pointer_up()
+  expect tab.name_of(face_of("Ben")) == "Ben: None of these"
+
+  tab.click("Unfold into bars")
+  carry_to_seat(tab, "Ben", "Fern")
+  tab.pointer_up()
+  expect tab.name_of(face_of("Ben")) == "Ben: Salad"
+}
+
+test "a drag that's called off, or that ends off the table, changes nothing" {
+  tab = open_still_tab()
+  carry_to_seat(tab, "Max", "Zoe")
+  tab.press("escape")
+  tab.pointer_up()
+
+  carry_to_seat(tab, "Max", "Zoe")
+  tab.point_at(css("h1"), 5.0, 5.0)
+  expect tab.is_visible("There's no seat here.")
+  tab.pointer_up()
+
+  expect tab.is_disabled("Undo")
+  expect_truthful(tab, samples.block_party())
+}
+
+test "a finger can drag a guest, and a touch that's interrupted puts them back" {
+  tab = open_still_tab(has_touch: true)
+  tab.finger_down(face_of("Max"), 25.0, 25.0)
+  tab.finger_move(face_of("Zoe"), 25.0, 25.0)
+  expect tab.count(css(".carried")) == 1
+  tab.cancel_touch()
+  expect tab.count(css(".carried")) == 0 and tab.is_disabled("Undo")
+
+  tab.finger_down(face_of("Max"), 25.0, 25.0)
+  tab.finger_move(face_of("Fern"), 25.0, 25.0)
+  tab.finger_up()
+  expect tab.name_of(face_of("Max")) == "Max: Salad"
+}
