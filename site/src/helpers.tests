@@ -20,6 +20,7 @@ pub fn Disc.contains(self, other: Disc) -> Bool { @gap_to(other) + other.radius 
 pub fn Disc.is_clear_of(self, other: Disc) -> Bool { @gap_to(other) >= @radius + other.radius }
 
 pub fn discs(tab: BrowserTab, selector: Str) -> List<Disc> {
+  if tab.count(css(selector)) == 0 { return [] }
   tab.bounding_boxes(css(selector)).map(box => {
     Disc { x: box.x + box.width / 2.0, y: box.y + box.height / 2.0, radius: box.width / 2.0 }
   })

@@ -1,5 +1,5 @@
 // Parties to play with before entering your own.
-import ./rules/combo { Slot, combo_of }
+import ./rules/combo { Combo, Slot, combo_of }
 import ./rules/party { Party }
 
 // A party with these dishes, all served, and with each list of names liking the slots beside it.
@@ -38,4 +38,32 @@ pub fn block_party() -> Party {
       ("Max", []),
     ],
   )
+}
+
+// Tastes that nest, which circles can show exactly.
+pub fn family_dinner() -> Party {
+  party_of(
+    [("🍝", "Pasta"), ("🧀", "Cheese"), ("🥦", "Broccoli"), ("🐟", "Anchovies")],
+    [
+      ("Pip Milo Bea Otto Wren", [0]),
+      ("Dad Lena Nico Tess", [0, 1]),
+      ("Mom Nana", [0, 1, 2]),
+      ("Gramps Sal", [3]),
+    ],
+  )
+}
+
+// All 15 combinations of four dishes, which is two more than four circles can show.
+pub fn one_of_each() -> Party {
+  names = "Al Bo Cy Di Ed Flo Gil Hal Ida Jo Kai Liv Mo Ned Oz".split(' ').list()
+  party_of(
+    [("🍕", "Pizza"), ("🍜", "Ramen"), ("🧆", "Falafel"), ("🍣", "Sushi")],
+    List.filled_by(names.size, at => (names[at], Combo { bits: at + 1 }.slots())),
+  )
+}
+
+// Whether replacing this party would lose none of the host's own work.
+pub fn is_disposable(party: Party) -> Bool {
+  [Party(), block_party(), family_dinner(), one_of_each()]
+    .any(sample => sample.dishes == party.dishes and sample.guests == party.guests)
 }

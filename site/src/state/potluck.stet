@@ -1,5 +1,6 @@
 // The party, and all that follows from it. Other files change it only through the functions here.
 import storage
+import widgets/dialog
 import extra/undo
 import ../layout/propose
 import ../pantry
@@ -50,6 +51,17 @@ pub fn step_back() {
 pub fn step_forward() {
   var later = copy @party
   if @history.redo(edit later) { @store.set(later) }
+}
+
+// Returns false if the host would rather keep the party that they have.
+pub fn start_over(next: Party) -> Bool {
+  if next != @party and not samples.is_disposable(@party) {
+    detail = "This browser keeps one potluck at a time. Undo brings yours back until you leave the page."
+    if not await dialog.confirm("Replace your potluck?", detail: detail, accept: "Replace") { return false }
+  }
+
+  change(it => it = copy next)
+  true
 }
 
 pub fn serve(chosen: Combo) { change(it => it.serve(chosen)) }

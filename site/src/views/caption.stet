@@ -90,6 +90,10 @@ view Admission() {
   live aside = potluck.sittings
     .filter(sitting => sitting.side_plate is not none and not sitting.group.combo.is_empty())
     .sum(sitting => sitting.group.guests.size)
+  live tastes = potluck.sittings.count(sitting => not sitting.group.combo.is_empty())
+  live platters = potluck.platters.size
+  // Two circles cross at most twice, which limits how many regions they can make.
+  live most_regions = @platters * (@platters - 1) + 1
   live percent = (100.0 * potluck.accuracy).round().to_int_clamped(0, 100)
 
   if potluck.guests.is_empty() {
@@ -101,10 +105,16 @@ view Admission() {
   } else if display.shows_bars {
     <b>"These bars are exact."</b>
     <span>"Each row has the guests who like the dotted dishes, and none of the others."</span>
+  } else if potluck.counts[0] == potluck.guests.size {
+    <b>"Nobody likes what's on the table."</b>
+    <span>"Drag a guest onto a platter, or tick their dishes under Guests."</span>
   } else if @aside > 0 {
     <b>"These circles can't tell the whole truth."</b>
     <span>
       "They leave {@aside.with_noun("guest", "guests")} on the side. "
+      if @tastes > @most_regions {
+        "No {@platters} circles can make more than {@most_regions} regions, and there are {@tastes} tastes. "
+      }
       <AreaNote percent={@percent}/>
     </span>
   } else {

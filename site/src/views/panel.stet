@@ -9,6 +9,8 @@ pub type Tab = advice | guests | menu
 
 var tab = Tab.advice
 
+pub fn show(wanted: Tab) { @tab = wanted }
+
 pub view Panel() {
   <aside class="panel">
     <tabs.Tabs

@@ -46,6 +46,8 @@ svg.unfolded { background: var(--panel) }
   opacity: 0.6;
 }
 
+.invitation { fill: var(--muted-foreground); font: italic 22px var(--font-heading); text-anchor: middle }
+
 .sideboard > rect { fill: var(--wood) }
 .sideboard text { fill: var(--foreground); text-anchor: middle }
 .sideboard .heading { font: italic 600 16px var(--font-heading) }

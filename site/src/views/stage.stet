@@ -48,6 +48,9 @@ pub view Stage() {
       <Regions/>
       <Tags/>
     }
+    if potluck.guests.is_empty() and potluck.served.is_empty() {
+      <text class="invitation" x={display.frame.width / 2.0} y={display.frame.height / 2.0}>"An empty table, waiting for dishes."</text>
+    }
     for token in display.cast.tokens key token.guest.id { <GuestView token={token}/> }
   </svg>
 }

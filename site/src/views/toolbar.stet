@@ -1,6 +1,18 @@
 // The buttons that act on the whole party.
 import icons { Icon }
+import widgets/menus
+import ../rules/party { Party }
+import ../samples
 import ../state/potluck
+import ./panel
+
+action begin(party: Party) {
+  skip if running
+
+  if await potluck.start_over(party) {
+    panel.show(if party.dishes.is_empty() { :menu } else { :advice })
+  }
+}
 
 pub view Toolbar() {
   <div class="row">
@@ -22,5 +34,22 @@ pub view Toolbar() {
     >
       <Icon name={icons.redo_2}/>
     </button>
+    <menus.Menu>
+      view label() {
+        <Icon name={icons.utensils}/>
+        "New potluck"
+      }
+      <menus.MenuItem on.click={begin(Party())}>"Start with an empty table"</menus.MenuItem>
+      <hr/>
+      <menus.MenuItem on.click={begin(samples.block_party())}>
+        "Sample: the block party"
+      </menus.MenuItem>
+      <menus.MenuItem on.click={begin(samples.family_dinner())}>
+        "Sample: a picky family"
+      </menus.MenuItem>
+      <menus.MenuItem on.click={begin(samples.one_of_each())}>
+        "Sample: too much for circles"
+      </menus.MenuItem>
+    </menus.Menu>
   </div>
 }
