@@ -1,4 +1,3 @@
-import widgets/dialog
 import widgets/shortcuts { Command }
 import widgets/toasts
 import widgets/tooltips
@@ -49,7 +48,6 @@ view Page() {
       </section>
       <Panel/>
     </main>
-    <dialog.ConfirmDialog/>
     <toasts.ToastList/>
     <tooltips.Tooltips/>
   </div>

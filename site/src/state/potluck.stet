@@ -1,6 +1,5 @@
 // The party, and all that follows from it. Other files change it only through the functions here.
 import storage
-import widgets/dialog
 import extra/undo
 import ../layout/propose
 import ../pantry
@@ -53,16 +52,20 @@ pub fn step_forward() {
   if @history.redo(edit later) { @store.set(later) }
 }
 
-// Returns false if the host would rather keep the party that they have.
-pub fn start_over(next: Party) -> Bool {
-  if next != @party and not samples.is_disposable(@party) {
-    detail = "This browser keeps one potluck at a time. Undo brings yours back until you leave the page."
-    if not await dialog.confirm("Replace your potluck?", detail: detail, accept: "Replace") { return false }
-  }
+// A party that's waiting for the host to agree to it, because it would replace their own work.
+pub var offered: Party? = none
 
-  change(it => it = copy next)
-  true
+pub fn offer(next: Party) {
+  @offered = next
+  if next == @party or samples.is_disposable(@party) { accept_offer() }
 }
+
+pub fn accept_offer() {
+  next = replace(edit @offered, none) else return
+  change(it => it = copy next)
+}
+
+pub fn decline_offer() { @offered = none }
 
 pub fn serve(chosen: Combo) { change(it => it.serve(chosen)) }
 pub fn set_served(slot: Slot, is_on: Bool) { serve(@served.setting(slot, is_on)) }

@@ -5,11 +5,16 @@ import ./advice { Advice }
 import ./guest_list { GuestList }
 import ./menu { Menu }
 
-pub type Tab = advice | guests | menu
+type Tab = advice | guests | menu
 
 var tab = Tab.advice
 
-pub fn show(wanted: Tab) { @tab = wanted }
+// An empty table needs dishes before anything else.
+task begin_with_menu {
+  run while potluck.dishes.is_empty()
+
+  @tab = :menu
+}
 
 pub view Panel() {
   <aside class="panel">

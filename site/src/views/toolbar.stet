@@ -1,18 +1,11 @@
 // The buttons that act on the whole party.
 import icons { Icon }
+import widgets/dialog
 import widgets/menus
 import ../rules/party { Party }
 import ../samples
 import ../state/potluck
-import ./panel
-
-action begin(party: Party) {
-  skip if running
-
-  if await potluck.start_over(party) {
-    panel.show(if party.dishes.is_empty() { :menu } else { :advice })
-  }
-}
+import ../state/sharing
 
 pub view Toolbar() {
   <div class="row">
@@ -34,22 +27,42 @@ pub view Toolbar() {
     >
       <Icon name={icons.redo_2}/>
     </button>
+    <button class="ghost end" on.click={sharing.copy_link()}>
+      <Icon name={icons.link}/>"Copy link"
+    </button>
     <menus.Menu>
       view label() {
         <Icon name={icons.utensils}/>
         "New potluck"
       }
-      <menus.MenuItem on.click={begin(Party())}>"Start with an empty table"</menus.MenuItem>
+      <menus.MenuItem on.click={potluck.offer(Party())}>"Start with an empty table"</menus.MenuItem>
       <hr/>
-      <menus.MenuItem on.click={begin(samples.block_party())}>
+      <menus.MenuItem on.click={potluck.offer(samples.block_party())}>
         "Sample: the block party"
       </menus.MenuItem>
-      <menus.MenuItem on.click={begin(samples.family_dinner())}>
+      <menus.MenuItem on.click={potluck.offer(samples.family_dinner())}>
         "Sample: a picky family"
       </menus.MenuItem>
-      <menus.MenuItem on.click={begin(samples.one_of_each())}>
+      <menus.MenuItem on.click={potluck.offer(samples.one_of_each())}>
         "Sample: too much for circles"
       </menus.MenuItem>
     </menus.Menu>
   </div>
+  if potluck.offered is not none { <ReplaceQuestion/> }
+}
+
+// This isn't `dialog.confirm`, which declines a question that's asked just as a link arrives.
+view ReplaceQuestion() {
+  <dialog.AlertDialog
+    class="confirm"
+    aria-label="Replace your potluck"
+    on.close={potluck.decline_offer()}
+  >
+    <h2>"Replace your potluck?"</h2>
+    <p>"This browser keeps one at a time. Undo can bring yours back until you leave the page."</p>
+    <div class="confirm-buttons">
+      <button on.click={potluck.decline_offer()}>"Cancel"</button>
+      <button class="primary" on.click={potluck.accept_offer()}>"Replace"</button>
+    </div>
+  </dialog.AlertDialog>
 }

@@ -1,0 +1,21 @@
+import ./samples
+
+fn read_altered(from: Str, to: Str) -> Party? {
+  altered = json.encode(samples.block_party()).replace(from, to)
+  read("{prefix}{codec.base64(altered)}")
+}
+
+test "each sample comes back from its link" {
+  for party in [Party(), samples.block_party(), samples.family_dinner(), samples.one_of_each()] {
+    expect read(write(party)) == party
+  }
+}
+
+test "a link that's cut short, or that breaks the party's rules, is refused" {
+  expect read(write(samples.block_party()).first_bytes(406)) is none
+  expect read_altered("Theo", "Zoë 李") is not none
+  expect read_altered("Theo", "ana") is none
+  expect read_altered("Tacos", "x".repeat(31)) is none
+  expect read_altered("🌮", "not a picture") is none
+  expect read_altered(`"id":26`, `"id":9223372036854775807`) is none
+}

@@ -1,0 +1,33 @@
+// Sends a party to someone else as a link, and opens one that has been sent.
+import browser
+import router
+import widgets/toasts
+import ../link
+import ./potluck
+
+fn page_address() -> Text { "{window.origin}{router.url.cut('#').0}" }
+
+pub action copy_link() {
+  skip if running
+
+  if await Clipboard.write("{page_address()}#{link.write(potluck.party)}") {
+    toasts.show("Link copied. It holds every guest's name and tastes.", kind: :success)
+  } else {
+    toasts.show("This browser wouldn't copy the link.", kind: :error)
+  }
+}
+
+task open_link {
+  restart on router.fragment()
+
+  fragment = router.fragment()
+  if not fragment.starts_with(link.prefix) { return }
+  if link.read(fragment) is some(party) {
+    potluck.offer(party)
+  } else {
+    toasts.show("That link is damaged. It may have been cut short.", kind: :error)
+  }
+
+  // Otherwise a reload would offer the same party again, in place of any changes to it.
+  router.replace("#")
+}
