@@ -25,10 +25,11 @@ html, body { background: var(--paper) }
 
 h2, h3 { font-family: var(--font-heading) }
 
-.page { max-width: 1400px; margin-inline: auto; padding: 14px 20px 28px }
+/* The picture keeps its shape, so the window's height decides how wide the page can be. */
+.page { max-width: clamp(1120px, 150dvh + 130px, 1640px); margin-inline: auto; padding: 14px 20px }
 
 .masthead { display: flex; flex-wrap: wrap; align-items: center; gap: 8px 16px; margin-bottom: 14px }
-.masthead hgroup { flex: 1; display: flex; flex-wrap: wrap; align-items: baseline; gap: 0 14px }
+.masthead hgroup { flex: 1 1 320px; display: flex; flex-wrap: wrap; align-items: baseline; gap: 0 14px }
 .masthead h1 { margin: 0; font-size: 1.9rem; letter-spacing: -0.01em; white-space: nowrap }
 .masthead p { margin: 0; color: var(--muted-foreground) }
 
@@ -47,6 +48,7 @@ main { display: grid; grid-template-columns: minmax(0, 1fr) 380px; gap: 20px; al
 }
 
 .panel {
+  --background: var(--panel);
   padding: 6px 18px 14px;
   border-radius: 16px;
   background: var(--panel);
@@ -61,7 +63,9 @@ main { display: grid; grid-template-columns: minmax(0, 1fr) 380px; gap: 20px; al
 
 @media (max-width: 639px) {
   .page { padding-inline: 10px }
-  .masthead h1 { font-size: 1.5rem }
+  .masthead h1 { font-size: 1.6rem }
+  .masthead .row { flex: 1 }
+  .panel { padding-inline: 12px }
 }
 
 @media (prefers-reduced-motion: reduce) {

@@ -36,7 +36,7 @@ view Page() {
     <header class="masthead">
       <hgroup>
         <h1>"Plates That Overlap"</h1>
-        <p>"A potluck, seated by taste. Switch a dish off, or drag a guest somewhere new."</p>
+        <p>"A potluck, seated by taste. Try switching a dish off, or dragging a guest."</p>
       </hgroup>
       <Toolbar/>
     </header>

@@ -1,4 +1,5 @@
 // Measures the picture as Chromium has drawn it, without any of the code that laid it out.
+import json
 import test_tabs { BoundingBox, BrowserTab, css, open_blank_tab }
 import ./picture/wording { nickname }
 import ./rules/party { Party }
@@ -11,6 +12,11 @@ pub fn open_still_tab(address: Str = "/", has_touch: Bool = false) -> BrowserTab
   tab.resize(1280, 800)
   tab.visit(address)
   tab
+}
+
+pub fn load(tab: BrowserTab, party: Party) {
+  tab.store(:local, "party", json.encode(party))
+  tab.reload()
 }
 
 pub data Disc { x: F64, y: F64, radius: F64 }

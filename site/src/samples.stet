@@ -64,6 +64,7 @@ pub fn one_of_each() -> Party {
 
 // Whether replacing this party would lose none of the host's own work.
 pub fn is_disposable(party: Party) -> Bool {
-  [Party(), block_party(), family_dinner(), one_of_each()]
-    .any(sample => sample.dishes == party.dishes and sample.guests == party.guests)
+  [Party(), block_party(), family_dinner(), one_of_each()].any(
+    sample => sample.dishes == party.dishes and sample.guests == party.guests
+  )
 }

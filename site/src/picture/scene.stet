@@ -8,7 +8,7 @@ import ../rules/party { Guest }
 pub data Frame { width: F64, height: F64 }
 
 pub const wide_frame = Frame { width: 860.0, height: 570.0 }
-pub const narrow_frame = Frame { width: 400.0, height: 420.0 }
+pub const narrow_frame = Frame { width: 400.0, height: 400.0 }
 
 pub data Box { x: F64, y: F64, width: F64, height: F64 }
 

@@ -48,7 +48,7 @@ pub fn set_out(sittings: [Sitting], dishes: [Dish], space: Box, scale: F64) -> S
   inner_width = space.width - 2.0 * padding
   plates = sittings.filter_map(sitting => plate_for(sitting, dishes, scale, inner_width))
   rows = in_rows(plates, inner_width)
-  needed = heading_height + math.sum(rows.map(row => row_height(row)))
+  needed = heading_height + math.sum(rows.map(row => row_height(row))) + padding
   gap = max(0.0, space.height - needed) / F64(rows.size + 1)
 
   var placed = List<SidePlate>(), y = space.y + heading_height + gap

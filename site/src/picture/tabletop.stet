@@ -8,7 +8,7 @@ import ../rules/seating { Sitting }
 import ./scene { Box, Cast, Frame }
 import ./sideboard { Sideboard }
 
-const largest_token = 30.0
+const largest_token = 36.0
 const column_width = 176.0
 
 // The room that's kept round the platters for their labels.

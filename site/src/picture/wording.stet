@@ -34,21 +34,30 @@ pub fn nickname(name: Str) -> Text {
   "{unicode.first_graphemes(first, 4)} {unicode.first_graphemes(rest.trim(), 1)}"
 }
 
-// A combination's name, broken between its dishes into lines of about `width` letters.
+// A combination's name in lines of about `width` letters. A dish's name is only broken if it's too
+// long for a line of its own.
 pub fn combo_lines(combo: Combo, dishes: [Dish], width: Int) -> List<Text> {
   if combo.is_empty() { return [combo_name(combo, dishes)] }
 
   var lines = List<Text>()
-  for dish in dishes_in(combo, dishes) {
-    word = if lines.is_empty() { copy dish.name } else { "+ {dish.name}" }
-    if lines.last() is some(line) and unicode.display_width("{line} {word}") <= width {
-      lines[lines.size - 1].add(" {word}")
+  for at, dish in dishes_in(combo, dishes) {
+    phrase = if at == 0 { copy dish.name } else { "+ {dish.name}" }
+    if unicode.display_width(phrase) <= width {
+      wrap(edit lines, phrase, width)
     } else {
-      lines.push(word)
+      for word in phrase.split(' ') { wrap(edit lines, shortened(word, width + 4), width) }
     }
   }
 
   lines
+}
+
+fn wrap(edit lines: List<Text>, words: Str, width: Int) {
+  if lines.last() is some(line) and unicode.display_width("{line} {words}") <= width {
+    lines[lines.size - 1].add(" {words}")
+  } else {
+    lines.push(words)
+  }
 }
 
 expect ["Priya", "Ana Silva", "Bartholomew"].map(name => nickname(name))

@@ -40,7 +40,9 @@ pub fn Combo.among(self, other: Combo) -> Combo {
 
 // The same dishes, except that within `scope` they're those of `other`.
 pub fn Combo.replacing(self, scope: Combo, other: Combo) -> Combo {
-  claim every slot: Slot { result.has(slot) == if scope.has(slot) { other.has(slot) } else { @has(slot) } }
+  claim every slot: Slot {
+    result.has(slot) == if scope.has(slot) { other.has(slot) } else { @has(slot) }
+  }
 
   Combo { bits: (@bits & ~scope.bits) | (other.bits & scope.bits) }
 }

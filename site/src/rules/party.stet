@@ -138,7 +138,11 @@ pub fn Party.move_guest(edit self, id: Int, place: Combo) {
     every slot: Slot {
       // The dishes that are off the table aren't in the picture, so a move says nothing about them.
       @guests[at].likes.has(slot)
-        == if guest.id == id and @served.has(slot) { place.has(slot) } else { guest.likes.has(slot) }
+        == if guest.id == id and @served.has(slot) {
+          place.has(slot)
+        } else {
+          guest.likes.has(slot)
+        }
     }
   }
 

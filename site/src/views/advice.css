@@ -27,7 +27,7 @@ h3 small { color: var(--muted-foreground); font: 400 0.78rem var(--font-sans) }
 
 .rival {
   display: grid;
-  grid-template-columns: minmax(0, 1fr) 45% 3ch;
+  grid-template-columns: minmax(0, 1fr) 36% 3ch;
   align-items: center;
   gap: 8px;
   width: 100%;
@@ -38,7 +38,8 @@ h3 small { color: var(--muted-foreground); font: 400 0.78rem var(--font-sans) }
 }
 .rival:hover, .rival[aria-pressed="true"] { background: var(--accent) }
 .rival b { text-align: end; font-variant-numeric: tabular-nums }
-.pair-name { overflow: hidden; text-overflow: ellipsis; white-space: nowrap }
+.pair-name { white-space: nowrap }
+.pair-name span { display: inline-block; max-width: 45%; overflow: hidden; text-overflow: ellipsis; vertical-align: bottom }
 
 .meter { display: flex; height: 12px; overflow: hidden; border-radius: 6px; background: var(--muted) }
 .meter span { background: var(--dish); transition: width 0.5s }

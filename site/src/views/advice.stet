@@ -66,7 +66,9 @@ view Rival(pair: Pair) {
     on.pointerenter={pointing.point_at(:any_of(dishes_of(pair)))}
     on.pointerleave={pointing.leave(event)}
   >
-    <span class="pair-name">{name_of(pair)}</span>
+    <span class="pair-name">
+      <span>{pair.first.name}</span>" + "<span>{pair.second.name}</span>
+    </span>
     <span class="meter">
       <Share class="dish-{pair.first.slot}" guests={only_first(pair)}/>
       <Share class="both" guests={pair.delighted}/>

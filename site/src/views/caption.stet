@@ -81,7 +81,7 @@ view Headcount(combo: Combo) {
         "The circles have no room for this combination."
       }
     } else {
-      "Nobody likes exactly this. The space is only here because platters are round."
+      "Nobody likes exactly this, which is why the space is hatched."
     }
   </span>
 }
@@ -92,6 +92,7 @@ view Admission() {
     .sum(sitting => sitting.group.guests.size)
   live tastes = potluck.sittings.count(sitting => not sitting.group.combo.is_empty())
   live platters = potluck.platters.size
+
   // Two circles cross at most twice, which limits how many regions they can make.
   live most_regions = @platters * (@platters - 1) + 1
   live percent = (100.0 * potluck.accuracy).round().to_int_clamped(0, 100)

@@ -1,5 +1,5 @@
 .name-field { width: 100%; min-width: 0; padding-inline: 6px; text-overflow: ellipsis }
-.name-field:not(:hover, :focus) { border-color: transparent; background: transparent; box-shadow: none }
+.name-field:not(:hover, :focus) { border-color: var(--resting-border, transparent); background: transparent; box-shadow: none }
 
 .like { position: relative; display: inline-grid; flex: none; width: 30px; height: 30px; vertical-align: middle }
 .like input { position: absolute; inset: 0; z-index: 1; width: 100%; height: 100%; margin: 0; opacity: 0; cursor: pointer }

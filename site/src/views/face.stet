@@ -11,7 +11,7 @@ pub view Face(name: Str, combo: Combo) {
   <circle class="skin" r={face_radius}/>
   <ColorRing combo={combo} radius={face_radius - 1.6}/>
   <path class="eyes" d="M-4.5 -10v1.6M4.5 -10v1.6"/>
-  <text y="3.2" font-size={min(11.5, 54.0 / F64(max(1, unicode.display_width(nickname))))}>
+  <text y="3.2" font-size={min(11.5, 50.0 / F64(max(1, unicode.display_width(nickname))))}>
     {nickname}
   </text>
   <path class="mouth" d={mouth(combo.slots().size)}/>

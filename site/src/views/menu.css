@@ -1,4 +1,4 @@
-.dishes { display: grid; gap: 8px; margin: 0; padding: 0; list-style: none; outline: none }
+.dishes { --resting-border: var(--border); display: grid; gap: 8px; margin: 0; padding: 0; list-style: none; outline: none }
 .dishes:has(li) { margin-bottom: 14px }
 .dishes li { display: flex; align-items: center; gap: 8px; margin: 0 }
 

@@ -46,6 +46,7 @@ svg.unfolded { background: var(--panel) }
   opacity: 0.6;
 }
 
+.backdrop { fill: transparent }
 .invitation { fill: var(--muted-foreground); font: italic 22px var(--font-heading); text-anchor: middle }
 
 .sideboard > rect { fill: var(--wood) }
@@ -55,5 +56,5 @@ svg.unfolded { background: var(--panel) }
 .saucer { fill: var(--china); filter: drop-shadow(0 2px 2px #2a180840) }
 .bare .saucer { fill: #ece7de; stroke: #8a7d6d; stroke-width: 1.5; stroke-dasharray: 5 4 }
 .caption { font-size: 12.5px; font-weight: 600 }
-circle.count { fill: var(--ink) }
+circle.count { fill: var(--ink); stroke: var(--china) }
 .sideboard text.count { fill: white; font-size: 11px; font-weight: 700 }

@@ -22,11 +22,17 @@ pub view Stage() {
     viewBox="0 0 {display.frame.width} {display.cast.height}"
     role="group"
     aria-label="The table"
-    on.click={if event.target_is_self { pointing.clear() }}
     on.pointermove={dragging.carry(event)}
     on.pointerup={dragging.release(event)}
     on.pointercancel={dragging.cancel()}
   >
+    <rect
+      class="backdrop"
+      role="presentation"
+      width="100%"
+      height="100%"
+      on.click={pointing.clear()}
+    />
     if display.shows_bars {
       <Bars chart={display.chart}/>
     } else if display.top.sideboard is some(board) {
@@ -49,7 +55,9 @@ pub view Stage() {
       <Tags/>
     }
     if potluck.guests.is_empty() and potluck.served.is_empty() {
-      <text class="invitation" x={display.frame.width / 2.0} y={display.frame.height / 2.0}>"An empty table, waiting for dishes."</text>
+      <text class="invitation" x={display.frame.width / 2.0} y={display.frame.height / 2.0}>
+        "An empty table, waiting for dishes."
+      </text>
     }
     for token in display.cast.tokens key token.guest.id { <GuestView token={token}/> }
   </svg>
@@ -89,6 +97,7 @@ view GuestView(token: Token) {
     // Browsers ignore touch-action inside an SVG, so this is what stops a drag from scrolling.
     on.touchstart.prevent={}
   >
+    <title>{token.guest.name}</title>
     <Face name={token.guest.name} combo={token.combo}/>
     <circle class="halo" r={face_radius + 3.0}/>
   </g>

@@ -1,11 +1,11 @@
-.switches { display: flex; flex-wrap: wrap; gap: 8px }
+.switches { display: flex; gap: 6px }
 
 .dish-switch {
   display: flex;
-  flex: 1 1 auto;
+  flex: 1 1 max-content;
   align-items: center;
-  gap: 8px;
-  min-width: 0;
+  gap: 6px;
+  min-width: 128px;
   max-width: 240px;
   padding: 5px 10px 5px 6px;
   border: 1.5px dashed var(--input);
@@ -24,7 +24,17 @@
 
 .words { display: grid; flex: 1; min-width: 0; line-height: 1.15 }
 .words b { overflow: hidden; font-size: 0.9rem; text-overflow: ellipsis; white-space: nowrap }
-.words small { color: var(--muted-foreground); font-weight: normal }
+.words small { color: var(--muted-foreground); font-weight: normal; white-space: nowrap }
 
 input { flex: none; margin: 0 }
 input:checked { background-color: var(--dish); border-color: var(--dish) }
+
+/* On a phone the dishes share one row, and the whole of each tile is its switch. */
+@media (max-width: 719px) {
+  .switches { gap: 5px }
+  .dish-switch { position: relative; flex: 1; flex-direction: column; min-width: 0; gap: 0; padding: 3px 2px 5px; border-radius: 14px }
+  .dish-switch:has(:focus-visible) { outline: 2px solid var(--ring) }
+  .words { max-width: 100%; text-align: center }
+  .words b, .words small { font-size: 0.72rem }
+  input { position: absolute; inset: 0; width: 100%; height: 100%; opacity: 0 }
+}
