@@ -6,7 +6,7 @@
 import math { pi, tau }
 import random
 import ../rules/combo { Combo, Slot, combo_count, max_dishes }
-import ./regions { Platter }
+import ./regions { Arc, Platter }
 import ./vector { Vector, heading }
 
 // How many guests each combination has, by its bits.
@@ -101,18 +101,19 @@ fn yield_to(edit platter: Platter, push: Push) {
 }
 
 fn pushes(platters: [Platter], counts: Counts) -> List<Push> {
-  areas = regions.region_areas(platters)
-  platters.map(platter => push_on(platter, platters, areas, counts))
+  rims = platters.map(platter => regions.arcs_of(platter, platters))
+  areas = regions.areas_within(platters, rims)
+  List.filled_by(platters.size, at => push_on(platters[at], rims[at], areas, counts))
 }
 
-fn push_on(platter: Platter, platters: [Platter], areas: [F64], counts: Counts) -> Push {
+fn push_on(platter: Platter, rim: [Arc], areas: [F64], counts: Counts) -> Push {
   fans = F64(fans_of(platter.slot, counts))
   var push = Push { swell: platter_weight * tau * pressure(fans, platter.area()) }
-  for arc in regions.arcs_of(platter, platters) {
+  for arc in rim {
     (inside, outside) = (arc.inside.bits, arc.outside.bits)
     outer = if outside == 0 { 0.0 } else { pressure(F64(counts[outside]), areas[outside]) }
     net = pressure(F64(counts[inside]), areas[inside]) - outer
-    push += Push { slide: arc.outward(), swell: arc.to - arc.from } * net
+    push += Push { slide: arc.outward, swell: arc.to - arc.from } * net
   }
 
   // A tiny region can press very hard, and mustn't throw its platter across the table.

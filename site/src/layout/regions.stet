@@ -22,7 +22,14 @@ pub fn combo_at(platters: [Platter], point: Vector) -> Combo {
 }
 
 // A stretch of one platter's rim that no other rim crosses, with the region on each side of it.
-pub data Arc { from: F64, to: F64, inside: Combo, outside: Combo }
+pub data Arc {
+  from: F64,
+  to: F64,
+  inside: Combo,
+  outside: Combo,
+  // The outward direction, added up along the arc as if its radius were 1.
+  outward: Vector,
+}
 
 // The arcs of one platter's rim, clockwise.
 pub fn arcs_of(platter: Platter, platters: [Platter]) -> List<Arc> {
@@ -43,11 +50,20 @@ pub fn arcs_of(platter: Platter, platters: [Platter]) -> List<Arc> {
   crossings.sort_with((a, b) => a.0 < b.0)
   crossings.push((tau, platter.slot))
 
-  var arcs = List<Arc>(), from = 0.0
+  var arcs = List<Arc>(), from = 0.0, start = Vector { x: 1.0 }
   for (to, slot) in crossings {
-    arcs.push(Arc { from, to, inside: covering.setting(platter.slot, true), outside: covering })
+    end = heading(to)
+    outward = Vector { x: end.y - start.y, y: start.x - end.x }
+    arcs.push(Arc {
+      from,
+      to,
+      inside: covering.setting(platter.slot, true),
+      outside: covering,
+      outward,
+    })
+
     covering = covering.setting(slot, not covering.has(slot))
-    from = to
+    (from, start) = (to, end)
   }
 
   arcs
@@ -74,19 +90,18 @@ fn cover(platter: Platter, other: Platter) -> Cover {
   :between((offset.angle() - spread).floor_mod(tau), (offset.angle() + spread).floor_mod(tau))
 }
 
-// The arc's outward direction, added up along its length on a circle of radius 1.
-pub fn Arc.outward(self) -> Vector {
-  Vector { x: @to.sin() - @from.sin(), y: @from.cos() - @to.cos() }
+// The area of each region, by its combination's bits.
+pub fn region_areas(platters: [Platter]) -> [F64; combo_count] {
+  areas_within(platters, platters.map(platter => arcs_of(platter, platters)))
 }
 
-// The area of each region, by its combination's bits. By Green's theorem, that's the sum of what
-// its arcs sweep out as seen from the origin.
-pub fn region_areas(platters: [Platter]) -> [F64; combo_count] {
+// The same, given each platter's arcs. By Green's theorem, a region's area is the sum of what its
+// arcs sweep out as seen from the origin.
+pub fn areas_within(platters: [Platter], rims: [List<Arc>]) -> [F64; combo_count] {
   var areas = [0.0; combo_count]
-  for platter in platters {
-    for arc in arcs_of(platter, platters) {
-      outward = arc.outward()
-      leaning = platter.center.x * outward.x + platter.center.y * outward.y
+  for at, platter in platters {
+    for arc in rims[at] {
+      leaning = platter.center.x * arc.outward.x + platter.center.y * arc.outward.y
       swept = platter.radius * (platter.radius * (arc.to - arc.from) + leaning) / 2.0
       areas[arc.inside.bits] += swept
       areas[arc.outside.bits] -= swept

@@ -87,5 +87,5 @@ fn clutter(tag: Tag, cast: Cast, placed: [Tag]) -> F64 {
 fn Tag.distance_to(self, point: Vector) -> F64 {
   across = max(0.0, (point.x - @center.x).abs() - @width / 2.0)
   down = max(0.0, (point.y - @center.y).abs() - tag_height / 2.0)
-  across.hypot(down)
+  Vector { x: across, y: down }.length()
 }
