@@ -43,3 +43,15 @@ test "the largest party fits on one platter, or on five that coincide" {
   expect unseated(counts_from([0, 200]), 1) == 0
   expect unseated(counts_from(List.filled(31, 0) + [200]), 5) == 0
 }
+
+test "equal platters for three guests and one look like two each, and so are three quarters right" {
+  platters = [
+    Platter { slot: 0, center: Vector {}, radius: 2.0 },
+    Platter { slot: 1, center: Vector { x: 9.0 }, radius: 2.0 },
+  ]
+
+  counts = counts_from([5, 3, 1])
+  expect apparent_counts(platters, counts)[..4].map(count => count.round_to(6))
+    == [0.0, 2.0, 2.0, 0.0]
+  expect accuracy(platters, counts).is_near(0.75, 1e-9)
+}

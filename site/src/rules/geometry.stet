@@ -34,6 +34,57 @@ pub fn Circle.avoids(self, spot: Point) -> Bool {
   distance_squared(@center, spot) >= square(@radius + seat_radius)
 }
 
+// `holds` and `avoids` mean what they say: no point of a guest's disc is on the wrong side of the
+// rim.
+pub proof fn no_part_strays(circle: Circle, spot: Point, part: Point) {
+  require distance_squared(spot, part) <= square(seat_radius)
+  claim if circle.holds(spot) {
+    distance_squared(circle.center, part) <= square(circle.radius)
+  }
+
+  claim if circle.avoids(spot) {
+    distance_squared(circle.center, part) >= square(circle.radius)
+  }
+
+  (center, radius) = (circle.center, circle.radius)
+  if circle.holds(spot) {
+    triangle(center, spot, part, radius - seat_radius, seat_radius)
+  }
+
+  if distance_squared(center, part) < square(radius) {
+    triangle(center, part, spot, radius, seat_radius)
+  }
+}
+
+// The triangle inequality, for a trip whose two legs are at most `first` and `second` long.
+proof fn triangle(from: Point, via: Point, to: Point, first: Int, second: Int) {
+  require first >= 0 and distance_squared(from, via) <= first * first
+  require second >= 0 and distance_squared(via, to) <= second * second
+  claim distance_squared(from, to) - distance_squared(from, via)
+    <= 2 * first * second + second * second
+
+  cauchy_schwarz(via.x - from.x, via.y - from.y, to.x - via.x, to.y - via.y, first, second)
+}
+
+proof fn cauchy_schwarz(ax: Int, ay: Int, bx: Int, by: Int, a: Int, b: Int) {
+  require a >= 0 and ax * ax + ay * ay <= a * a
+  require b >= 0 and bx * bx + by * by <= b * b
+  claim ax * bx + ay * by <= a * b
+
+  // By Lagrange's identity, the squares of these two add up to the product of the squared lengths.
+  (dot, cross) = (ax * bx + ay * by, ax * by - ay * bx)
+  bound_root(dot, cross, ax * ax + ay * ay, bx * bx + by * by, a, b)
+}
+
+proof fn bound_root(root: Int, rest: Int, p: Int, q: Int, a: Int, b: Int) {
+  require root * root + rest * rest == p * q
+  require a >= 0 and b >= 0 and 0 <= p <= a * a and 0 <= q <= b * b
+  claim root <= a * b
+
+  prove p * q <= (a * a) * (b * b)
+  prove root * root <= (a * b) * (a * b)
+}
+
 // Whether guests at these two spots have room not to overlap.
 pub fn are_apart(a: Point, b: Point) -> Bool { distance_squared(a, b) >= square(2 * seat_radius) }
 

@@ -1,5 +1,6 @@
 import test_tabs { BrowserTab, css }
-import ../helpers { face_of, open_still_tab }
+import ../helpers { face_of, load, open_still_tab }
+import ../samples
 
 with test_tabs
 
@@ -30,6 +31,14 @@ test "where the areas are true, a region's size matches its count" {
   tab.hover(face_of("Priya"))
   expect caption(tab)
     == ["Just Curry: 4 guests", "Priya, Isla, Noor and Uma. Their area is the size for 4.0."]
+}
+
+test "a dish that nobody likes has a hatched platter, which says that it's empty" {
+  tab = open_still_tab()
+  load(tab, samples.party_of([("🥧", "Pie"), ("🐟", "Eel")], [("Ana Bo", [0])]))
+  tab.hover(css(".vacant"))
+  expect caption(tab)
+    == ["Just Eel: 0 guests", "Nobody likes exactly this, which is why the space is hatched."]
 }
 
 test "pointing at a pair lights up the guests that it pleases" {

@@ -13,6 +13,7 @@ test "the bars give the exact count of each combination, and follow the switches
   tab.click("Unfold into bars")
   expect tab.count(css(".bar")) == 14
   expect tab.texts(css(".bar:nth-of-type(5) .name")) == ["Isla", "Noor"]
+  expect tab.texts(css(".note")) == ["none of these", "on a side plate"]
   for dish in ["Dumplings", "Pie"] { tab.click("Serve {dish}") }
   expect bar_labels(tab) == [
     "Tacos + Curry: 7",
