@@ -45,8 +45,8 @@ plate to any group whose seats would mislead.
   parties of 1 to 200 at the widths of a laptop and a phone. They also check that no guests overlap,
   and that side plates keep their guests off the platters.
 - That the search is any good. The proofs would allow it to put everyone on side plates. In the tests,
-  two platters' areas can be fitted to within a fifth of a guest, and three dishes never need a side
-  plate. With four or five, it may set a group aside that some cleverer layout could have seated.
+  two platters' areas are first fitted to within a fifth of a guest, and three dishes never need a
+  side plate. With four or five, it may set a group aside that a cleverer layout could have seated.
 - The areas, and how right they're said to be. That's the share of the area that lies in the right
   region, if all of it stands for the guests who like something.
 - Editing, dragging, saving, Undo and links.

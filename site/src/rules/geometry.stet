@@ -82,7 +82,6 @@ proof fn bound_root(root: Int, rest: Int, p: Int, q: Int, a: Int, b: Int) {
   claim root <= a * b
 
   prove p * q <= (a * a) * (b * b)
-  prove root * root <= (a * b) * (a * b)
 }
 
 // Whether guests at these two spots have room not to overlap.

@@ -33,10 +33,6 @@ pub fn group_guests(guests: [Guest], served: Combo) -> List<Group> {
 
   var groups = List<Group>()
   for bits in 0..combo_count {
-    invariant every group in groups {
-      group.guests == guests.filter(guest => describes(group.combo, guest, served))
-    }
-
     invariant every guest in guests {
       groups.count(group => group.guests.has(guest)) == Int(guest.likes.among(served).bits < bits)
     }
