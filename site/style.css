@@ -44,7 +44,7 @@ main { display: grid; grid-template-columns: minmax(0, 1fr) 380px; gap: 20px; al
     repeating-linear-gradient(0deg, var(--check) 0 22px, transparent 22px 44px),
     repeating-linear-gradient(90deg, var(--check) 0 22px, transparent 22px 44px),
     var(--cloth);
-  box-shadow: 0 0 0 1px var(--border), 0 6px 18px -8px #3a251055;
+  box-shadow: 0 0 0 1px var(--border), 0 1px 4px #3a251030;
 }
 
 .panel {

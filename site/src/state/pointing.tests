@@ -27,7 +27,8 @@ test "where the areas are true, a region's size matches its count" {
   tab = open_still_tab()
   tab.click("Serve just Tacos + Curry, which pleases 16")
   tab.hover(css("h1"))
-  expect caption(tab)[1] == "The areas are about 100% right."
+  expect caption(tab)[1]
+    == "10 guests like nothing that's on the table. The areas are about 100% right."
   tab.hover(face_of("Priya"))
   expect caption(tab)
     == ["Just Curry: 4 guests", "Priya, Isla, Noor and Uma. Their area is the size for 4.0."]

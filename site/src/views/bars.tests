@@ -59,9 +59,9 @@ test "where the areas are true, the line under each bar is as long as the bar" {
 
 test "the caption admits to side plates only when circles are the reason" {
   tab = open_tab("/")
-  expect tab.has_text(css(".caption [role=status]"), "They leave 1 guest on the side.")
+  expect tab.has_text(css(".caption [role=status]"), "They have no room for 1 guest.")
   for dish in ["Salad", "Dumplings", "Pie"] { tab.click("Serve {dish}") }
-  expect tab.is_visible("Everyone is inside exactly what they like.")
+  expect tab.is_visible("These circles have a place for every taste.")
   for dish in ["Tacos", "Curry"] { tab.click("Serve {dish}") }
   expect tab.is_visible("The table is bare.")
 }

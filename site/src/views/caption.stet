@@ -90,6 +90,7 @@ view Admission() {
   live aside = potluck.sittings
     .filter(sitting => sitting.side_plate is not none and not sitting.group.combo.is_empty())
     .sum(sitting => sitting.group.guests.size)
+  live hungry = potluck.counts[0]
   live tastes = potluck.sittings.count(sitting => not sitting.group.combo.is_empty())
   live platters = potluck.platters.size
 
@@ -106,21 +107,26 @@ view Admission() {
   } else if display.shows_bars {
     <b>"These bars are exact."</b>
     <span>"Each row has the guests who like the dotted dishes, and none of the others."</span>
-  } else if potluck.counts[0] == potluck.guests.size {
+  } else if @hungry == potluck.guests.size {
     <b>"Nobody likes what's on the table."</b>
     <span>"Drag a guest onto a platter, or tick their dishes under Guests."</span>
   } else if @aside > 0 {
     <b>"These circles can't tell the whole truth."</b>
     <span>
-      "They leave {@aside.with_noun("guest", "guests")} on the side. "
+      "They have no room for {@aside.with_noun("guest", "guests")}. "
       if @tastes > @most_regions {
         "No {@platters} circles can make more than {@most_regions} regions, and there are {@tastes} tastes. "
       }
       <AreaNote percent={@percent}/>
     </span>
   } else {
-    <b>"Everyone is inside exactly what they like."</b>
-    <span><AreaNote percent={@percent}/></span>
+    <b>"These circles have a place for every taste."</b>
+    <span>
+      if @hungry > 0 {
+        "{@hungry.with_noun("guest likes", "guests like")} nothing that's on the table. "
+      }
+      <AreaNote percent={@percent}/>
+    </span>
   }
 }
 

@@ -8,7 +8,7 @@ import ../state/potluck
 import ./controls { NameField, complain, explain }
 
 pub view Menu() {
-  <ul class="dishes" tabindex="-1">
+  <ul id="dishes" class="dishes" tabindex="-1">
     for dish in potluck.dishes { <DishRow dish={dish}/> }
   </ul>
   if potluck.dishes.size < max_dishes {
@@ -62,13 +62,15 @@ view NewDish() {
   var problem: Text? = none
 
   fn submit() {
-    Window.focus("new-dish")
     potluck.add_dish(@name) catch refusal {
       @problem = explain(refusal)
       return
     }
 
     (@name, @problem) = ("", none)
+
+    // The last dish takes this form away with it.
+    Window.focus(if potluck.dishes.size < max_dishes { "new-dish" } else { "dishes" })
   }
 
   <form on.submit={submit()}>

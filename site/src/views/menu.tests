@@ -21,6 +21,7 @@ test "a full menu takes a new dish once one is removed, and the new one has no f
   tab.click("Add dish")
   expect tab.texts(css(".dish-switch.dish-1 small")) == ["0 fans"]
   expect tab.texts(css(".tag.dish-1")) == ["🍰 Lemon cake"]
+  expect tab.is_focused(css("#dishes"))
 }
 
 test "a new name and picture show on the table" {

@@ -1,4 +1,4 @@
-.switches { display: flex; gap: 6px }
+.switches { container-type: inline-size; display: flex; gap: 6px }
 
 .dish-switch {
   display: flex;
@@ -29,12 +29,16 @@
 input { flex: none; margin: 0 }
 input:checked { background-color: var(--dish); border-color: var(--dish) }
 
-/* On a phone the dishes share one row, and the whole of each tile is its switch. */
-@media (max-width: 719px) {
-  .switches { gap: 5px }
-  .dish-switch { position: relative; flex: 1; flex-direction: column; min-width: 0; gap: 0; padding: 3px 2px 5px; border-radius: 14px }
+/* Where there's no room for the toggles, the whole of each tile is its switch. */
+@container (max-width: 780px) {
+  .dish-switch { position: relative; min-width: 0 }
   .dish-switch:has(:focus-visible) { outline: 2px solid var(--ring) }
+  input { position: absolute; inset: 0; width: 100%; height: 100%; opacity: 0; cursor: pointer }
+}
+
+@media (max-width: 639px) {
+  .switches { gap: 5px }
+  .dish-switch { flex: 1; flex-direction: column; gap: 0; padding: 3px 2px 5px; border-radius: 14px }
   .words { max-width: 100%; text-align: center }
   .words b, .words small { font-size: 0.72rem }
-  input { position: absolute; inset: 0; width: 100%; height: 100%; opacity: 0 }
 }

@@ -60,6 +60,6 @@ test "the other samples are seated truthfully, and the impossible one says why" 
   tab.hover(css("h1"))
   expect tab.has_text(
     css(".caption [role=status]"),
-    "They leave 2 guests on the side. No 4 circles can make more than 13 regions, and there are 15 tastes.",
+    "They have no room for 2 guests. No 4 circles can make more than 13 regions, and there are 15 tastes.",
   )
 }
