@@ -39,6 +39,16 @@ fn is_on_menu(combo: Combo, dishes: [Dish]) -> Bool {
   every slot in 0..max_dishes { not combo.has(slot) or dishes.any(dish => dish.slot == slot) }
 }
 
+spec fn is_listed(slot: Slot, dishes: [Dish]) -> Bool {
+  any dish in dishes { dish.slot == slot }
+}
+
+// The same guests in the same order, whatever they now like.
+spec fn are_same_people(now: [Guest], was: [Guest]) -> Bool {
+  now.size == was.size
+    and every at, guest in was { now[at].id == guest.id and now[at].name == guest.name }
+}
+
 pub fn Party.new() -> Party { Party {} }
 
 pub fn Party.menu(self) -> Combo {
@@ -107,6 +117,14 @@ pub fn Party.serve(edit self, dishes: Combo) {
 
 pub fn Party.add_guest(edit self, name: Str, likes: Combo) {
   claim if fails { identical(self, old self) } else { @guests[..@guests.size - 1] == old @guests }
+  claim @dishes == old @dishes and @served == old @served
+
+  // The newcomer likes each dish on the menu that was ticked, even one that's switched off.
+  claim if succeeds {
+    @guests.size == old @guests.size + 1 and every slot: Slot {
+      @guests[@guests.size - 1].likes.has(slot) == (likes.has(slot) and is_listed(slot, @dishes))
+    }
+  }
 
   if @guests.size >= max_guests { fail Refusal.party_full }
   @guests.push(Guest {
@@ -123,9 +141,23 @@ pub fn Party.rename_guest(edit self, id: Int, name: Str) {
 }
 
 pub fn Party.set_like(edit self, id: Int, slot: Slot, is_liked: Bool) {
+  claim @dishes == old @dishes and @served == old @served
+  claim are_same_people(@guests, old @guests)
+
   // Nobody else's tastes change.
-  claim @guests.size == old @guests.size
   claim every at, guest in old @guests { guest.id == id or @guests[at] == guest }
+
+  // The tick is recorded, and the guest's other tastes stay, even for dishes that are switched off.
+  claim every at, guest in old @guests {
+    every other: Slot {
+      @guests[at].likes.has(other)
+        == if guest.id == id and other == slot and is_listed(slot, @dishes) {
+          is_liked
+        } else {
+          guest.likes.has(other)
+        }
+    }
+  }
 
   at = @guests.find_where(guest => guest.id == id) else return
   @guests[at].likes = @guests[at].likes.setting(slot, is_liked).among(@menu())
@@ -133,7 +165,8 @@ pub fn Party.set_like(edit self, id: Int, slot: Slot, is_liked: Bool) {
 
 // Has a guest like exactly `place` among the served dishes.
 pub fn Party.move_guest(edit self, id: Int, place: Combo) {
-  claim @guests.size == old @guests.size
+  claim @dishes == old @dishes and @served == old @served
+  claim are_same_people(@guests, old @guests)
   claim every at, guest in old @guests {
     every slot: Slot {
       // The dishes that are off the table aren't in the picture, so a move says nothing about them.

@@ -53,3 +53,11 @@ test "a saved party reads back, unless it likes a dish that isn't on the menu" {
   expect json.try_decode<Party>(saved) == small_party()
   expect json.try_decode<Party>(saved.replace(`"bits":2`, `"bits":4`)) is none
 }
+
+test "a tick leaves a guest's liking for a dish that's switched off, and a newcomer's too" {
+  var party = small_party()
+  party.serve(combo_of([0]))
+  party.set_like(2, 0, true)
+  party.add_guest("Cy", combo_of([1, 4]))
+  expect party.guests.map(guest => guest.likes.slots()) == [[0, 1], [0, 1], [1]]
+}
