@@ -32,6 +32,12 @@ pub type Party {
   // Only dishes on the menu are served or liked, so a new dish never inherits an old one's fans.
   claim is_on_menu(@served, @dishes)
   claim every guest in @guests { is_on_menu(guest.likes, @dishes) }
+  // Nothing that the host has recorded is lost as a side effect, even by a method that's added
+  // later.
+  claim every method except [remove_guest] { keeps_guests(old self, self) }
+  claim every method except [remove_dish] { keeps_dishes(old self, self) }
+  claim every method except [set_like, move_guest] { keeps_tastes(old self, self) }
+  claim every method except [serve] { keeps_switches(old self, self) }
 
 pub Party is Json
 
@@ -49,6 +55,33 @@ spec fn are_same_people(now: [Guest], was: [Guest]) -> Bool {
     and every at, guest in was { now[at].id == guest.id and now[at].name == guest.name }
 }
 
+spec fn keeps_guests(was: Party, now: Party) -> Bool {
+  now.guests.size >= was.guests.size
+    and every at, guest in was.guests { now.guests[at].id == guest.id }
+}
+
+spec fn keeps_dishes(was: Party, now: Party) -> Bool {
+  now.dishes.size >= was.dishes.size
+    and every at, dish in was.dishes { now.dishes[at].slot == dish.slot }
+}
+
+// Whoever is still coming thinks the same of each dish that's still on the menu.
+spec fn keeps_tastes(was: Party, now: Party) -> Bool {
+  every earlier in was.guests {
+    every later in now.guests {
+      earlier.id != later.id
+        or every dish in now.dishes { later.likes.has(dish.slot) == earlier.likes.has(dish.slot) }
+    }
+  }
+}
+
+// Each dish that stays on the menu stays on or off.
+spec fn keeps_switches(was: Party, now: Party) -> Bool {
+  every dish in was.dishes {
+    not is_listed(dish.slot, now.dishes) or now.served.has(dish.slot) == was.served.has(dish.slot)
+  }
+}
+
 pub fn Party.new() -> Party { Party {} }
 
 pub fn Party.menu(self) -> Combo {
@@ -62,8 +95,21 @@ pub fn Party.menu(self) -> Combo {
 pub fn Party.dish(self, slot: Slot) -> Dish? { @dishes.first_where(dish => dish.slot == slot) }
 pub fn Party.guest(self, id: Int) -> Guest? { @guests.first_where(guest => guest.id == id) }
 
+// Not blank, not too long, and not one of `others` in another spelling.
+spec fn is_fair_name(typed: Str, others: [Text]) -> Bool {
+  name = unicode.trim(typed)
+  key = unicode.name_key(name)
+  name != ""
+    and key != ""
+    and unicode.grapheme_count(name) <= 30
+    and every other in others { unicode.name_key(other) != key }
+}
+
 // Tidies a name that was typed, and refuses one that could be mistaken for any of `others`.
 fn checked_name(typed: Str, others: [Text]) -> Name {
+  claim succeeds == is_fair_name(typed, others)
+  claim if succeeds { result == unicode.trim(typed) }
+
   name = unicode.trim(typed)
   key = unicode.name_key(name)
   if name.is_empty() or key.is_empty() { fail Refusal.blank }
@@ -77,11 +123,26 @@ fn checked_name(typed: Str, others: [Text]) -> Name {
 
 // The new dish goes straight onto the table.
 pub fn Party.add_dish(edit self, name: Str, emoji: Str) {
+  claim succeeds
+    == (old @dishes.size < 5 and is_fair_name(name, old @dishes.map(dish => dish.name)))
   claim @guests == old @guests
+  claim if fails {
+    identical(self, old self)
+  } else {
+    added = @dishes[@dishes.size - 1]
+    @dishes == old @dishes + [added]
+      and added.name == unicode.trim(name)
+      and added.emoji == emoji
+      and @served == (old @served).setting(added.slot, true)
+  }
 
   menu = @menu()
   for slot in 0..max_dishes {
     if menu.has(slot) { continue }
+
+    // Five dishes in different slots would leave none free.
+    prove @dishes.size < 5 or any at in 0..5 { @dishes[at].slot == slot }
+
     @dishes.push(Dish { slot, name: checked_name(name, @dishes.map(dish => dish.name)), emoji })
     @served = @served.setting(slot, true)
     return
@@ -91,17 +152,47 @@ pub fn Party.add_dish(edit self, name: Str, emoji: Str) {
 }
 
 pub fn Party.rename_dish(edit self, slot: Slot, name: Str) {
+  spec other_names = old @dishes.filter(dish => dish.slot != slot).map(dish => dish.name)
+  claim fails == (is_listed(slot, old @dishes) and not is_fair_name(name, other_names))
+  claim @guests == old @guests and @served == old @served and @dishes.size == old @dishes.size
+  claim every at, dish in old @dishes {
+    if succeeds and dish.slot == slot {
+      @dishes[at].name == unicode.trim(name)
+        and @dishes[at] == Dish { ..dish, name: @dishes[at].name }
+    } else {
+      @dishes[at] == dish
+    }
+  }
+
   at = @dishes.find_where(dish => dish.slot == slot) else return
   others = @dishes.filter(dish => dish.slot != slot).map(dish => dish.name)
   @dishes[at].name = checked_name(name, others)
 }
 
 pub fn Party.set_emoji(edit self, slot: Slot, emoji: Str) {
+  claim @guests == old @guests and @served == old @served
+  claim @dishes
+    == (old @dishes).map(dish => if dish.slot == slot { Dish { ..dish, emoji } } else { dish })
+
   at = @dishes.find_where(dish => dish.slot == slot) else return
   @dishes[at].emoji = emoji
 }
 
 pub fn Party.remove_dish(edit self, slot: Slot) {
+  claim @dishes == (old @dishes).filter(dish => dish.slot != slot)
+
+  // The other dishes keep their switches and their fans.
+  claim every other: Slot {
+    @served.has(other) == (other != slot and old @served.has(other))
+  }
+
+  claim are_same_people(@guests, old @guests)
+  claim every at, guest in old @guests {
+    every other: Slot {
+      @guests[at].likes.has(other) == (other != slot and guest.likes.has(other))
+    }
+  }
+
   at = @dishes.find_where(dish => dish.slot == slot) else return
   @guests = @guests.map(guest => Guest { ..guest, likes: guest.likes.setting(slot, false) })
   @served = @served.setting(slot, false)
@@ -111,11 +202,17 @@ pub fn Party.remove_dish(edit self, slot: Slot) {
 pub fn Party.serve(edit self, dishes: Combo) {
   // Switching dishes on and off never changes what anyone likes.
   claim @guests == old @guests and @dishes == old @dishes
+  claim every slot: Slot {
+    @served.has(slot) == (dishes.has(slot) and is_listed(slot, @dishes))
+  }
 
   @served = dishes.among(@menu())
 }
 
 pub fn Party.add_guest(edit self, name: Str, likes: Combo) {
+  claim succeeds
+    == (old @guests.size < 200 and is_fair_name(name, old @guests.map(guest => guest.name)))
+  claim if succeeds { @guests[@guests.size - 1].name == unicode.trim(name) }
   claim if fails { identical(self, old self) } else { @guests[..@guests.size - 1] == old @guests }
   claim @dishes == old @dishes and @served == old @served
 
@@ -135,6 +232,19 @@ pub fn Party.add_guest(edit self, name: Str, likes: Combo) {
 }
 
 pub fn Party.rename_guest(edit self, id: Int, name: Str) {
+  spec other_names = old @guests.filter(guest => guest.id != id).map(guest => guest.name)
+  claim fails
+    == ((old @guests).any(guest => guest.id == id) and not is_fair_name(name, other_names))
+  claim @dishes == old @dishes and @served == old @served and @guests.size == old @guests.size
+  claim every at, guest in old @guests {
+    if succeeds and guest.id == id {
+      @guests[at].name == unicode.trim(name)
+        and @guests[at] == Guest { ..guest, name: @guests[at].name }
+    } else {
+      @guests[at] == guest
+    }
+  }
+
   at = @guests.find_where(guest => guest.id == id) else return
   others = @guests.filter(guest => guest.id != id).map(guest => guest.name)
   @guests[at].name = checked_name(name, others)
@@ -184,6 +294,9 @@ pub fn Party.move_guest(edit self, id: Int, place: Combo) {
 }
 
 pub fn Party.remove_guest(edit self, id: Int) {
+  claim @dishes == old @dishes and @served == old @served
+  claim @guests == (old @guests).filter(guest => guest.id != id)
+
   at = @guests.find_where(guest => guest.id == id) else return
   _ = @guests.remove(at)
 }

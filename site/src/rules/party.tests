@@ -61,3 +61,14 @@ test "a tick leaves a guest's liking for a dish that's switched off, and a newco
   party.add_guest("Cy", combo_of([1, 4]))
   expect party.guests.map(guest => guest.likes.slots()) == [[0, 1], [0, 1], [1]]
 }
+
+test "removing a dish or a guest leaves the other switches and tastes as they were" {
+  var party = small_party()
+  for name in ["Rice", "Tea"] { party.add_dish(name, "🍽️") }
+  party.serve(combo_of([0, 2]))
+  party.remove_dish(0)
+  party.remove_guest(2)
+  expect party.dishes.map(dish => dish.name) == ["Soup", "Rice", "Tea"]
+  expect party.served.slots() == [2]
+  expect party.guests == [Guest { id: 1, name: "Ana", likes: combo_of([1]) }]
+}
