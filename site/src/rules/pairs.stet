@@ -4,6 +4,8 @@ import ./party { Dish, Guest }
 pub data Pair {
   first: Dish,
   second: Dish,
+  // Where the two are listed on the menu, which needn't follow their slots.
+  places: (Size, Size),
   pleased: Size,
   // How many like both. It settles ties, since those guests get a choice.
   delighted: Size,
@@ -13,25 +15,71 @@ spec fn pleased_by(one: Dish, other: Dish, guests: [Guest]) -> Int {
   guests.count(guest => guest.likes.has(one.slot) or guest.likes.has(other.slot))
 }
 
+spec fn delighted_by(one: Dish, other: Dish, guests: [Guest]) -> Int {
+  guests.count(guest => guest.likes.has(one.slot) and guest.likes.has(other.slot))
+}
+
+// Two different dishes from the menu, in its order, with their true counts.
+spec fn is_true_pair(pair: Pair, dishes: [Dish], guests: [Guest]) -> Bool {
+  (i, j) = pair.places
+  i < j < dishes.size
+    and pair.first == dishes[i]
+    and pair.second == dishes[j]
+    and pair.pleased == pleased_by(pair.first, pair.second, guests)
+    and pair.delighted == delighted_by(pair.first, pair.second, guests)
+}
+
+spec fn times_listed(pairs: [Pair], i: Int, j: Int) -> Int {
+  pairs.count(pair => pair.places.0 == i and pair.places.1 == j)
+}
+
+spec fn outranks(one: Pair, other: Pair) -> Bool {
+  if one.pleased != other.pleased { return one.pleased > other.pleased }
+  if one.delighted != other.delighted { return one.delighted > other.delighted }
+  if one.places.0 != other.places.0 { return one.places.0 < other.places.0 }
+  one.places.1 < other.places.1
+}
+
 pub fn Pair.pleases(self, guest: Guest) -> Bool {
+  claim Int(result) == pleased_by(@first, @second, [guest])
+
   guest.likes.has(@first.slot) or guest.likes.has(@second.slot)
 }
 
-fn rate(first: Dish, second: Dish, guests: [Guest]) -> Pair {
+fn rate(dishes: [Dish], i: Size, j: Size, guests: [Guest]) -> Pair {
+  (first, second) = (dishes[i], dishes[j])
   pleased = guests.count(guest => guest.likes.has(first.slot) or guest.likes.has(second.slot))
   delighted = guests.count(guest => guest.likes.has(first.slot) and guest.likes.has(second.slot))
-  Pair { first, second, pleased, delighted }
+  Pair { first, second, places: (i, j), pleased, delighted }
+}
+
+// How far `rank_pairs` has got: it has each pair that comes before (i, j) once, and no others.
+spec fn has_pairs_before(pairs: [Pair], i: Int, j: Int) -> Bool {
+  (every b in 0..j {
+    every a in 0..b { times_listed(pairs, a, b) == 1 }
+  })
+    and (every a in 0..i { times_listed(pairs, a, j) == 1 })
+    and (every pair in pairs {
+      pair.places.1 < j or (pair.places.1 == j and pair.places.0 < i)
+    })
+    and every later in 0..pairs.size {
+      every earlier in 0..later { pairs[earlier].places != pairs[later].places }
+    }
 }
 
 // Lists every pair of dishes. The one to recommend comes first.
 pub fn rank_pairs(dishes: [Dish], guests: [Guest]) -> List<Pair> {
   claim result.is_empty() == (dishes.size < 2)
+  claim every pair in result { is_true_pair(pair, dishes, guests) }
 
-  // Each pair is two different dishes from the menu, with its true count.
-  claim every pair in result {
-    pair.pleased == pleased_by(pair.first, pair.second, guests) and any j in 0..dishes.size {
-      any i in 0..j { pair.first == dishes[i] and pair.second == dishes[j] }
-    }
+  // Every two dishes are listed, and just once.
+  claim every j in 0..dishes.size {
+    every i in 0..j { times_listed(result, i, j) == 1 }
+  }
+
+  // No two pairs could change places, so these claims leave just one possible list.
+  claim every later in 0..result.size {
+    every earlier in 0..later { outranks(result[earlier], result[later]) }
   }
 
   // No two dishes on the menu please more guests than the recommended pair does.
@@ -42,22 +90,16 @@ pub fn rank_pairs(dishes: [Dish], guests: [Guest]) -> List<Pair> {
   }
 
   var pairs = List<Pair>()
-  for j, second in dishes {
-    invariant every b in 0..j {
-      every a in 0..b { pairs.has(rate(dishes[a], dishes[b], guests)) }
-    }
+  for j in 0..dishes.size {
+    invariant has_pairs_before(pairs, 0, j)
 
     for i in 0..j {
-      invariant every b in 0..j {
-        every a in 0..b { pairs.has(rate(dishes[a], dishes[b], guests)) }
-      }
+      invariant has_pairs_before(pairs, i, j)
 
-      invariant every a in 0..i { pairs.has(rate(dishes[a], second, guests)) }
-
-      pairs.push(rate(dishes[i], second, guests))
+      pairs.push(rate(dishes, i, j, guests))
     }
   }
 
-  pairs.sort_by(pair => (-pair.pleased, -pair.delighted))
+  pairs.sort_by(pair => (-pair.pleased, -pair.delighted, pair.places))
   pairs
 }

@@ -1,5 +1,6 @@
 import test_tabs { css, open_tab }
-import ../helpers { side_labels }
+import ../helpers { load, side_labels }
+import ../samples
 
 with test_tabs
 
@@ -43,4 +44,27 @@ test "serving a pair leaves just the guests that it misses, and doesn't change t
   tab.click("Serve just Salad + Pie, which pleases 12")
   expect side_labels(tab) == ["14 None of these"]
   expect tab.texts(css(".recommendation h2")) == ["Tacos + Salad"]
+}
+
+test "a tie goes by the menu's order, in which a dish that's added again comes last" {
+  dishes = [("🌮", "Tacos"), ("🍛", "Curry"), ("🥗", "Salad"), ("🥟", "Dumplings")]
+  tab = open_tab("/")
+  load(tab, samples.party_of(dishes, [
+    ("Al", [0, 1]),
+    ("Bo", [2, 3]),
+    ("Cy", [0, 2]),
+    ("Di", [1, 3]),
+  ]))
+  expect tab.texts(css(".recommendation h2")) == ["Tacos + Dumplings"]
+  expect tab.texts(css(".verdict"))
+    == ["Pleases 4 of 4 guests. It ties with 1 other pair. Nobody goes hungry."]
+
+  tab.click("Menu (4)")
+  tab.click("Remove Tacos")
+  tab.type("New dish", "Tacos")
+  tab.click("Add dish")
+  tab.click("Guests (4)")
+  for name in ["Al", "Cy"] { tab.click("{name} likes Tacos") }
+  tab.click("Best pair")
+  expect tab.texts(css(".pair-name"))[..2] == ["Curry + Salad", "Dumplings + Tacos"]
 }
