@@ -1,5 +1,5 @@
 import test_tabs { css, open_tab }
-import ./helpers { discs, expect_truthful, open_still_tab, side_labels }
+import ./helpers { discs, expect_truthful, load, open_still_tab, side_labels }
 import ./rules/combo { Combo }
 import ./samples
 
@@ -50,4 +50,23 @@ test "only the regions where nobody sits are hatched" {
   expect tab.count(css(".region:not(.vacant)")) == 12 and tab.count(css(".vacant")) > 0
   for dish in ["Salad", "Dumplings", "Pie"] { tab.click("Serve {dish}") }
   expect tab.count(css(".region")) == 3 and tab.count(css(".vacant")) == 0
+}
+
+test "dishes with the same fans share a rim in stripes, and the picture is exact" {
+  party = samples.party_of(
+    [("🌮", "Tacos"), ("🍛", "Curry"), ("🥗", "Salad")],
+    [("Al Bo Cy Di Ed Flo", [1]), ("Gil Hal Ida Jo", [0, 2]), ("Kai", [0, 1, 2])],
+  )
+  tab = open_still_tab()
+  load(tab, party)
+  expect_truthful(tab, party)
+  expect tab.is_visible("The areas are about 100% right.") and tab.count(css(".vacant")) == 0
+
+  [tacos, curry, salad] = discs(tab, ".glaze") else panic("three dishes are served")
+  expect tacos == salad and curry.radius > 1.15 * tacos.radius
+
+  rims = ["dish-0", "dish-1", "dish-2"].map(dish => css(".{dish} .glaze"))
+  expect rims.map(rim => tab.attribute(rim, "stroke-dasharray") else "")
+    == ["18 18", "none", "18 18"]
+  expect rims.map(rim => tab.attribute(rim, "stroke-dashoffset") else "") == ["0", "0", "-18"]
 }

@@ -7,6 +7,7 @@ import ../rules/seating { Proposal }
 import ./fit { Counts }
 import ./regions { Platter }
 import ./settle { Huddle }
+import ./twins
 import ./vector { Vector }
 
 // How many of the fitted layouts are tried with guests in them, as well as the textbook one.
@@ -20,9 +21,22 @@ pub fn counts_of(all_groups: [Group]) -> Counts {
   counts
 }
 
+pub fn propose(counts: Counts, served: Combo) -> Proposal {
+  best = best_attempt(twins.merge(counts))
+  with_twins = Attempt {
+    platters: twins.restore_platters(best.platters, counts),
+    huddles: best.huddles.map(huddle => Huddle {
+      ..huddle,
+      combo: twins.restore_combo(huddle.combo, counts),
+    }),
+  }
+
+  with_twins.proposal(served)
+}
+
 // Of the layouts that it tries, this takes the one that seats the most guests, and among those the
 // one whose areas are truest.
-pub fn propose(counts: Counts, served: Combo) -> Proposal {
+fn best_attempt(counts: Counts) -> Attempt {
   var best: Attempt? = none
   for fitted in fit.fit_platters(counts)[..finalists] + [fit.rosette(counts)] {
     attempt = seat_those_who_fit(turn_to_face(fitted), counts)
@@ -30,7 +44,7 @@ pub fn propose(counts: Counts, served: Combo) -> Proposal {
     best = attempt
   }
 
-  (best else panic("there's at least one finalist")).proposal(served)
+  best else panic("there's at least one finalist")
 }
 
 data Attempt { platters: List<Platter>, huddles: List<Huddle> }

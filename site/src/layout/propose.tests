@@ -1,4 +1,5 @@
 import random
+import ../picture/tabletop
 
 fn counts_from(sizes: [Size]) -> Counts {
   var counts: Counts = [0; combo_count]
@@ -54,4 +55,38 @@ test "equal platters for three guests and one look like two each, and so are thr
   expect apparent_counts(platters, counts)[..4].map(count => count.round_to(6))
     == [0.0, 2.0, 2.0, 0.0]
   expect accuracy(platters, counts).is_near(0.75, 1e-9)
+}
+
+// The platters that the host finally sees, once the guests have jostled them.
+fn final_platters(counts: Counts, dishes: Int) -> List<Platter> {
+  served = Combo { bits: (1 << dishes) - 1 }
+  tabletop.served_platters(propose(counts, served).platters, served)
+}
+
+test "two dishes with the same fans come out as true as one, beside a dish with more" {
+  counts = counts_from([0, 0, 6, 0, 0, 4, 0, 1])
+  [tacos, curry, salad] = final_platters(counts, 3) else panic("three dishes are served")
+  expect accuracy([tacos, curry, salad], counts) > 0.99 and unseated(counts, 3) == 0
+  expect (curry.area() / tacos.area()).is_near(7.0 / 5.0, 0.02) and salad.area() == tacos.area()
+}
+
+type GroupSize = Size where it <= 6
+type FirstThree = Int where 0 <= it < 3
+
+test "a dish with the same fans as another gets the same platter, and moves nothing" (
+  sizes: [GroupSize; 8],
+  original: FirstThree,
+) {
+  set_time_limit(120s)
+  var without = counts_from(sizes)
+  without[1 << original] += 1
+
+  var with_twin = counts_from([])
+  for bits in 0..8 {
+    with_twin[Combo { bits }.setting(3, Combo { bits }.has(original)).bits] = without[bits]
+  }
+
+  platters = final_platters(without, 3)
+  expect final_platters(with_twin, 4) == platters + [Platter { ..platters[original], slot: 3 }]
+  expect unseated(with_twin, 4) == 0
 }

@@ -20,7 +20,7 @@ const elbow_comfort = 3.0
 // How much of a shove the platter takes, where the guest takes the rest.
 const give = 0.12
 
-// Platters with the same fans are kept this different, so that both rims show.
+// Platters with nearly the same fans are kept this different, so that both rims show.
 const rim_gap = 0.25
 
 const easy_rounds = 70

@@ -23,9 +23,11 @@ pub fn trace_regions(platters: [Platter]) -> List<Outline> {
     }
   }
 
+  // Between platters that coincide there are edges, but no region.
+  areas = regions.region_areas(platters)
   var outlines = List<Outline>()
   for bits in 1..combo_count {
-    if edges[bits].is_empty() { continue }
+    if areas[bits] < 1e-6 { continue }
     outlines.push(Outline { combo: Combo { bits }, path: join_up(edit edges[bits]) })
   }
 
@@ -63,4 +65,15 @@ test "a platter inside another makes a disc, and a ring whose hole runs the othe
     (1, "M8 5A3 3 0 0 1 2 5A3 3 0 0 1 8 5ZM4 5A1 1 0 0 0 6 5A1 1 0 0 0 4 5Z"),
     (3, "M6 5A1 1 0 0 1 4 5A1 1 0 0 1 6 5Z"),
   ]
+}
+
+test "platters that coincide make no region between them, even where a third crosses both" {
+  outlines = trace_regions([
+    Platter { slot: 0, center: Vector { x: 500.0, y: 300.0 }, radius: 170.0 },
+    Platter { slot: 1, center: Vector { x: 300.0, y: 200.0 }, radius: 190.0 },
+    Platter { slot: 2, center: Vector { x: 500.0, y: 300.0 }, radius: 170.0 },
+  ])
+
+  expect outlines.map(outline => outline.combo.slots()) == [[1], [0, 2], [0, 1, 2]]
+  expect outlines.all(outline => outline.path.split('M').list().size == 2)
 }

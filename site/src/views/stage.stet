@@ -15,6 +15,9 @@ import ./face { ColorRing, Face, face_radius }
 // A platter is drawn at this radius, and then scaled.
 const unit = 100.0
 
+// The length of each dish's stripe, on a rim that several share.
+const stripe = 18
+
 pub view Stage() {
   <svg
     id="stage"
@@ -44,7 +47,7 @@ pub view Stage() {
     }
     for platter in display.cast.platters {
       <Placed class="platter dish-{platter.slot}" platter={platter}>
-        <circle class="glaze" r={unit}/>
+        <Glaze platter={platter}/>
         <circle class="beading" r={unit * 0.955} pathLength="72"/>
       </Placed>
     }
@@ -71,6 +74,23 @@ view Placed(platter: Platter, children: view(), ...g) {
   >
     children()
   </g>
+}
+
+// Platters that coincide take turns along the rim, so that all their colors show.
+view Glaze(platter: Platter) {
+  sharers = display.cast.platters.filter(
+    other => other.center == platter.center and other.radius == platter.radius
+  )
+  turn = sharers.count(other => other.slot < platter.slot)
+
+  <circle
+    class="glaze"
+    r={unit}
+    stroke-dasharray={
+      if sharers.size > 1 { "{stripe} {stripe * (sharers.size - 1)}" } else { "none" }
+    }
+    stroke-dashoffset={-stripe * turn}
+  />
 }
 
 view GuestView(token: Token) {
