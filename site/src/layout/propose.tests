@@ -90,3 +90,56 @@ test "a dish with the same fans as another gets the same platter, and moves noth
   expect final_platters(with_twin, 4) == platters + [Platter { ..platters[original], slot: 3 }]
   expect unseated(with_twin, 4) == 0
 }
+
+// The guests bend the rims a little, so dishes with 11 and 12 fans may come out the same size.
+fn expect_sizes_to_follow_fans(platters: [Platter], counts: Counts) {
+  for one in platters {
+    for other in platters {
+      (more, fewer) = (fit.fans_of(one.slot, counts), fit.fans_of(other.slot, counts))
+      if more > fewer and 5 * more >= 6 * fewer { expect one.radius > other.radius }
+    }
+  }
+}
+
+test "two dishes end up true, unless a crescent has to be widened to seat someone" {
+  set_time_limit(120s)
+  (first, second, both) = (each(0, 1, 3, 20), each(0, 1, 2, 8), each(0, 1, 6, 30))
+  counts = counts_from([0, first, second, both])
+  platters = final_platters(counts, 2)
+  expect_sizes_to_follow_fans(platters, counts)
+
+  has_thin_crescent = [first, second].any(only => only > 0 and (only < 3 or 2 * only < both))
+  loved = platters.filter(platter => fit.fans_of(platter.slot, counts) > 0)
+  expect accuracy(loved, counts) > if has_thin_crescent { 0.8 } else { 0.98 }
+}
+
+// A party that some circles are known to show, since it's counted off their regions.
+fn party_from_circles(dishes: Int, seed: Int) -> Counts {
+  var dice = random.new(seed)
+  circles = List.filled_by(dishes, slot => Platter {
+    slot,
+    center: Vector { x: 18.0 * dice.float(), y: 18.0 * dice.float() },
+    radius: 4.0 + 5.0 * dice.float(),
+  })
+
+  counts_from(
+    regions.region_areas(circles).map(area => (area / fit.share).round().to_int_clamped(0, 200))
+  )
+}
+
+test "parties that circles can show end up nearly true, with hardly anyone set aside" {
+  set_time_limit(120s)
+  (dishes, least, average, most_aside) =
+    each((3, 0.9, 0.98, 0), (4, 0.9, 0.97, 2), (5, 0.8, 0.96, 0))
+  var total = 0.0, aside = 0
+  for seed in 0..60 {
+    counts = party_from_circles(dishes, seed)
+    platters = final_platters(counts, dishes)
+    expect accuracy(platters, counts) > least
+    expect_sizes_to_follow_fans(platters, counts)
+    total += accuracy(platters, counts)
+    aside += unseated(counts, dishes)
+  }
+
+  expect total / 60.0 > average and aside <= most_aside
+}
