@@ -6,11 +6,9 @@
 import math { pi, tau }
 import random
 import ../rules/combo { Combo, Slot, combo_count, max_dishes }
+import ../rules/groups { Counts }
 import ./regions { Arc, Platter }
 import ./vector { Vector, heading }
-
-// How many guests each combination has, by its bits.
-pub type Counts = [Size; combo_count]
 
 // One guest's share of a platter, which is about four times what they cover.
 pub const share = 12.0

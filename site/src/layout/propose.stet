@@ -2,9 +2,9 @@
 import math { tau }
 import ../rules/combo { Combo, combo_count, max_dishes }
 import ../rules/geometry { Circle, Point, point_at, seat_radius }
-import ../rules/groups { Group }
+import ../rules/groups { Counts }
 import ../rules/seating { Proposal }
-import ./fit { Counts }
+import ./fit
 import ./regions { Platter }
 import ./settle { Huddle }
 import ./twins
@@ -14,12 +14,6 @@ import ./vector { Vector }
 const finalists = 4
 
 const unloved_radius = 1.5
-
-pub fn counts_of(all_groups: [Group]) -> Counts {
-  var counts: Counts = [0; combo_count]
-  for group in all_groups { counts[group.combo.bits] = group.guests.size }
-  counts
-}
 
 pub fn propose(counts: Counts, served: Combo) -> Proposal {
   best = best_attempt(twins.merge(counts))

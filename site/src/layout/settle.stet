@@ -1,7 +1,8 @@
 // Finds seats among fitted platters. A region can have the right area and still be too thin to sit
 // in, so the guests jostle for room, and the rims give way to them. Lengths here are in seat radii.
 import ../rules/combo { Combo, combo_count }
-import ./fit { Counts }
+import ../rules/groups { Counts }
+import ./fit
 import ./regions { Platter }
 import ./vector { Vector }
 

@@ -1,7 +1,7 @@
 // Dishes with just the same fans are twins, and their platters have to coincide. Left to
 // themselves, two such platters shove each other out of size, so the search only sees the first.
 import ../rules/combo { Combo, Slot, combo_count, max_dishes }
-import ./fit { Counts }
+import ../rules/groups { Counts }
 import ./regions { Platter }
 
 // The first slot whose dish has the same fans as this one, which may be the slot itself.

@@ -5,6 +5,9 @@ import ./party { Guest }
 
 pub data Group { combo: Combo, guests: List<Guest> }
 
+// How many guests each combination has, by its bits.
+pub type Counts = [Size; combo_count]
+
 // Whether `combo` has every served dish that the guest likes, and no other dish.
 pub spec fn describes(combo: Combo, guest: Guest, served: Combo) -> Bool {
   every slot: Slot {
@@ -31,6 +34,8 @@ pub fn group_guests(guests: [Guest], served: Combo) -> List<Group> {
   // Nobody is left out, and nobody is counted twice.
   claim every guest in guests { result.count(group => group.guests.has(guest)) == 1 }
 
+  claim every at in 1..result.size { result[at - 1].guests.size >= result[at].guests.size }
+
   var groups = List<Group>()
   for bits in 0..combo_count {
     invariant every guest in guests {
@@ -44,6 +49,20 @@ pub fn group_guests(guests: [Guest], served: Combo) -> List<Group> {
 
   groups.sort_by(group => -group.guests.size)
   groups
+}
+
+// These are what the platters are sized by, and what their areas are judged against.
+pub fn count_combos(guests: [Guest], served: Combo) -> Counts {
+  claim every bits in 0..combo_count {
+    result[bits] == guests.count(guest => describes(Combo { bits }, guest, served))
+  }
+
+  var counts: Counts = [0; combo_count]
+  for bits in 0..combo_count {
+    counts[bits] = members_of(Combo { bits }, guests, served).size
+  }
+
+  counts
 }
 
 pub fn count_fans(guests: [Guest], slot: Slot) -> Int {

@@ -21,3 +21,5 @@ test "a dish that's switched off no longer tells guests apart" {
 test "the groups add up to the whole party" (anyone: List<Guest>, served: Combo) {
   expect group_guests(anyone, served).sum(group => group.guests.size) == anyone.size
 }
+
+expect count_combos(guests, combo_of([0, 1]))[..8] == [1, 0, 2, 1, 0, 0, 0, 0]

@@ -5,7 +5,7 @@ import ../layout/propose
 import ../pantry
 import ../picture/tabletop
 import ../rules/combo { Combo, Slot }
-import ../rules/groups { group_guests }
+import ../rules/groups { count_combos }
 import ../rules/pairs { rank_pairs }
 import ../rules/party { Party, Refusal }
 import ../rules/seating
@@ -24,7 +24,7 @@ pub live menu = @party.menu()
 pub live ranking = rank_pairs(@dishes, @guests)
 
 // The layout is the slow part, and depends only on these counts, so a new name doesn't redo it.
-pub live counts = propose.counts_of(group_guests(@guests, @served))
+pub live counts = count_combos(@guests, @served)
 live proposal = propose.propose(@counts, @served)
 
 pub live platters = tabletop.served_platters(@proposal.platters, @served)
