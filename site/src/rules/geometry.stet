@@ -87,6 +87,25 @@ proof fn bound_root(root: Int, rest: Int, p: Int, q: Int, a: Int, b: Int) {
 // Whether guests at these two spots have room not to overlap.
 pub fn are_apart(a: Point, b: Point) -> Bool { distance_squared(a, b) >= square(2 * seat_radius) }
 
+// Guests on opposite sides of a rim can't overlap.
+pub proof fn rim_keeps_apart(circle: Circle, inner: Point, outer: Point) {
+  claim if circle.holds(inner) and circle.avoids(outer) {
+    are_apart(inner, outer) and are_apart(outer, inner)
+  }
+
+  if circle.holds(inner) and not are_apart(inner, outer) {
+    (x, y) = (inner.x - circle.center.x, inner.y - circle.center.y)
+    cauchy_schwarz(
+      x,
+      y,
+      outer.x - inner.x,
+      outer.y - inner.y,
+      circle.radius - seat_radius,
+      2 * seat_radius,
+    )
+  }
+}
+
 // A circle round the origin that's just large enough for guests at all of these spots.
 pub fn circle_around(spots: [Point]) -> Circle {
   claim every spot in spots { result.holds(spot) }

@@ -34,6 +34,13 @@ pub fn group_guests(guests: [Guest], served: Combo) -> List<Group> {
   // Nobody is left out, and nobody is counted twice.
   claim every guest in guests { result.count(group => group.guests.has(guest)) == 1 }
 
+  // No combination is listed twice, and none names a dish that's switched off.
+  claim every j in 0..result.size {
+    every i in 0..j { result[i].combo != result[j].combo }
+  }
+
+  claim every group in result { group.combo.among(served) == group.combo }
+
   claim every at in 1..result.size { result[at - 1].guests.size >= result[at].guests.size }
 
   var groups = List<Group>()

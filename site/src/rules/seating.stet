@@ -36,7 +36,7 @@ pub fn seat_guests(guests: [Guest], served: Combo, proposal: Proposal) -> List<S
 
   // A group that likes something is only set aside if its proposed seats wouldn't do.
   claim every sitting in result {
-    (sitting.side_plate is none) == can_sit(sitting.group, served, proposal)
+    (sitting.side_plate is none) == has_fair_seats(sitting.group, served, proposal)
   }
 
   groups.group_guests(guests, served).map(group => seat_group(group, served, proposal))
@@ -59,6 +59,65 @@ spec fn is_truthful(sitting: Sitting, served: Combo, platters: [Circle; max_dish
           }
       }
     }
+  }
+}
+
+// The group likes something, and is offered a seat each, in its own region and with room for all.
+spec fn has_fair_seats(group: Group, served: Combo, proposal: Proposal) -> Bool {
+  spots = proposal.spots[group.combo.bits]
+  (any slot: Slot { group.combo.has(slot) })
+    and spots.size == group.guests.size
+    and (every spot in spots { belongs_at(spot, group.combo, served, proposal.platters) })
+    and every j in 0..spots.size {
+      every i in 0..j { geometry.are_apart(spots[i], spots[j]) }
+    }
+}
+
+spec fn belongs_at(
+  spot: Point,
+  combo: Combo,
+  served: Combo,
+  platters: [Circle; max_dishes],
+) -> Bool {
+  every slot: Slot {
+    not served.has(slot)
+      or if combo.has(slot) { platters[slot].holds(spot) } else { platters[slot].avoids(spot) }
+  }
+}
+
+// Nobody among the platters can hide behind someone else, whether or not they're in the same group.
+pub proof fn nobody_overlaps(
+  guests: [Guest],
+  served: Combo,
+  proposal: Proposal,
+  one: Size,
+  i: Size,
+  other: Size,
+  j: Size,
+) {
+  spec sittings = seat_guests(guests, served, proposal)
+
+  require one < sittings.size and i < sittings[one].spots.size and sittings[one].side_plate is none
+  require other < sittings.size
+    and j < sittings[other].spots.size
+    and sittings[other].side_plate is none
+
+  claim (one == other and i == j)
+    or geometry.are_apart(sittings[one].spots[i], sittings[other].spots[j])
+
+  (a, b) = (sittings[one].spots[i], sittings[other].spots[j])
+  (own, theirs) = (sittings[one].group.combo, sittings[other].group.combo)
+  prove belongs_at(a, own, served, proposal.platters)
+    and belongs_at(b, theirs, served, proposal.platters)
+  prove one == other or own != theirs
+  prove one == other or any slot: Slot { served.has(slot) and own.has(slot) != theirs.has(slot) }
+  prove every slot: Slot {
+    platter = proposal.platters[slot]
+    not ((platter.holds(a) and platter.avoids(b)) or (platter.holds(b) and platter.avoids(a)))
+      or geometry.are_apart(a, b)
+  } by {
+    geometry.rim_keeps_apart(proposal.platters[slot], a, b)
+    geometry.rim_keeps_apart(proposal.platters[slot], b, a)
   }
 }
 
@@ -100,6 +159,8 @@ pub fn are_good_seats(
 }
 
 fn is_in_region(spot: Point, combo: Combo, served: Combo, platters: [Circle; max_dishes]) -> Bool {
+  claim result == belongs_at(spot, combo, served, platters)
+
   for slot, platter in platters {
     is_right = if combo.has(slot) { platter.holds(spot) } else { platter.avoids(spot) }
     if served.has(slot) and not is_right { return false }
