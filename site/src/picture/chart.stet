@@ -3,7 +3,8 @@
 import ../layout/regions { Platter }
 import ../layout/vector { Vector }
 import ../rules/combo { Combo }
-import ../rules/groups { Group }
+import ../rules/groups { Group, times_in }
+import ../rules/party { Guest }
 import ../rules/seating { Sitting }
 import ./scene { Box, Cast, Frame, Token }
 
@@ -24,6 +25,12 @@ pub data Chart { cast: Cast, bars: List<Bar>, start: F64, step: F64 }
 
 // `apparent` has the number of guests that each combination's area suggests.
 pub fn unfold(sittings: [Sitting], served: Combo, apparent: [F64], frame: Frame) -> Chart {
+  // Each group has one bar, and each of its guests has one face.
+  claim result.bars.map(bar => bar.group) == sittings.map(sitting => sitting.group)
+  claim every guest: Guest {
+    scene.faces_of(guest, result.cast.tokens) == sittings.sum(sitting => sitting.seats_for(guest))
+  }
+
   is_wide = frame.width > frame.height
   (column_width, notes_width) = if is_wide { (56.0, 130.0) } else { (26.0, 44.0) }
   heads = column_heads(served, column_width)
@@ -47,8 +54,17 @@ pub fn unfold(sittings: [Sitting], served: Combo, apparent: [F64], frame: Frame)
   })
 
   height = max(frame.height, header_height + pitch * F64(bars.size) + edge)
-  tokens = scene.in_guest_order(bars.flat_map(bar => line_up(bar, step)))
-  Chart { cast: Cast { height, platters: heads, tokens }, bars, start, step }
+  var tokens = List<Token>()
+  for row, bar in bars {
+    invariant every guest: Guest {
+      scene.faces_of(guest, tokens) == sittings[..row].sum(sitting => sitting.seats_for(guest))
+    }
+
+    tokens.append(line_up(bar, step))
+  }
+
+  cast = Cast { height, platters: heads, tokens: scene.in_guest_order(tokens) }
+  Chart { cast, bars, start, step }
 }
 
 // The combination of the row that a point is in.
@@ -67,6 +83,10 @@ fn column_heads(served: Combo, column_width: F64) -> List<Platter> {
 
 // Each guest stands at the start of their own step of the bar.
 fn line_up(bar: Bar, step: F64) -> List<Token> {
+  claim every guest: Guest {
+    scene.faces_of(guest, result) == times_in(bar.group.guests, guest)
+  }
+
   cell = min(step, bar.box.height)
   List.filled_by(bar.group.guests.size, at => Token {
     guest: bar.group.guests[at],

@@ -24,5 +24,9 @@ pub data Token { guest: Guest, combo: Combo, at: Vector, radius: F64 }
 // The things that glide from one picture to the next.
 pub data Cast { height: F64, platters: List<Platter>, tokens: List<Token> }
 
+pub spec fn faces_of(guest: Guest, tokens: [Token]) -> Int {
+  tokens.count(token => token.guest == guest)
+}
+
 // An element that's moved in the document doesn't glide, so the tokens always keep one order.
 pub fn in_guest_order(tokens: [Token]) -> List<Token> { tokens.sorted_by(token => token.guest.id) }

@@ -4,7 +4,7 @@ import unicode
 import ../layout/vector { Vector }
 import ../rules/geometry { Point, seat_radius }
 import ../rules/groups { Group }
-import ../rules/party { Dish }
+import ../rules/party { Dish, Guest }
 import ../rules/seating { Sitting }
 import ./scene { Box, Token }
 import ./wording
@@ -28,6 +28,14 @@ pub data SidePlate {
 
 pub data Sideboard { box: Box, plates: List<SidePlate> }
 
+pub spec fn faces_on(guest: Guest, plates: [SidePlate]) -> Int {
+  plates.sum(plate => scene.faces_of(guest, plate.tokens))
+}
+
+pub spec fn seats_aside(guest: Guest, sittings: [Sitting]) -> Int {
+  sittings.sum(sitting => if sitting.side_plate is none { 0 } else { sitting.seats_for(guest) })
+}
+
 // A point of the seating rules, in seat radii.
 pub fn in_seats(point: Point) -> Vector {
   Vector { x: F64(point.x), y: F64(point.y) } * (1.0 / F64(seat_radius))
@@ -35,7 +43,9 @@ pub fn in_seats(point: Point) -> Vector {
 
 // A sitting's guests, drawn with the radius `scale`, and with the rules' origin at `origin`.
 pub fn tokens_of(sitting: Sitting, origin: Vector, scale: F64) -> List<Token> {
-  List.filled_by(sitting.spots.size, at => Token {
+  claim every guest: Guest { scene.faces_of(guest, result) == sitting.seats_for(guest) }
+
+  List.filled_by(sitting.group.guests.size, at => Token {
     guest: sitting.group.guests[at],
     combo: sitting.group.combo,
     at: origin + in_seats(sitting.spots[at]) * scale,
@@ -45,16 +55,37 @@ pub fn tokens_of(sitting: Sitting, origin: Vector, scale: F64) -> List<Token> {
 
 // Fills `space` with the sittings that have side plates, and makes it taller if they need that.
 pub fn set_out(sittings: [Sitting], dishes: [Dish], space: Box, scale: F64) -> Sideboard {
+  claim every guest: Guest {
+    faces_on(guest, result.plates) == seats_aside(guest, sittings)
+  }
+
   inner_width = space.width - 2.0 * padding
-  plates = sittings.filter_map(sitting => plate_for(sitting, dishes, scale, inner_width))
+  var plates = List<SidePlate>()
+  for at, sitting in sittings {
+    invariant every guest: Guest {
+      faces_on(guest, plates) == seats_aside(guest, sittings[..at])
+    }
+
+    if plate_for(sitting, dishes, scale, inner_width) is some(plate) { plates.push(plate) }
+  }
+
   rows = in_rows(plates, inner_width)
   needed = heading_height + math.sum(rows.map(row => row_height(row))) + padding
   gap = max(0.0, space.height - needed) / F64(rows.size + 1)
 
   var placed = List<SidePlate>(), y = space.y + heading_height + gap
-  for row in rows {
+  for down, row in rows {
+    invariant every guest: Guest {
+      faces_on(guest, placed) == rows[..down].sum(done => faces_on(guest, done))
+    }
+
     var x = space.middle().x - row_width(row) / 2.0
-    for plate in row {
+    for across, plate in row {
+      invariant every guest: Guest {
+        faces_on(guest, placed)
+          == rows[..down].sum(done => faces_on(guest, done)) + faces_on(guest, row[..across])
+      }
+
       placed.push(plate.moved_to(Vector {
         x: x + plate.width() / 2.0,
         y: y + padding + widest(row),
@@ -83,6 +114,10 @@ fn plate_for(sitting: Sitting, dishes: [Dish], scale: F64, room: F64) -> SidePla
 }
 
 fn SidePlate.moved_to(self, center: Vector) -> SidePlate {
+  claim every guest: Guest {
+    scene.faces_of(guest, result.tokens) == scene.faces_of(guest, @tokens)
+  }
+
   SidePlate {
     ..self,
     center,
@@ -96,6 +131,10 @@ pub fn SidePlate.width(self) -> F64 {
 }
 
 fn in_rows(plates: [SidePlate], width: F64) -> List<List<SidePlate>> {
+  claim every guest: Guest {
+    result.sum(row => faces_on(guest, row)) == faces_on(guest, plates)
+  }
+
   var rows = List<List<SidePlate>>()
   for plate in plates {
     if rows.last() is some(row) and row_width(row) + plate.width() <= width {

@@ -3,9 +3,9 @@ import ../layout/regions { Platter }
 import ../layout/vector { Vector }
 import ../rules/combo { Combo }
 import ../rules/geometry { Circle, seat_radius }
-import ../rules/party { Dish }
+import ../rules/party { Dish, Guest }
 import ../rules/seating { Sitting }
-import ./scene { Box, Cast, Frame }
+import ./scene { Box, Cast, Frame, Token }
 import ./sideboard { Sideboard }
 
 const largest_token = 36.0
@@ -31,16 +31,37 @@ pub fn lay_table(
   dishes: [Dish],
   frame: Frame,
 ) -> Tabletop {
+  // Each guest has one face, whether they're among the platters or on the side.
+  claim every guest: Guest {
+    scene.faces_of(guest, result.cast.tokens) == sittings.sum(sitting => sitting.seats_for(guest))
+  }
+
   (cloth, board) = divide(platters, sittings, dishes, frame)
   scale = scale_to_fit(platters, cloth)
   origin = cloth.middle() - regions.bounds_of(platters).middle() * scale
 
-  var tokens = sittings
-    .filter(sitting => sitting.side_plate is none)
-    .flat_map(sitting => sideboard.tokens_of(sitting, origin, scale))
+  var tokens = List<Token>()
+  for at, sitting in sittings {
+    invariant every guest: Guest {
+      scene.faces_of(guest, tokens) + sideboard.seats_aside(guest, sittings[..at])
+        == sittings[..at].sum(done => done.seats_for(guest))
+    }
+
+    if sitting.side_plate is none { tokens.append(sideboard.tokens_of(sitting, origin, scale)) }
+  }
+
   var height = cloth.height
   if board is some(shelf) {
-    tokens.append(shelf.plates.flat_map(plate => plate.tokens))
+    spec on_cloth = tokens
+    for at, plate in shelf.plates {
+      invariant every guest: Guest {
+        scene.faces_of(guest, tokens)
+          == scene.faces_of(guest, on_cloth) + sideboard.faces_on(guest, shelf.plates[..at])
+      }
+
+      tokens.extend(plate.tokens)
+    }
+
     height = shelf.box.y + shelf.box.height
   }
 
@@ -69,6 +90,11 @@ fn divide(
   dishes: [Dish],
   frame: Frame,
 ) -> (Box, Sideboard?) {
+  claim every guest: Guest {
+    sideboard.seats_aside(guest, sittings)
+      == if result.1 is some(board) { sideboard.faces_on(guest, board.plates) } else { 0 }
+  }
+
   whole = Box { x: 0.0, y: 0.0, width: frame.width, height: frame.height }
   if sittings.all(sitting => sitting.side_plate is none) { return (whole, none) }
   if platters.is_empty() {

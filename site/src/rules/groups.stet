@@ -15,9 +15,15 @@ pub spec fn describes(combo: Combo, guest: Guest, served: Combo) -> Bool {
   }
 }
 
+pub spec fn times_in(guests: [Guest], guest: Guest) -> Int { guests.count(other => other == guest) }
+
 fn members_of(combo: Combo, guests: [Guest], served: Combo) -> List<Guest> {
   claim result == guests.filter(guest => describes(combo, guest, served))
   claim every guest in guests { result.has(guest) == (guest.likes.among(served) == combo) }
+  claim every guest: Guest {
+    times_in(result, guest)
+      == if guest.likes.among(served) == combo { times_in(guests, guest) } else { 0 }
+  }
 
   guests.filter(guest => guest.likes.among(served) == combo)
 }
@@ -33,6 +39,9 @@ pub fn group_guests(guests: [Guest], served: Combo) -> List<Group> {
 
   // Nobody is left out, and nobody is counted twice.
   claim every guest in guests { result.count(group => group.guests.has(guest)) == 1 }
+  claim every guest: Guest {
+    result.sum(group => times_in(group.guests, guest)) == times_in(guests, guest)
+  }
 
   // No combination is listed twice, and none names a dish that's switched off.
   claim every j in 0..result.size {
@@ -47,6 +56,11 @@ pub fn group_guests(guests: [Guest], served: Combo) -> List<Group> {
   for bits in 0..combo_count {
     invariant every guest in guests {
       groups.count(group => group.guests.has(guest)) == Int(guest.likes.among(served).bits < bits)
+    }
+
+    invariant every guest: Guest {
+      groups.sum(group => times_in(group.guests, guest))
+        == if guest.likes.among(served).bits < bits { times_in(guests, guest) } else { 0 }
     }
 
     combo = Combo { bits }

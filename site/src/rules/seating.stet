@@ -23,11 +23,18 @@ pub data Sitting {
   side_plate: Circle?,
 }
 
+pub spec fn Sitting.seats_for(self, guest: Guest) -> Int { groups.times_in(@group.guests, guest) }
+
 pub fn seat_guests(guests: [Guest], served: Combo, proposal: Proposal) -> List<Sitting> {
   // Every guest is in exactly one sitting, and has one seat in it.
   claim result.map(sitting => sitting.group) == groups.group_guests(guests, served)
   claim every guest in guests {
     result.count(sitting => sitting.group.guests.has(guest)) == 1
+  }
+
+  // The same, in the terms that the picture's claims use.
+  claim every guest: Guest {
+    result.sum(sitting => sitting.seats_for(guest)) == groups.times_in(guests, guest)
   }
 
   claim every sitting in result { sitting.spots.size == sitting.group.guests.size }
