@@ -1,0 +1,96 @@
+// The picture for many more parties than a browser has time to draw.
+import random
+import ../layout/propose
+import ../rules/groups
+import ../rules/party { Party }
+import ../rules/seating { Sitting }
+import ../samples
+import ./chart
+import ./tabletop
+
+data Laid { party: Party, platters: List<Platter>, sittings: List<Sitting>, apparent: List<F64> }
+
+// Up to 60 guests, with dishes of uneven popularity, of which some are switched off.
+fn lay_random_party(seed: Int) -> Laid {
+  var party = samples.party_of(samples.block_party().dishes.map(dish => ("🍽️", dish.name[..])), [])
+  var dice = random.new(seed)
+  popularity = List.filled_by(5, _ => dice.float())
+  for number in 0..dice.below(61) {
+    var likes = Combo {}
+    for slot in 0..5 { likes = likes.setting(slot, dice.chance(popularity[slot])) }
+    party.add_guest("G{number}", likes)
+  }
+
+  party.serve(Combo { bits: dice.below(32) | dice.below(32) })
+  counts = groups.count_combos(party.guests, party.served)
+  proposal = propose.propose(counts, party.served)
+  platters = tabletop.served_platters(proposal.platters, party.served)
+  Laid {
+    party,
+    platters,
+    sittings: seating.seat_guests(party.guests, party.served, proposal),
+    apparent: propose.apparent_counts(platters, counts),
+  }
+}
+
+// Scaling can move a guest who just touches a rim by about this much.
+const rounding = 1e-6
+
+fn expect_all_visible(cast: Cast, party: Party, frame: Frame) {
+  expect cast.tokens.map(token => token.guest) == party.guests
+  for at, token in cast.tokens {
+    expect token.combo == token.guest.likes.among(party.served) and token.radius > 0.0
+    expect token.radius <= token.at.x <= frame.width - token.radius
+    expect token.radius <= token.at.y <= cast.height - token.radius
+    expect cast.tokens[..at].all(
+      other => other.at.distance_to(token.at) > other.radius + token.radius - rounding
+    )
+  }
+}
+
+test "on the table, each guest is where their tastes say, and a drop there would keep them" {
+  set_time_limit(120s)
+  laid = lay_random_party(each(0..150))
+  for frame in [wide_frame, narrow_frame] {
+    top = tabletop.lay_table(laid.platters, laid.sittings, laid.party.dishes, frame)
+    expect_all_visible(top.cast, laid.party, frame)
+    expect top.cast.platters.map(platter => platter.slot) == laid.party.served.slots()
+
+    plates = top.sideboard?.plates else []
+    for token in top.cast.tokens {
+      under =
+        plates.filter(plate => plate.center.distance_to(token.at) < plate.radius + token.radius)
+      expect under.size <= 1
+      for plate in under {
+        expect plate.group.combo == token.combo
+        expect plate.center.distance_to(token.at) + token.radius <= plate.radius
+      }
+
+      for platter in top.cast.platters {
+        side = if under.is_empty() and token.guest.likes.has(platter.slot) { 1.0 } else { -1.0 }
+        expect side * platter.depth_of(token.at) > token.radius - rounding
+      }
+
+      expect top.combo_at(token.at) == token.combo
+    }
+  }
+}
+
+test "in the bars, each guest is in their own row, which is as long as its count" {
+  set_time_limit(120s)
+  laid = lay_random_party(each(0..150))
+  for frame in [wide_frame, narrow_frame] {
+    unfolded = chart.unfold(laid.sittings, laid.party.served, laid.apparent, frame)
+    expect_all_visible(unfolded.cast, laid.party, frame)
+    for token in unfolded.cast.tokens { expect unfolded.combo_at(token.at, frame) == token.combo }
+
+    for bar in unfolded.bars {
+      count =
+        laid.party.guests.count(guest => guest.likes.among(laid.party.served) == bar.group.combo)
+      expect unfolded.cast.tokens.count(token => bar.box.has(token.at)) == count
+      expect bar.box.x == unfolded.start
+        and (bar.box.width / unfolded.step).is_near(F64(count), rounding)
+      expect max(bar.box.x + bar.box.width, bar.apparent_end) < frame.width
+    }
+  }
+}
