@@ -1,3 +1,4 @@
+import ./rules/combo { Combo }
 import ./samples
 
 fn read_altered(from: Str, to: Str) -> Party? {
@@ -18,4 +19,21 @@ test "a link that's cut short, or that breaks the party's rules, is refused" {
   expect read_altered("Tacos", "x".repeat(31)) is none
   expect read_altered("🌮", "not a picture") is none
   expect read_altered(`"id":26`, `"id":9223372036854775807`) is none
+}
+
+test "any party that can be entered comes back from its link" (
+  names: List<Text>,
+  likes: Combo,
+  served: Combo,
+) {
+  var party = samples.block_party()
+  party.remove_dish(1)
+  party.remove_guest(3)
+  for name in names {
+    party.add_dish(name, pantry.emoji_for(name)) catch _ {}
+    party.add_guest(name, likes) catch _ {}
+  }
+
+  party.serve(served)
+  expect read(write(party)) == party
 }

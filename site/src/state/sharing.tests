@@ -1,4 +1,8 @@
+import json
 import test_tabs { BrowserTab, css, open_tab }
+import ../helpers { load }
+import ../rules/combo { combo_of }
+import ../samples
 
 with test_tabs
 
@@ -43,4 +47,21 @@ test "a damaged link says so, and changes nothing" {
   tab = open_tab("/#party=abc")
   expect tab.is_visible("That link is damaged. It may have been cut short.")
   expect tab.is_visible("Guests (26)")
+}
+
+test "a link keeps names in any script, and the tastes for dishes that are switched off" {
+  var party = samples.party_of(
+    [("🍜", "担担面"), ("🥧", "Pie & \"mash\"")],
+    [("Zoë ???>>> 李", [1]), ("مريم", [0, 1])],
+  )
+  party.serve(combo_of([0]))
+  host = open_tab("/")
+  load(host, party)
+  host.click("Copy link")
+  (_, some(fragment)) = (host.copied() else "").cut('#') else panic("no link was copied")
+
+  // An address might not carry these two as they are.
+  expect fragment.has('+') and fragment.has('/')
+  friend = open_tab("/#{fragment}", browser: "friend")
+  expect friend.stored(:local, "party") == json.encode(party)
 }

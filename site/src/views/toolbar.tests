@@ -63,3 +63,15 @@ test "the other samples are seated truthfully, and the impossible one says why" 
     "They have no room for 2 guests. No 4 circles can make more than 13 regions, and there are 15 tastes.",
   )
 }
+
+test "one tick is enough to make a sample the host's own work, but a switch isn't" {
+  tab = open_tab("/")
+  tab.click("Serve Pie")
+  choose(tab, "Sample: a picky family")
+  tab.click("Guests (13)")
+  tab.click("Pip likes Cheese")
+  choose(tab, "Start with an empty table")
+  expect tab.is_visible("Replace your potluck?")
+  tab.click("Cancel")
+  expect tab.is_checked("Pip likes Cheese")
+}
