@@ -5,7 +5,7 @@ import ../rules/groups { Counts }
 import ./regions { Platter }
 
 // The first slot whose dish has the same fans as this one, which may be the slot itself.
-pub fn eldest_of(slot: Slot, counts: Counts) -> Slot {
+fn eldest_of(slot: Slot, counts: Counts) -> Slot {
   for earlier in 0..slot {
     if have_same_fans(earlier, slot, counts) { return earlier }
   }

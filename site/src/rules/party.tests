@@ -72,3 +72,21 @@ test "removing a dish or a guest leaves the other switches and tastes as they we
   expect party.served.slots() == [2]
   expect party.guests == [Guest { id: 1, name: "Ana", likes: combo_of([1]) }]
 }
+
+test "a saved party is refused if it repeats an id or a slot, serves a missing dish or is too large" {
+  var party = small_party()
+  party.add_dish("Tea", "🍽️")
+  party.serve(Combo {})
+  for number in 3..=200 { party.add_guest("Guest {number}", Combo {}) }
+  saved = json.encode(party)
+  expect json.try_decode<Party>(saved) == party
+
+  for (from, to) in [
+    (`"id":2,`, `"id":1,`),
+    (`"slot":2`, `"slot":1`),
+    (`"served":{"bits":0}`, `"served":{"bits":8}`),
+    (`"guests":[`, `"guests":[{"id":0,"name":"Extra","likes":{"bits":0}},`),
+  ] {
+    expect json.try_decode<Party>(saved.replace(from, to)) is none
+  }
+}
