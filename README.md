@@ -17,8 +17,8 @@ It's written in Stet, whose pages are experimental. It has been tried only in Ch
 - **Unfold into bars** for the exact picture. The line under each bar is what its area suggested.
 - **Best pair** says which two dishes to make. **Guests** and **Menu** edit the party, and work by
   keyboard too. **New potluck** has an empty table and three samples.
-- The party is saved in this browser, and Undo (Ctrl+Z) takes back changes until the page is left.
-  **Copy link** puts the whole party in a link, names and all.
+- The party is saved in this browser, and Undo (Ctrl+Z) takes back up to 200 changes until the page
+  is left. **Copy link** puts the whole party in a link, names and all.
 
 ## The rules, and how far each is checked
 
@@ -26,37 +26,75 @@ The layout code is a search in floating point, and isn't proved. All that it can
 platters and seats. The rules in site/src/rules check each proposal in whole numbers, and give a side
 plate to any group whose seats would mislead.
 
-**Proved,** for any party and any proposal:
+**Proved about the seating,** for any party and any proposal:
 
 - Every guest is in exactly one group, and each group has a seat for each of its guests.
 - A seat among the platters is wholly inside each served platter that its guest likes, and wholly
-  outside the other served ones. Any other seat is wholly on a side plate, whose combination is just
-  the served dishes that its guest likes.
-- A combination's group has exactly the guests with that combination, so its count is exact.
-- With two dishes or more there's a recommended pair, and no two dishes on the menu please more
-  guests. Each pair's number of pleased guests is right.
-- Only dishes on the menu can be liked or served. Switching a dish changes nobody's tastes, and moving
-  a guest changes only what that guest thinks of the served dishes.
+  outside the other served ones. No two such seats overlap. Any other seat is wholly on a side plate,
+  whose combination is just the served dishes that its guest likes.
+- A group is set aside only if it likes nothing that's served, or its proposed seats wouldn't do.
+- A combination's group has exactly the guests with that combination, so its count is exact, and so
+  are the counts that the platters are sized by. The largest group comes first.
+- The table and the bars each have exactly one face for every guest, and each group has one bar.
+
+These proofs stop at the seats in whole numbers, and at the list of faces. Scaling them to the frame
+is only tested.
+
+**Proved about the pairs:**
+
+- With two dishes or more there's a recommended pair, and no two dishes on the menu please more guests.
+- The ranking lists every pair just once, with the true numbers who like either and both, and in the
+  order that's given below, ties included.
+
+These stop at the ranking. Counting the ties in it, and wording the advice, are only tested.
+
+**Proved about the host's record:**
+
+- Only dishes on the menu can be liked or served.
+- Each edit does what was asked, and leaves everything else as it was. So a tick or a new guest keeps
+  the tastes for dishes that are switched off, removing a dish leaves the other switches and tastes,
+  and moving a guest changes only what that guest thinks of the served dishes.
+- A guest or a dish is added or renamed unless the name is blank, too long or taken, or there's no
+  room for another. A refused edit changes nothing.
+- No edit, even one that's written later, can lose a guest or a dish unless it's the one that removes
+  them. Likewise, only a tick or a move changes what a guest thinks of a dish on the menu, and only
+  serving flips a dish's switch.
+
+These cover the edits in rules/party.stet. That each control asks for the right one is only tested. So
+are Undo, the samples and links, which replace the whole party.
+
+**Checked at run time:** a party that's read from storage or a link is refused if it has over 200
+guests, repeats a guest's id or a dish's slot, or likes or serves a dish that isn't on its menu. A
+link's names and pictures are checked too.
 
 **Only tested:**
 
 - That the page draws what the rules decided: the scaling, the labels, the bars and every figure.
   Tests measure the picture in Chromium, for all 32 settings of the first sample's switches, and for
-  parties of 1 to 200 at the widths of a laptop and a phone. They also check that no guests overlap,
-  and that side plates keep their guests off the platters.
+  parties of 1 to 200 at the widths of a laptop and a phone. Without a browser, they check the table
+  and the bars for 150 random parties. They also check that no guests overlap on a side plate, and
+  that side plates keep their guests off the platters.
 - That the search is any good. The proofs would allow it to put everyone on side plates. In the tests,
-  two platters' areas are first fitted to within a fifth of a guest, and three dishes never need a
-  side plate. With four or five, it may set a group aside that a cleverer layout could have seated.
-- The areas, and how right they're said to be. That's the share of the area that lies in the right
-  region, if all of it stands for the guests who like something.
-- Editing, dragging, saving, Undo and links.
+  three dishes never need a side plate. With four or five, it may set a group aside that a cleverer
+  layout could have seated.
+- The areas of the platters that the host finally sees. In the tests, two dishes that have fans are
+  over 98% right, or over 80% if a thin crescent has to be widened for a seat. Parties that three to
+  five circles can show are over 96% right on average, and over 80% at worst. In all of those, a dish
+  with a fifth more fans than another has the larger platter. Where circles can't show the party, it
+  may not.
+- How right the areas are said to be. That's the share of the area that lies in the right region, if
+  all of it stands for the guests who like something. A test measures it on the screen.
+- Editing, dragging, saving, Undo and links. Random sessions of edits are compared with a plain record
+  after every step, and then undone.
 
 ## What the brief left open
 
 - A pair *pleases* a guest who likes at least one of the two. Ties go to the pair that more guests
-  like both of, and then to the menu's order. Dishes that are switched off still count.
+  like both of, then to the one whose first dish is earlier on the menu, and then to the one whose
+  second is. Dishes that are switched off still count.
 - Guests who like none of the served dishes get a side plate labeled "None of these".
 - A true seat comes before a true area, so the platters bend to fit one more guest in.
+- Dishes with just the same fans have platters that coincide, and share the rim in stripes.
 - A party has up to 200 guests. Names have up to 30 letters, and two guests or two dishes can't share one.
 - The same counts always give the same platters, so Undo and links bring back the same picture.
 
@@ -64,9 +102,9 @@ plate to any group whose seats would mislead.
 
 | In site/src | |
 |-|-|
-| rules/ | The party, its groups, the seating and the pairs, with all the claims |
+| rules/ | The party, its groups, the seating and the pairs, with most of the claims |
 | layout/ | The search: exact region areas, platters that move as if guests were air pressure, and then guests who jostle for seats |
-| picture/ | Where each thing goes in the SVG, as a table or as bars |
+| picture/ | Where each thing goes in the SVG, as a table or as bars, with the claims that no face is lost |
 | state/, views/ | The vars, and the markup with its styles |
 
 `stet prove` checks the claims, and `stet test` runs the tests, many of which need Chromium.
