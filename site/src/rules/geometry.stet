@@ -86,7 +86,8 @@ proof fn bound_root(root: Int, rest: Int, p: Int, q: Int, a: Int, b: Int) {
 
 // Whether guests at these two spots have room not to overlap.
 pub fn are_apart(a: Point, b: Point) -> Bool {
-  claim result == ((a.x - b.x) * (a.x - b.x) + (a.y - b.y) * (a.y - b.y) >= 4 * seat_radius * seat_radius)
+  claim result
+    == ((a.x - b.x) * (a.x - b.x) + (a.y - b.y) * (a.y - b.y) >= 4 * seat_radius * seat_radius)
 
   distance_squared(a, b) >= square(2 * seat_radius)
 }
