@@ -1,3 +1,4 @@
+import json
 import test_tabs { css, open_tab }
 
 with test_tabs
@@ -50,4 +51,12 @@ test "the page goes on working when the browser can't save" {
   tab.set_storage_full(true)
   tab.click("Serve Pie")
   expect tab.count(css(".platter")) == 4
+}
+
+test "a tab that slept through another's changes doesn't save its old party over them" {
+  tab = open_tab("/")
+  newer = json.encode(samples.family_dinner())
+  tab.store(:local, "party", newer, is_heard: false)
+  tab.click("Serve Pie")
+  expect tab.stored(:local, "party") == newer
 }
