@@ -1,6 +1,7 @@
 // The party, and all that follows from it. Other files change it only through the functions here.
 import storage
 import extra/undo
+import widgets/toasts
 import ../layout/propose
 import ../pantry
 import ../picture/tabletop
@@ -35,27 +36,43 @@ pub live accuracy = propose.accuracy(@platters, @counts)
 pub live can_undo = @history.can_undo()
 pub live can_redo = @history.can_redo()
 
-// Makes a change as one step to undo. A change that fails partway leaves nothing behind.
-fn change<E>(make_change: fn(edit Party) fails E) fails E {
+// A tab that was asleep hasn't heard what the others saved meanwhile, so this looks before an edit.
+// An edit that was aimed at an older party is dropped, since its ids may now be other people's.
+fn is_up_to_date() -> Bool {
+  seen = copy @party
+  @store.read_again()
+  if @party == seen { return true }
+
+  toasts.show("The potluck was changed in another tab. This is the latest, so please try again.")
+  false
+}
+
+// Makes a change as one step to undo. A change that fails partway leaves nothing behind. Returns
+// false if it was dropped.
+fn change<E>(make_change: fn(edit Party) fails E) -> ignorable Bool fails E {
+  if not is_up_to_date() { return false }
+
   var changed = copy @party
   @history.change(edit changed, make_change)
   if changed != @party { @store.set(changed) }
+  true
 }
 
 pub fn step_back() {
   var earlier = copy @party
-  if @history.undo(edit earlier) { @store.set(earlier) }
+  if is_up_to_date() and @history.undo(edit earlier) { @store.set(earlier) }
 }
 
 pub fn step_forward() {
   var later = copy @party
-  if @history.redo(edit later) { @store.set(later) }
+  if is_up_to_date() and @history.redo(edit later) { @store.set(later) }
 }
 
 // A party that's waiting for the host to agree to it, because it would replace their own work.
 pub var offered: Party? = none
 
 pub fn offer(next: Party) {
+  @store.read_again()
   @offered = next
   if next == @party or samples.is_disposable(@party) { accept_offer() }
 }
@@ -71,7 +88,7 @@ pub fn serve(chosen: Combo) { change(it => it.serve(chosen)) }
 pub fn set_served(slot: Slot, is_on: Bool) { serve(@served.setting(slot, is_on)) }
 
 // Adds everyone in a list that's separated by commas or lines, or nobody if any name is refused.
-pub fn add_guests(list: Str, likes: Combo) {
+pub fn add_guests(list: Str, likes: Combo) -> Bool {
   names = list.replace("\n", ",").split(',').list().filter(name => not name.is_blank())
   if names.is_empty() { fail Refusal.blank }
   change(it => for name in names { it.add_guest(name, likes) })
@@ -85,7 +102,7 @@ pub fn set_like(id: Int, slot: Slot, is_liked: Bool) {
   change(it => it.set_like(id, slot, is_liked))
 }
 
-pub fn add_dish(name: Str) { change(it => it.add_dish(name, pantry.emoji_for(name))) }
+pub fn add_dish(name: Str) -> Bool { change(it => it.add_dish(name, pantry.emoji_for(name))) }
 pub fn rename_dish(slot: Slot, name: Str) { change(it => it.rename_dish(slot, name)) }
 pub fn set_emoji(slot: Slot, emoji: Str) { change(it => it.set_emoji(slot, emoji)) }
 pub fn remove_dish(slot: Slot) { change(it => it.remove_dish(slot)) }

@@ -75,12 +75,12 @@ view NewGuests() {
 
   fn submit() {
     Window.focus("new-guests")
-    potluck.add_guests(@names, @likes) catch refusal {
+    is_added = potluck.add_guests(@names, @likes) catch refusal {
       @problem = explain(refusal)
       return
     }
 
-    (@names, @likes, @problem) = ("", Combo {}, none)
+    if is_added { (@names, @likes, @problem) = ("", Combo {}, none) }
   }
 
   <form class="new-guests" on.submit={submit()}>

@@ -62,12 +62,12 @@ view NewDish() {
   var problem: Text? = none
 
   fn submit() {
-    potluck.add_dish(@name) catch refusal {
+    is_added = potluck.add_dish(@name) catch refusal {
       @problem = explain(refusal)
       return
     }
 
-    (@name, @problem) = ("", none)
+    if is_added { (@name, @problem) = ("", none) }
 
     // The last dish takes this form away with it.
     Window.focus(if potluck.dishes.size < max_dishes { "new-dish" } else { "dishes" })
