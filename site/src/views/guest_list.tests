@@ -68,3 +68,11 @@ test "a guest is found by searching, removed, and brought back by Undo" {
   tab.click("Undo")
   expect is_seated(tab, "Theo: Tacos")
 }
+
+test "a list of names is still there after a look at the menu" {
+  tab = open_guests()
+  tab.type("New guests", "Ada, Bea, Cal")
+  tab.click("Menu (5)")
+  tab.click("Guests (26)")
+  expect tab.value("New guests") == "Ada, Bea, Cal"
+}
