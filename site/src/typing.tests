@@ -62,3 +62,12 @@ test "a tick for the new guests never passes to the dish that takes its dish's p
   tab.click("Add guest")
   expect tab.is_checked("Bo likes Soup") and not tab.is_checked("Bo likes Pie")
 }
+
+test "the forms work when the browser can't keep anything" {
+  tab = open_panel("Guests (1)")
+  tab.set_storage_full(true)
+  tab.type("New guests", "Bo")
+  tab.click("New guests like Soup")
+  tab.click("Add guest")
+  expect tab.is_checked("Bo likes Soup") and tab.value("New guests") == ""
+}

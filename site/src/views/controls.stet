@@ -24,6 +24,14 @@ pub view NameField(name: Str, label: Str, on.rename: Text) {
     on.rename(typed)
   }
 
+  // A field hears no blur when its page is reloaded or closed.
+  task finish_on_leaving {
+    run while @draft is not none
+
+    await Window.wait_for(["pagehide"])
+    finish()
+  }
+
   <input
     class="name-field"
     aria-label={label}

@@ -1,8 +1,11 @@
 // Where the host records who's coming, and what each of them likes.
 import fields { Fields }
 import icons { Icon }
+import json { Json }
+import storage
 import extra/data_table
-import ../rules/combo { Combo }
+import ../picture/wording
+import ../rules/combo { Combo, combo_of }
 import ../state/potluck
 import ./controls { LikeBox, NameField, complain, explain }
 
@@ -68,19 +71,32 @@ view Likes(id: Int, name: Str, likes: Combo) {
   </div>
 }
 
+// What's in the form. The ticks go by their dishes' names, since a slot may pass to another dish.
+data Newcomers is Json { names: Text = "", liked: List<Text> = [] }
+
 view NewGuests() {
-  var names = ""
-  var likes = Combo {}
+  // This outlasts a reload or a look at another panel.
+  live draft = storage.slot("new-guests", Newcomers {}, area: :tab, shows_notice: false)
+  live likes = combo_of(
+    potluck.dishes.filter(dish => @draft.value.liked.has(dish.name)).map(dish => dish.slot)
+  )
   var problem: Text? = none
+
+  fn tick(chosen: Combo) {
+    liked = wording.dishes_in(chosen, potluck.dishes).map(dish => "{dish.name}")
+    @draft.set(Newcomers { ..@draft.value, liked })
+  }
 
   fn submit() {
     Window.focus("new-guests")
-    is_added = potluck.add_guests(@names, @likes) catch refusal {
+    is_added = potluck.add_guests(@draft.value.names, @likes) catch refusal {
       @problem = explain(refusal)
       return
     }
 
-    if is_added { (@names, @likes, @problem) = ("", Combo {}, none) }
+    if not is_added { return }
+    @draft.set(Newcomers {})
+    @problem = none
   }
 
   <form class="new-guests" on.submit={submit()}>
@@ -90,8 +106,11 @@ view NewGuests() {
       rows="1"
       aria-label="New guests"
       placeholder="A name, or several with commas"
-      value={edit @names}
-      on.input={@problem = none}
+      value={@draft.value.names}
+      on.input={
+        @draft.set(Newcomers { ..@draft.value, names: value })
+        @problem = none
+      }
       on.keydown.enter.prevent={submit()}
     ></textarea>
     <div class="likes">
@@ -101,7 +120,7 @@ view NewGuests() {
           dish={dish}
           label="New guests like {dish.name}"
           is_liked={@likes.has(dish.slot)}
-          on.toggle={@likes = @likes.setting(dish.slot, value)}
+          on.toggle={tick(@likes.setting(dish.slot, value))}
         />
       }
       <button>"Add guest"</button>

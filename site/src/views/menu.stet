@@ -1,5 +1,6 @@
 // Where the host adds, renames and removes dishes.
 import icons { Icon }
+import storage
 import widgets/menus
 import ../pantry
 import ../rules/combo { max_dishes }
@@ -58,16 +59,19 @@ view DishRow(dish: Dish) {
 }
 
 view NewDish() {
-  var name = ""
+  // This outlasts a reload or a look at another panel.
+  live name = storage.slot("new-dish", "", area: :tab, shows_notice: false)
   var problem: Text? = none
 
   fn submit() {
-    is_added = potluck.add_dish(@name) catch refusal {
+    is_added = potluck.add_dish(@name.value) catch refusal {
       @problem = explain(refusal)
       return
     }
 
-    if is_added { (@name, @problem) = ("", none) }
+    if not is_added { return }
+    @name.set("")
+    @problem = none
 
     // The last dish takes this form away with it.
     Window.focus(if potluck.dishes.size < max_dishes { "new-dish" } else { "dishes" })
@@ -79,8 +83,11 @@ view NewDish() {
       aria-label="New dish"
       placeholder="A dish, such as Lemon cake"
       autocomplete="off"
-      value={edit @name}
-      on.input={@problem = none}
+      value={@name.value}
+      on.input={
+        @name.set(value)
+        @problem = none
+      }
     />
     <button>"Add dish"</button>
     if @problem is some(message) { <p class="danger" role="alert">{message}</p> }
