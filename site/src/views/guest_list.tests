@@ -1,4 +1,4 @@
-import test_tabs { BrowserTab, css, open_tab, role }
+import test_tabs { BrowserTab, css, open_tab, role, wait }
 import ../helpers { side_labels }
 
 with test_tabs
@@ -75,4 +75,11 @@ test "a list of names is still there after a look at the menu" {
   tab.click("Menu (5)")
   tab.click("Guests (26)")
   expect tab.value("New guests") == "Ada, Bea, Cal"
+}
+
+test "tabbing to a checkbox says which dish it's for" {
+  tab = open_guests()
+  tab.press_in("Name of Max", "tab")
+  wait(1s)
+  expect tab.is_focused("Max likes Tacos") and tab.texts(role(:tooltip)) == ["Tacos"]
 }
