@@ -1,5 +1,5 @@
 import test_tabs { css, open_tab }
-import ./helpers { discs, expect_truthful, load, open_still_tab, side_labels }
+import ./helpers { discs, expect_truthful, face_of, load, open_still_tab, side_labels }
 import ./rules/combo { Combo }
 import ./samples
 
@@ -69,4 +69,12 @@ test "dishes with the same fans share a rim in stripes, and the picture is exact
   expect rims.map(rim => tab.attribute(rim, "stroke-dasharray") else "")
     == ["18 18", "none", "18 18"]
   expect rims.map(rim => tab.attribute(rim, "stroke-dashoffset") else "") == ["0", "0", "-18"]
+}
+
+test "every tooltip is on a control, so that the keyboard's focus shows it too" {
+  tab = open_still_tab()
+  tab.click(face_of("Gus"))
+  tab.click(each("Best pair", "Guests (26)", "Menu (5)"))
+  expect tab.count(css("[data-tip]")) >= 7
+  expect tab.count(css("[data-tip]:not(button, input, textarea, [tabindex='0'])")) == 0
 }
