@@ -37,3 +37,8 @@ test "any party that can be entered comes back from its link" (
   party.serve(served)
   expect read(write(party)) == party
 }
+
+test "a link is refused if a name is one letter under a heap of accents" {
+  heaped = "Z{"\u{301}\u{316}".repeat(2000)}"
+  expect read_altered(each("Theo", "Tacos"), heaped) is none
+}
