@@ -42,3 +42,10 @@ test "a link is refused if a name is one letter under a heap of accents" {
   heaped = "Z{"\u{301}\u{316}".repeat(2000)}"
   expect read_altered(each("Theo", "Tacos"), heaped) is none
 }
+
+test "the largest party, with the longest letters there are, comes back from its link" {
+  set_time_limit(120s)
+  var party = Party()
+  for number in 100..300 { party.add_guest("{number}{"👩🏽‍❤️‍💋‍👨🏿".repeat(27)}", Combo {}) }
+  expect read(write(party)) == party
+}

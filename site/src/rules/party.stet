@@ -102,6 +102,7 @@ spec fn is_fair_name(typed: Str, others: [Text]) -> Bool {
   name != ""
     and key != ""
     and unicode.grapheme_count(name) <= 30
+    and name.size <= 1200
     and every other in others { unicode.name_key(other) != key }
 }
 
