@@ -2,7 +2,7 @@
 import codec
 import json
 import ./pantry
-import ./rules/party { Party }
+import ./rules/party { Party, are_fair_names }
 
 pub const prefix = "party="
 
@@ -16,16 +16,9 @@ pub fn read(fragment: Str) -> Party? {
   bytes = try codec.from_base64(try fragment.strip_prefix(prefix))
   sent = try json.try_decode<Party>(try bytes.utf8())
 
-  var party = copy sent
-  for dish in sent.dishes {
-    if not pantry.pictures.any(picture => picture.emoji == dish.emoji) { return none }
-    party.rename_dish(dish.slot, dish.name) catch _ { return none }
-  }
-
-  for guest in sent.guests {
-    if not (0 < guest.id < highest_id) { return none }
-    party.rename_guest(guest.id, guest.name) catch _ { return none }
-  }
-
-  party
+  could_be_entered = are_fair_names(sent.dishes.map(dish => dish.name))
+    and are_fair_names(sent.guests.map(guest => guest.name))
+    and sent.dishes.all(dish => pantry.pictures.any(picture => picture.emoji == dish.emoji))
+    and sent.guests.all(guest => 0 < guest.id < highest_id)
+  if could_be_entered { sent } else { none }
 }

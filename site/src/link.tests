@@ -16,6 +16,8 @@ test "a link that's cut short, or that breaks the party's rules, is refused" {
   expect read(write(samples.block_party()).first_bytes(406)) is none
   expect read_altered("Theo", "Zoë 李") is not none
   expect read_altered("Theo", "ana") is none
+  expect read_altered("Theo", " Theo") is none
+  expect read_altered("Curry", "TACOS") is none
   expect read_altered("Tacos", "x".repeat(31)) is none
   expect read_altered("🌮", "not a picture") is none
   expect read_altered(`"id":26`, `"id":9223372036854775807`) is none

@@ -8,6 +8,10 @@ pub const max_guests = 200
 
 pub const max_name_length = 30
 
+// A letter can have any number of accents, and a heap of them stalls the page. The longest emoji
+// takes 35 bytes.
+const max_name_size = 40 * max_name_length
+
 pub type Name = Text where not it.is_empty()
 
 pub data Dish is Json { key slot: Slot, name: Name, emoji: Text }
@@ -112,6 +116,8 @@ fn checked_name(typed: Str, others: [Text]) -> Name {
   claim if succeeds { result == unicode.trim(typed) }
 
   name = unicode.trim(typed)
+  if name.size > max_name_size { fail Refusal.too_long }
+
   key = unicode.name_key(name)
   if name.is_empty() or key.is_empty() { fail Refusal.blank }
   if unicode.grapheme_count(name) > max_name_length { fail Refusal.too_long }
@@ -120,6 +126,17 @@ fn checked_name(typed: Str, others: [Text]) -> Name {
   }
 
   name
+}
+
+// Whether these are names that could have been entered, one after another.
+pub fn are_fair_names(names: [Text]) -> Bool {
+  var keys = Set<Text>()
+  for name in names {
+    tidied = checked_name(name, []) catch _ { return false }
+    if tidied != name or not keys.add(unicode.name_key(name)) { return false }
+  }
+
+  true
 }
 
 // The new dish goes straight onto the table.
