@@ -90,3 +90,8 @@ test "a saved party is refused if it repeats an id or a slot, serves a missing d
     expect json.try_decode<Party>(saved.replace(from, to)) is none
   }
 }
+
+test "a guest can't be renamed to a zero-width space" {
+  var party = small_party()
+  expect party.rename_guest(1, "\u{200b}") fails :blank
+}
