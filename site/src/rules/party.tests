@@ -95,3 +95,19 @@ test "a guest can't be renamed to a zero-width space" {
   var party = small_party()
   expect party.rename_guest(1, "\u{200b}") fails :blank
 }
+
+test "no edit takes a name that's made of what Unicode says is invisible, but a name may have some" {
+  for code in 0..0xe1000 {
+    char = Char.of(code) else continue
+    if not (char.is_space() or unicode.is_default_ignorable(char)) { continue }
+
+    var party = small_party()
+    unseen = "{char} {char}"
+    expect party.add_guest(unseen, Combo {}) fails :blank
+    expect party.rename_guest(1, unseen) fails :blank
+    expect party.add_dish(unseen, "🍽️") fails :blank
+    expect party.rename_dish(0, unseen) fails :blank
+    expect not are_fair_names([unseen])
+    expect party.add_guest("C{char}y", Combo {}) succeeds
+  }
+}

@@ -24,6 +24,13 @@ test "several guests are added at once with the same tastes, and the form is cle
   expect tab.value("New guests") == "" and not tab.is_checked("New guests like Pie")
 }
 
+test "a pasted line that only looks empty is skipped" {
+  tab = open_guests()
+  tab.paste("New guests", "Ada\n\u{200e}\nBea\n\u{200b}")
+  tab.click("Add guest")
+  expect tab.is_visible("Guests (28)")
+}
+
 test "if one name is refused, nobody is added and what was typed stays" {
   tab = open_guests()
   tab.click("Add guest")
