@@ -99,12 +99,18 @@ pub fn Party.menu(self) -> Combo {
 pub fn Party.dish(self, slot: Slot) -> Dish? { @dishes.first_where(dish => dish.slot == slot) }
 pub fn Party.guest(self, id: Int) -> Guest? { @guests.first_where(guest => guest.id == id) }
 
+// Pasted text can have characters that draw nothing, and that trimming leaves.
+pub fn looks_blank(name: Str) -> Bool {
+  name.chars.all(char => char.is_space() or unicode.is_default_ignorable(char))
+}
+
 // Not blank, not too long, and not one of `others` in another spelling.
 spec fn is_fair_name(typed: Str, others: [Text]) -> Bool {
   name = unicode.trim(typed)
   key = unicode.name_key(name)
   name != ""
     and key != ""
+    and not looks_blank(name)
     and unicode.grapheme_count(name) <= 30
     and name.size <= 1200
     and every other in others { unicode.name_key(other) != key }
@@ -119,7 +125,7 @@ fn checked_name(typed: Str, others: [Text]) -> Name {
   if name.size > max_name_size { fail Refusal.too_long }
 
   key = unicode.name_key(name)
-  if name.is_empty() or key.is_empty() { fail Refusal.blank }
+  if name.is_empty() or key.is_empty() or looks_blank(name) { fail Refusal.blank }
   if unicode.grapheme_count(name) > max_name_length { fail Refusal.too_long }
   if others.first_where(other => unicode.name_key(other) == key) is some(other) {
     fail Refusal.taken(other)

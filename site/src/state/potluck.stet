@@ -8,7 +8,7 @@ import ../picture/tabletop
 import ../rules/combo { Combo, Slot }
 import ../rules/groups { count_combos }
 import ../rules/pairs { rank_pairs }
-import ../rules/party { Party, Refusal }
+import ../rules/party { Party, Refusal, looks_blank }
 import ../rules/seating
 import ../samples
 
@@ -89,7 +89,7 @@ pub fn set_served(slot: Slot, is_on: Bool) { serve(@served.setting(slot, is_on))
 
 // Adds everyone in a list that's separated by commas or lines, or nobody if any name is refused.
 pub fn add_guests(list: Str, likes: Combo) -> Bool {
-  names = list.replace("\n", ",").split(',').list().filter(name => not name.is_blank())
+  names = list.replace("\n", ",").split(',').list().filter(name => not looks_blank(name))
   if names.is_empty() { fail Refusal.blank }
   change(it => for name in names { it.add_guest(name, likes) })
 }
