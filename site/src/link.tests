@@ -51,3 +51,9 @@ test "the largest party, with the longest letters there are, comes back from its
   for number in 100..300 { party.add_guest("{number}{"👩🏽‍❤️‍💋‍👨🏿".repeat(27)}", Combo {}) }
   expect read(write(party)) == party
 }
+
+test "a party that came with the highest id can still be shared once it has another guest" {
+  var party = read_altered(`"id":26`, `"id":999999999`) else panic("the link was refused")
+  party.add_guest("Nia", Combo {})
+  expect read(write(party)) is not none
+}
