@@ -57,3 +57,21 @@ test "a party that came with the highest id can still be shared once it has anot
   party.add_guest("Nia", Combo {})
   expect read(write(party)) is not none
 }
+
+test "whatever its ids, a saved party's link has the same menu, switches, guests and tastes" (
+  anywhere: Int,
+  likes: Combo,
+  served: Combo,
+) {
+  id = each(anywhere, 0, 1, highest_id - 1, highest_id, Int.max_value())
+  var few = samples.party_of([("🥧", "Pie"), ("🍲", "Soup")], [("Al", [1])])
+  few.serve(served)
+  saved = json.encode(few).replace(`"id":1,`, "\"id\":{id},")
+  var party = json.try_decode<Party>(saved) else panic("any id can be saved")
+  if id < Int.max_value() { party.add_guest("Bo", likes) }
+
+  arrived = read(write(party)) else panic("the page wrote a link that it can't read")
+  expect arrived.dishes == party.dishes and arrived.served == party.served
+  expect arrived.guests.map(guest => (guest.name, guest.likes))
+    == party.guests.map(guest => (guest.name, guest.likes))
+}
