@@ -9,7 +9,13 @@ pub const prefix = "party="
 // An id near the largest Int would leave none for the next guest.
 const highest_id = 1_000_000_000
 
-pub fn write(party: Party) -> Text { "{prefix}{codec.base64(json.encode(party))}" }
+fn has_modest_ids(party: Party) -> Bool { party.guests.all(guest => 0 < guest.id < highest_id) }
+
+// The ids are kept if they can be, so that the host's own link matches the party that they have.
+pub fn write(party: Party) -> Text {
+  sent = if has_modest_ids(party) { copy party } else { party.renumbered() }
+  "{prefix}{codec.base64(json.encode(sent))}"
+}
 
 // Anyone can write a link, so this accepts only a party that could have been entered on the page.
 pub fn read(fragment: Str) -> Party? {
@@ -19,6 +25,6 @@ pub fn read(fragment: Str) -> Party? {
   could_be_entered = are_fair_names(sent.dishes.map(dish => dish.name))
     and are_fair_names(sent.guests.map(guest => guest.name))
     and sent.dishes.all(dish => pantry.pictures.any(picture => picture.emoji == dish.emoji))
-    and sent.guests.all(guest => 0 < guest.id < highest_id)
+    and has_modest_ids(sent)
   if could_be_entered { sent } else { none }
 }

@@ -99,6 +99,15 @@ pub fn Party.menu(self) -> Combo {
 pub fn Party.dish(self, slot: Slot) -> Dish? { @dishes.first_where(dish => dish.slot == slot) }
 pub fn Party.guest(self, id: Int) -> Guest? { @guests.first_where(guest => guest.id == id) }
 
+// The same party, with its guests numbered from 1.
+pub fn Party.renumbered(self) -> Party {
+  claim result.dishes == @dishes and result.served == @served
+  claim result.guests.size == @guests.size
+  claim every at, guest in @guests { result.guests[at] == Guest { ..guest, id: at + 1 } }
+
+  Party { ..self, guests: List.filled_by(@guests.size, at => Guest { ..@guests[at], id: at + 1 }) }
+}
+
 // Pasted text can have characters that draw nothing, and that trimming leaves.
 pub fn looks_blank(name: Str) -> Bool {
   name.chars.all(char => char.is_space() or unicode.is_default_ignorable(char))
