@@ -143,3 +143,11 @@ test "parties that circles can show end up nearly true, with hardly anyone set a
 
   expect total / 60.0 > average and aside <= most_aside
 }
+
+test "a dish that's off by itself doesn't cost anyone at the other three their seat" {
+  var counts = counts_from([])
+  (counts[0b0011], counts[0b0101]) = (150, 1)
+  expect unseated(counts, 3) == 0
+  counts[0b1000] = 10
+  expect unseated(counts, 4) == 0
+}
