@@ -151,3 +151,40 @@ test "a dish that's off by itself doesn't cost anyone at the other three their s
   counts[0b1000] = 10
   expect unseated(counts, 4) == 0
 }
+
+// Some of these combinations, with numbers of guests that have nothing to do with any areas.
+fn uneven_party(take combos: List<Int>, tastes: Size, edit dice: random.Rng) -> Counts {
+  sizes: List<Size> = [1, 1, 1, 2, 3, 5, 12, 40, 90]
+  dice.shuffle(edit combos)
+  combos.truncate(tastes)
+
+  var counts = counts_from([])
+  for bits in combos {
+    size = sizes[dice.below(sizes.size)]
+    if counts.sum() + size <= 200 { counts[bits] = size }
+  }
+
+  counts
+}
+
+// A circle can go round any choice from three huddles in a triangle.
+test "three tastes need no side plate, however many dishes there are" {
+  set_time_limit(120s)
+  var dice = random.new(each(0..400))
+  expect unseated(uneven_party(List.filled_by(31, at => at + 1), 3, edit dice), 5) == 0
+}
+
+test "where circles are known to have a region for every taste, a side plate is rare" {
+  set_time_limit(120s)
+  dishes = each(4, 5)
+  var with_side_plates = 0
+  for seed in 0..150 {
+    var dice = random.new(seed)
+    shown = party_from_circles(dishes, seed)
+    possible = List.filled_by(31, at => at + 1).filter(bits => shown[bits] > 0)
+    counts = uneven_party(possible, 4 + dice.below(10), edit dice)
+    if unseated(counts, dishes) > 0 { with_side_plates += 1 }
+  }
+
+  expect with_side_plates <= 3
+}
