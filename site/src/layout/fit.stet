@@ -31,6 +31,12 @@ pub fn fans_of(slot: Slot, counts: Counts) -> Int {
   fans
 }
 
+// The combinations of at least one dish that anyone has.
+pub fn tastes_of(counts: Counts) -> List<Combo> {
+  List.filled_by(combo_count, bits => Combo { bits })
+    .filter(combo => not combo.is_empty() and counts[combo.bits] > 0)
+}
+
 // The direction in which a dish's platter prefers to lie from the middle of the table.
 pub fn home_of(slot: Slot) -> Vector { heading(pi + tau * F64(slot) / F64(max_dishes)) }
 
@@ -70,6 +76,28 @@ pub fn rosette(counts: Counts) -> List<Platter> {
     center = heading(tau * F64(at) / F64(slots.size)) * (0.58 * radius)
     Platter { slot: slots[at], center, radius }
   })
+}
+
+// The tastes in a ring, with a platter round each dish's fans. Its areas mean nothing either, but
+// with up to three tastes it has a region for each, however many platters there are.
+pub fn round_table(counts: Counts) -> List<Platter> {
+  tastes = tastes_of(counts)
+  room = (F64(counts[1..].max() else 0) * share / pi).sqrt()
+
+  var platters = List<Platter>()
+  for slot in 0..max_dishes {
+    var places = List<Vector>(), center = Vector {}, radius = room
+    for at, taste in tastes {
+      if taste.has(slot) { places.push(heading(tau * F64(at) / F64(tastes.size)) * (2.0 * room)) }
+    }
+
+    if places.is_empty() { continue }
+    for place in places { center += place * (1.0 / F64(places.size)) }
+    for place in places { radius = max(radius, center.distance_to(place) + room) }
+    platters.push(Platter { slot, center, radius })
+  }
+
+  platters
 }
 
 // What the pressures add up to on one platter.

@@ -13,6 +13,11 @@ import ./vector { Vector }
 // How many of the fitted layouts are tried with guests in them, as well as the textbook one.
 const finalists = 4
 
+// Squeezing in guests who were left out may cost the areas this much accuracy, or more if they're
+// still fair afterward. Beyond that, a side plate misleads less than the platters would.
+const accuracy_to_spare = 0.1
+const fair_accuracy = 0.55
+
 const unloved_radius = 1.5
 
 pub fn propose(counts: Counts, served: Combo) -> Proposal {
@@ -28,17 +33,34 @@ pub fn propose(counts: Counts, served: Combo) -> Proposal {
   with_twins.proposal(served)
 }
 
-// Of the layouts that it tries, this takes the one that seats the most guests, and among those the
-// one whose areas are truest.
 fn best_attempt(counts: Counts) -> Attempt {
-  var best: Attempt? = none
-  for fitted in fit.fit_platters(counts)[..finalists] + [fit.rosette(counts)] {
-    attempt = seat_those_who_fit(turn_to_face(fitted), counts)
-    if best is some(leader) and leader.score(counts) >= attempt.score(counts) { continue }
-    best = attempt
+  starts = fit.fit_platters(counts)[..finalists] + [fit.rosette(counts)]
+  var attempts = starts.map(fitted => seat_those_who_fit(turn_to_face(fitted), counts))
+  first = best_of(attempts, counts)
+
+  // A side plate says that the circles have no room, so try harder unless that's sure to be true.
+  tastes = fit.tastes_of(counts).size
+  if first.left_out(counts).is_empty() or tastes > regions.most_regions(first.platters.size) {
+    return first
   }
 
-  best else panic("there's at least one finalist")
+  least_accuracy = min(fair_accuracy, accuracy(first.platters, counts) - accuracy_to_spare)
+  for edit attempt in attempts { attempt.squeeze_in(counts, least_accuracy) }
+  if tastes <= 3 {
+    attempts.push(seat_those_who_fit(turn_to_face(fit.round_table(counts)), counts))
+  }
+
+  best_of(attempts, counts)
+}
+
+// The attempt that seats the most guests, and among those the one whose areas are truest.
+fn best_of(attempts: [Attempt], counts: Counts) -> Attempt {
+  var best = 0
+  for at, attempt in attempts {
+    if attempt.score(counts) > attempts[best].score(counts) { best = at }
+  }
+
+  attempts[best]
 }
 
 data Attempt { platters: List<Platter>, huddles: List<Huddle> }
@@ -67,6 +89,23 @@ fn seat_those_who_fit(fitted: [Platter], counts: Counts) -> Attempt {
     stuck = attempt.stuck()
     smallest = stuck.min_by(huddle => huddle.spots.size) else return attempt
     invited.retain(huddle => huddle.combo != smallest.combo)
+  }
+}
+
+fn Attempt.left_out(self, counts: Counts) -> List<Combo> {
+  fit.tastes_of(counts).filter(taste => not @huddles.any(huddle => huddle.combo == taste))
+}
+
+// The truest areas may leave a small group no region at all. So each group that's left out, the
+// largest first, barges in, and stays if the rims can give way without unseating anyone.
+fn Attempt.squeeze_in(edit self, counts: Counts, least_accuracy: F64) {
+  for taste in @left_out(counts).sorted_by(taste => -counts[taste.bits]) {
+    var trial = copy self
+    trial.huddles.push(settle.barge_in(trial.platters, taste, counts[taste.bits]))
+    settle.jostle(edit trial.platters, edit trial.huddles, counts)
+    if trial.stuck().is_empty() and accuracy(trial.platters, counts) >= least_accuracy {
+      self = trial
+    }
   }
 }
 

@@ -188,3 +188,22 @@ test "where circles are known to have a region for every taste, a side plate is 
 
   expect with_side_plates <= 3
 }
+
+test "squeezing guests in leaves the areas of ordinary five-dish parties mostly right" {
+  set_time_limit(120s)
+  var accuracies = List<F64>()
+  for seed in 0..200 {
+    var dice = random.new(seed), counts = counts_from([])
+    popularity = List.filled_by(5, _ => dice.float())
+    for _ in 0..4 + dice.below(40) {
+      var likes = Combo {}
+      for slot in 0..5 { likes = likes.setting(slot, dice.chance(popularity[slot])) }
+      counts[likes.bits] += 1
+    }
+
+    loved = final_platters(counts, 5).filter(platter => fit.fans_of(platter.slot, counts) > 0)
+    accuracies.push(accuracy(loved, counts))
+  }
+
+  expect math.sum(accuracies) / 200.0 > 0.72 and accuracies.count(share => share < 0.5) <= 10
+}

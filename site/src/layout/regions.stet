@@ -21,6 +21,9 @@ pub fn combo_at(platters: [Platter], point: Vector) -> Combo {
   combo
 }
 
+// Two circles cross at most twice, which limits how many regions some platters can make.
+pub fn most_regions(platters: Int) -> Int { platters * (platters - 1) + 1 }
+
 // A stretch of one platter's rim that no other rim crosses, with the region on each side of it.
 pub data Arc {
   from: F64,

@@ -47,6 +47,22 @@ pub fn first_seats(platters: [Platter], counts: Counts) -> List<Huddle> {
   huddles
 }
 
+// A huddle for a combination that may have no region, on the spot where it's least out of place.
+pub fn barge_in(platters: [Platter], combo: Combo, count: Size) -> Huddle {
+  var best = Sample { at: Vector {}, room: -F64.infinity() }
+  for at in grid_over(platters) {
+    var room = F64.infinity()
+    for platter in platters { room = min(room, side_of(platter, combo) * platter.depth_of(at)) }
+    if room > best.room { best = Sample { at, room } }
+  }
+
+  // Guests on the very same spot would only part along one line.
+  Huddle { combo, spots: List.filled_by(count, at => best.at + vector.heading(F64(at)) * 0.5) }
+}
+
+// It's 1 if the combination belongs inside the platter, and -1 if it belongs outside.
+fn side_of(platter: Platter, combo: Combo) -> F64 { if combo.has(platter.slot) { 1.0 } else { -1.0 } }
+
 // A point of a region, with the radius of the free space round it.
 data Sample { at: Vector, room: F64 }
 
@@ -146,7 +162,7 @@ fn spread_out(edit spots: List<Vector>, ease: F64) {
 
 // Moves a guest away from a platter's rim, to the side where they belong.
 fn clear_rim(edit spot: Vector, edit platter: Platter, combo: Combo, ease: F64) {
-  side = if combo.has(platter.slot) { 1.0 } else { -1.0 }
+  side = side_of(platter, combo)
   room = side * platter.depth_of(spot)
   if room >= rim_comfort { return }
 

@@ -1,6 +1,7 @@
 // The strip under the picture. It describes whatever is pointed at or picked, and otherwise says
 // how far the picture can be trusted.
 import icons { Icon }
+import ../layout/regions
 import ../picture/wording
 import ../rules/combo { Combo }
 import ../rules/party { Guest }
@@ -93,9 +94,7 @@ view Admission() {
   live hungry = potluck.counts[0]
   live tastes = potluck.sittings.count(sitting => not sitting.group.combo.is_empty())
   live platters = potluck.platters.size
-
-  // Two circles cross at most twice, which limits how many regions they can make.
-  live most_regions = @platters * (@platters - 1) + 1
+  live most_regions = regions.most_regions(@platters)
   live percent = (100.0 * potluck.accuracy).round().to_int_clamped(0, 100)
 
   if potluck.guests.is_empty() {
