@@ -33,7 +33,8 @@ pub fn fans_of(slot: Slot, counts: Counts) -> Int {
 
 // The combinations of at least one dish that anyone has.
 pub fn tastes_of(counts: Counts) -> List<Combo> {
-  List.filled_by(combo_count, bits => Combo { bits })
+  List
+    .filled_by(combo_count, bits => Combo { bits })
     .filter(combo => not combo.is_empty() and counts[combo.bits] > 0)
 }
 
@@ -88,7 +89,9 @@ pub fn round_table(counts: Counts) -> List<Platter> {
   for slot in 0..max_dishes {
     var places = List<Vector>(), center = Vector {}, radius = room
     for at, taste in tastes {
-      if taste.has(slot) { places.push(heading(tau * F64(at) / F64(tastes.size)) * (2.0 * room)) }
+      if taste.has(slot) {
+        places.push(heading(tau * F64(at) / F64(tastes.size)) * (2.0 * room))
+      }
     }
 
     if places.is_empty() { continue }

@@ -52,7 +52,10 @@ pub fn barge_in(platters: [Platter], combo: Combo, count: Size) -> Huddle {
   var best = Sample { at: Vector {}, room: -F64.infinity() }
   for at in grid_over(platters) {
     var room = F64.infinity()
-    for platter in platters { room = min(room, side_of(platter, combo) * platter.depth_of(at)) }
+    for platter in platters {
+      room = min(room, side_of(platter, combo) * platter.depth_of(at))
+    }
+
     if room > best.room { best = Sample { at, room } }
   }
 
@@ -61,7 +64,9 @@ pub fn barge_in(platters: [Platter], combo: Combo, count: Size) -> Huddle {
 }
 
 // It's 1 if the combination belongs inside the platter, and -1 if it belongs outside.
-fn side_of(platter: Platter, combo: Combo) -> F64 { if combo.has(platter.slot) { 1.0 } else { -1.0 } }
+fn side_of(platter: Platter, combo: Combo) -> F64 {
+  if combo.has(platter.slot) { 1.0 } else { -1.0 }
+}
 
 // A point of a region, with the radius of the free space round it.
 data Sample { at: Vector, room: F64 }

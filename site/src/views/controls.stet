@@ -47,7 +47,13 @@ pub view NameField(name: Str, label: Str, on.rename: Text) {
 // A checkbox that looks like a small plate of the dish.
 pub view LikeBox(dish: Dish, label: Str, is_liked: Bool, on.toggle: Bool) {
   <label class="like dish-{dish.slot}">
-    <input type="checkbox" aria-label={label} data-tip={dish.name} checked={is_liked} on.change={on.toggle(checked)}/>
+    <input
+      type="checkbox"
+      aria-label={label}
+      data-tip={dish.name}
+      checked={is_liked}
+      on.change={on.toggle(checked)}
+    />
     <span aria-hidden="true">{dish.emoji}</span>
   </label>
 }
