@@ -49,6 +49,7 @@ pub fn Combo.replacing(self, scope: Combo, other: Combo) -> Combo {
 
 pub fn Combo.slots(self) -> List<Slot> {
   claim every slot: Slot { result.has(slot) == @has(slot) }
+  claim every at in 1..result.size { result[at - 1] < result[at] }
 
   var found = List<Slot>()
   for slot in 0..max_dishes {

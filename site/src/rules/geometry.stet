@@ -56,6 +56,15 @@ pub proof fn no_part_strays(circle: Circle, spot: Point, part: Point) {
   }
 }
 
+// Nor are they too strict, which would send guests to side plates for nothing: a guest who just
+// touches the rim, or is any further from it, is inside or outside.
+pub proof fn no_room_is_wasted(circle: Circle, spot: Point) {
+  spec (across, down) = (spot.x - circle.center.x, spot.y - circle.center.y)
+  spec (inner, outer) = (circle.radius - seat_radius, circle.radius + seat_radius)
+  claim if inner >= 0 and across * across + down * down <= inner * inner { circle.holds(spot) }
+  claim if across * across + down * down >= outer * outer { circle.avoids(spot) }
+}
+
 // The triangle inequality, for a trip whose two legs are at most `first` and `second` long.
 proof fn triangle(from: Point, via: Point, to: Point, first: Int, second: Int) {
   require first >= 0 and distance_squared(from, via) <= first * first

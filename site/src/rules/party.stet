@@ -40,6 +40,9 @@ pub type Party {
   // later.
   claim every method except [remove_guest] { keeps_guests(old self, self) }
   claim every method except [remove_dish] { keeps_dishes(old self, self) }
+  claim every method except [rename_guest] { keeps_guest_names(old self, self) }
+  claim every method except [rename_dish] { keeps_dish_names(old self, self) }
+  claim every method except [set_emoji] { keeps_pictures(old self, self) }
   claim every method except [set_like, move_guest] { keeps_tastes(old self, self) }
   claim every method except [serve] { keeps_switches(old self, self) }
 
@@ -67,6 +70,24 @@ spec fn keeps_guests(was: Party, now: Party) -> Bool {
 spec fn keeps_dishes(was: Party, now: Party) -> Bool {
   now.dishes.size >= was.dishes.size
     and every at, dish in was.dishes { now.dishes[at].slot == dish.slot }
+}
+
+spec fn keeps_guest_names(was: Party, now: Party) -> Bool {
+  every earlier in was.guests {
+    every later in now.guests { earlier.id != later.id or earlier.name == later.name }
+  }
+}
+
+spec fn keeps_dish_names(was: Party, now: Party) -> Bool {
+  every earlier in was.dishes {
+    every later in now.dishes { earlier.slot != later.slot or earlier.name == later.name }
+  }
+}
+
+spec fn keeps_pictures(was: Party, now: Party) -> Bool {
+  every earlier in was.dishes {
+    every later in now.dishes { earlier.slot != later.slot or earlier.emoji == later.emoji }
+  }
 }
 
 // Whoever is still coming thinks the same of each dish that's still on the menu.
