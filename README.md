@@ -9,6 +9,20 @@ like. When the circles have no place for someone, it says so and gives them a si
 
 It's written in Stet, whose pages are experimental. It has been tried only in Chromium.
 
+## Questions for the owner
+
+- **How much area is a seat worth?** A seat comes first, within the limit that's given below. So six
+  guests who like two dishes and one who likes just one are 82% right, where circles could be exact.
+  In about one five-dish party in nine, a dish with a fifth more fans than another gets the smaller
+  platter. More side plates, or smaller faces, would buy truer areas.
+- **Should shortened names be kept distinct?** Christina and Christopher both have "Chris…" on their
+  faces, and long dishes' tags can match too. Pointing and the lists give the whole name. Names that
+  differ only in inner spaces or invisible characters count as different.
+- **Should the party outlast a crash?** A browser that's killed can lose its last minute of saves.
+  Stet's `:unsent` storage wouldn't, but the parties that are already saved would have to move to it.
+- **Should the page say when a saved party can't be read?** It shows the sample with no notice, and
+  keeps the old text under the key `party.unread`. The page itself never saves such a party.
+
 ## Using it
 
 - **Switch a dish** on or off, and the table rearranges itself.
@@ -19,6 +33,9 @@ It's written in Stet, whose pages are experimental. It has been tried only in Ch
   keyboard too. **New potluck** has an empty table and three samples.
 - The party is saved in this browser, and Undo (Ctrl+Z) takes back up to 200 changes until the page
   is left. **Copy link** puts the whole party in a link, names and all.
+- What's typed in a form stays through a reload, until it's added or the tab is closed.
+- Tabs share the party. One that has slept through another's changes catches up at the next edit, and
+  asks for that edit again.
 
 ## The rules, and how far each is checked
 
@@ -55,13 +72,14 @@ These stop at the ranking. Counting the ties in it, and wording the advice, are 
   the tastes for dishes that are switched off, removing a dish leaves the other switches and tastes,
   and moving a guest changes only what that guest thinks of the served dishes.
 - A guest or a dish is added or renamed unless the name is blank, too long or taken, or there's no
-  room for another. A refused edit changes nothing.
-- No edit, even one that's written later, can lose a guest or a dish unless it's the one that removes
-  them. Likewise, only a tick or a move changes what a guest thinks of a dish on the menu, and only
-  serving flips a dish's switch.
+  room for another. A refused edit changes nothing. Telling which names look blank is only tested.
+- No method of `Party`, even one that's written later, can lose a guest or a dish unless it's the one
+  that removes them. Likewise, a name or a picture is changed only by its own edit, only a tick or a
+  move changes what a guest thinks of a dish on the menu, and only serving flips a dish's switch.
 
-These cover the edits in rules/party.stet. That each control asks for the right one is only tested. So
-are Undo, the samples and links, which replace the whole party.
+These cover the methods that edit a party, in rules/party.stet. A plain function in that file could go
+around them, and any code can replace the whole party, as Undo, the samples and links do. Those three
+are only tested, and so is that each control asks for the right edit.
 
 **Checked at run time:** a party that's read from storage or a link is refused if it has over 200
 guests, repeats a guest's id or a dish's slot, or likes or serves a dish that isn't on its menu. A
@@ -75,17 +93,19 @@ link's names and pictures are checked too.
   and the bars for 150 random parties. They also check that no guests overlap on a side plate, and
   that side plates keep their guests off the platters.
 - That the search is any good. The proofs would allow it to put everyone on side plates. In the tests,
-  three dishes never need a side plate. With four or five, it may set a group aside that a cleverer
-  layout could have seated.
+  three dishes never need a side plate, and nor do three tastes among five dishes. Beyond that, it may
+  set a group aside that a cleverer layout could have seated, as it does in up to 2% of the test
+  parties that circles are known to have room for.
 - The areas of the platters that the host finally sees. In the tests, two dishes that have fans are
   over 98% right, or over 80% if a thin crescent has to be widened for a seat. Parties that three to
   five circles can show are over 96% right on average, and over 80% at worst. In all of those, a dish
   with a fifth more fans than another has the larger platter. Where circles can't show the party, it
-  may not.
+  may not, and the areas can be far off. Random five-dish parties are over 72% right on average.
 - How right the areas are said to be. That's the share of the area that lies in the right region, if
   all of it stands for the guests who like something. A test measures it on the screen.
 - Editing, dragging, saving, Undo and links. Random sessions of edits are compared with a plain record
-  after every step, and then undone.
+  after every step, and then undone. Each way to edit is tried in a tab that has missed a save, and each
+  field for a name is tried with a reload.
 
 ## What the brief left open
 
@@ -93,9 +113,12 @@ link's names and pictures are checked too.
   like both of, then to the one whose first dish is earlier on the menu, and then to the one whose
   second is. Dishes that are switched off still count.
 - Guests who like none of the served dishes get a side plate labeled "None of these".
-- A true seat comes before a true area, so the platters bend to fit one more guest in.
+- A true seat comes before a true area, so the platters bend to fit one more guest in. A group that
+  the first layouts leave out is squeezed in, unless that costs over ten points of accuracy and leaves
+  the areas under 55% right. With up to three tastes, there's no such limit.
 - Dishes with just the same fans have platters that coincide, and share the rim in stripes.
-- A party has up to 200 guests. Names have up to 30 letters, and two guests or two dishes can't share one.
+- A party has up to 200 guests. Names have up to 30 letters and 1,200 bytes, and two guests or two
+  dishes can't share one. A name that draws nothing counts as blank.
 - The same counts always give the same platters, so Undo and links bring back the same picture.
 
 ## The code
