@@ -149,3 +149,31 @@ test "changes that couldn't be saved aren't taken for another tab's, and are sav
   tab.reload()
   expect tab.texts(css(".tag")) == ["🥟 Dumplings"]
 }
+
+// A tab whose saved party has Ann, Bob, Cy and Di, with this id for Di.
+fn open_with_last_id(id: Int) -> BrowserTab {
+  four = samples.party_of(
+    [("🥧", "Pie"), ("🍲", "Soup")],
+    [("Ann", [0]), ("Bob", [1]), ("Cy", []), ("Di", [0, 1])],
+  )
+  tab = open_tab("/")
+  tab.store(:local, "party", json.encode(four).replace(`"id":4,`, "\"id\":{id},"))
+  tab.reload()
+  tab.click("Guests (4)")
+  tab
+}
+
+fn seated(tab: BrowserTab) -> List<Text> {
+  names = ["Ann", "Bob", "Cy", "Di", "Eve", "Flo", "Gil"]
+  names[..tab.count(css(".guest"))].map(name => tab.name_of(face_of(name)))
+}
+
+const first_four: List<Text> = ["Ann: Pie", "Bob: Soup", "Cy: None of these", "Di: Pie + Soup"]
+
+test "a guest can be added after one who has the largest id" {
+  tab = open_with_last_id(9223372036854775807)
+  enter(tab, "New guests", "Eve")
+  expect seated(tab) == first_four + ["Eve: None of these"]
+  tab.reload()
+  expect seated(tab) == first_four + ["Eve: None of these"]
+}
