@@ -177,3 +177,17 @@ test "a guest can be added after one who has the largest id" {
   tab.reload()
   expect seated(tab) == first_four + ["Eve: None of these"]
 }
+
+test "whatever a saved party's ids, guests can be added to it, together or one by one" {
+  set_time_limit(120s)
+  most = Int.max_value()
+  tab = open_with_last_id(each(4, 999_999_999, 1 << 53, most / 2 - 1, most / 2, most - 2, most - 1))
+  for names in ["Eve, Flo", "Gil"] { enter(tab, "New guests", names) }
+  everyone = first_four + ["Eve", "Flo", "Gil"].map(name => "{name}: None of these")
+  expect seated(tab) == everyone
+  for _ in 0..2 { tab.click("Undo") }
+  expect seated(tab) == first_four
+  for _ in 0..2 { tab.click("Redo") }
+  tab.reload()
+  expect seated(tab) == everyone
+}
