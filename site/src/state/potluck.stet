@@ -1,4 +1,5 @@
 // The party, and all that follows from it. Other files change it only through the functions here.
+import json
 import storage
 import extra/undo
 import widgets/toasts
@@ -14,8 +15,28 @@ import ../samples
 
 var history = undo.History<Party>.new(max_steps: 200)
 
+// A save that was edited by hand may leave no ids for new guests. It's numbered afresh here, and
+// not when they run out, so that no edit changes the id of a guest who's picked or being renamed.
+fn read_saved(text: Str) -> Party? {
+  claim if result is some(opened) {
+    every guest in opened.guests { guest.id <= Int.max_value() / 2 }
+  }
+
+  saved = try json.try_decode<Party>(text)
+  if saved.guests.all(guest => guest.id <= Int.max_value() / 2) {
+    saved
+  } else {
+    saved.renumbered()
+  }
+}
+
 // Undoing past another tab's change would erase it.
-live store = storage.slot("party", samples.block_party(), on.outside_change: @history.clear())
+live store = storage.slot(
+  "party",
+  samples.block_party(),
+  from_text: read_saved,
+  on.outside_change: @history.clear(),
+)
 
 pub live party = @store.value
 pub live dishes = @party.dishes
