@@ -68,3 +68,25 @@ test "a newcomer doesn't inherit the pick of a guest who was removed" {
   tab.click("Add guest")
   expect tab.count(css(".picked")) == 0
 }
+
+fn card(tab: BrowserTab) -> Text { tab.texts(css(".guest-card > b")).join("") }
+
+fn load_family(tab: BrowserTab) {
+  tab.click("New potluck")
+  tab.click("Sample: a picky family")
+}
+
+test "undoing a tick leaves the card open, but loading a sample closes it, as does undoing that" {
+  tab = open_still_tab()
+  tab.click(face_of("Ana"))
+  tab.click("Likes Curry")
+  tab.click("Undo")
+  expect card(tab) == "Ana likes"
+  load_family(tab)
+  expect card(tab) == ""
+
+  tab.click(face_of("Pip"))
+  expect card(tab) == "Pip likes"
+  tab.click("Undo")
+  expect tab.is_visible("Guests (26)") and card(tab) == ""
+}
