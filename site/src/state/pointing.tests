@@ -1,5 +1,7 @@
+import json
 import test_tabs { BrowserTab, css }
 import ../helpers { face_of, load, open_still_tab }
+import ../link
 import ../samples
 
 with test_tabs
@@ -89,4 +91,60 @@ test "undoing a tick leaves the card open, but loading a sample closes it, as do
   expect card(tab) == "Pip likes"
   tab.click("Undo")
   expect tab.is_visible("Guests (26)") and card(tab) == ""
+}
+
+// Every way that one party can take another's place, besides a sample.
+type Replacement = link | undo | redo | other_tab | missed_save
+
+test "however the party is replaced, the card closes, even if a namesake has its guest's id" {
+  set_time_limit(120s)
+  way = each(Replacement.all)
+  other = samples.party_of([("🐟", "Eel")], [(each("Zed Bo", "Ana Bo"), [0])])
+  tab = open_still_tab()
+  if way is :undo | :redo { tab.visit("/#{link.write(other)}") }
+  if way == :redo { tab.click("Undo") }
+
+  name = if way == :undo { "{other.guests[0].name}" } else { "Ana" }
+  tab.click(face_of(name))
+  expect card(tab) == "{name} likes"
+  match way {
+    :link => tab.visit("/#{link.write(other)}")
+    :undo => tab.click("Undo")
+    :redo => tab.click("Redo")
+    :other_tab => tab.store(:local, "party", json.encode(other))
+    :missed_save => {
+      tab.store(:local, "party", json.encode(other), is_heard: false)
+      tab.click("Likes Curry")
+    }
+  }
+
+  expect tab.count(css(".guest")) == if way == :undo { 26 } else { 2 }
+  expect card(tab) == "" and tab.count(css(".picked")) == 0
+}
+
+test "the card stays with its guest through ordinary edits, their Undo, and another tab's" {
+  set_time_limit(120s)
+  tab = open_still_tab()
+  load_family(tab)
+  tab.click(face_of("Sal"))
+  tab.click("Guests (13)")
+  tab.type("Name of Sal", "Sally")
+  tab.press("enter")
+  tab.click("Remove Gramps")
+  expect card(tab) == "Sally likes"
+  for _ in 0..2 { tab.click("Undo") }
+  expect card(tab) == "Sal likes"
+
+  var edited = samples.family_dinner()
+  edited.remove_dish(0)
+  tab.store(:local, "party", json.encode(edited))
+  edited.remove_guest(1)
+  tab.store(:local, "party", json.encode(edited))
+  expect tab.is_visible("Guests (12)") and card(tab) == "Sal likes"
+
+  // Nia gets the id that Sal had.
+  edited.remove_guest(13)
+  edited.add_guest("Nia", Combo {})
+  tab.store(:local, "party", json.encode(edited))
+  expect card(tab) == ""
 }
