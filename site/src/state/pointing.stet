@@ -1,6 +1,6 @@
 // What the pointer is on, and which guest has been picked.
 import ../rules/combo { Combo }
-import ../rules/party { Guest }
+import ../rules/party { Guest, Party }
 import ./display
 import ./dragging
 import ./potluck
@@ -8,8 +8,12 @@ import ./potluck
 // The guests to light up: those of one combination, or the fans of any of some dishes.
 pub type Spotlight = exactly(Combo) | any_of(Combo)
 
+// An id alone could be anyone's, so this has the party in which it was last known to be the
+// guest's.
+data Pick { id: Int, party: Party }
+
 var pointed: Spotlight? = none
-var picked_id: Int? = none
+var pick: Pick? = none
 
 // While a guest is carried, the light is on where they would land.
 pub live spotlight: Spotlight? = if dragging.carried_id is none {
@@ -18,20 +22,13 @@ pub live spotlight: Spotlight? = if dragging.carried_id is none {
   dragging.target.map(combo => Spotlight.exactly(combo))
 }
 
-pub live picked = potluck.guests.first_where(guest => guest.id == @picked_id)
+pub live picked = potluck.guests.first_where(guest => guest.id == @pick?.id)
 
 // Whatever was under the pointer may have gone, in which case it never hears the pointer leave.
 task forget_spotlight {
   restart on potluck.counts, display.shows_bars
 
   @pointed = none
-}
-
-// A later guest may be given the id of one who has been removed.
-task forget_removed_guest {
-  run while @picked is none
-
-  @picked_id = none
 }
 
 pub fn point_at(target: Spotlight) { @pointed = target }
@@ -41,11 +38,30 @@ pub fn leave(pointer: PointerEvent) {
   if not pointer.touch { @pointed = none }
 }
 
-pub fn toggle_pick(id: Int) {
-  @picked_id = if @picked_id == id { none } else { id }
+// A guest who has gone isn't remembered, since a later one may be given their id.
+pub fn pick_guest(id: Int) {
+  @pick = if potluck.party.guest(id) is none { none } else { Pick { id, party: potluck.party } }
 }
 
-pub fn clear() { (@pointed, @picked_id) = (none, none) }
+pub fn toggle_pick(id: Int) {
+  if @pick?.id == id { @pick = none } else { pick_guest(id) }
+}
+
+pub fn follow_edit() {
+  if @pick?.id is some(id) { pick_guest(id) }
+}
+
+// Another tab doesn't say whether it edited the party or replaced it. But no one edit changes both
+// the menu and who's coming, and a new name may be a new guest.
+pub fn follow_other_tab() {
+  Pick { id, party: was } = copy (@pick else return)
+  now = copy potluck.party
+  is_edit = was.dishes == now.dishes
+    or was.guests.map(guest => guest.name) == now.guests.map(guest => guest.name)
+  if is_edit and was.guest(id)?.name == now.guest(id)?.name { pick_guest(id) } else { @pick = none }
+}
+
+pub fn clear() { (@pointed, @pick) = (none, none) }
 
 pub fn Spotlight.shines_on(self, guest: Guest, served: Combo) -> Bool {
   match self {

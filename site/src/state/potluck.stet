@@ -12,8 +12,14 @@ import ../rules/pairs { rank_pairs }
 import ../rules/party { Party, Refusal, looks_blank }
 import ../rules/seating
 import ../samples
+import ./pointing
 
-var history = undo.History<Party>.new(max_steps: 200)
+// `replacements` counts the samples and links that led to this party. An id stands for the same
+// guest in two steps only if they agree on it.
+data Step { party: Party, replacements: Int }
+
+var history = undo.History<Step>.new(max_steps: 200)
+var replacements = 0
 
 // A save that was edited by hand may leave no ids for new guests. It's numbered afresh here, and
 // not when they run out, so that no edit changes the id of a guest who's picked or being renamed.
@@ -30,12 +36,17 @@ fn read_saved(text: Str) -> Party? {
   }
 }
 
-// Undoing past another tab's change would erase it.
+fn hear_other_tab() {
+  // Undoing past another tab's change would erase it.
+  @history.clear()
+  pointing.follow_other_tab()
+}
+
 live store = storage.slot(
   "party",
   samples.block_party(),
   from_text: read_saved,
-  on.outside_change: @history.clear(),
+  on.outside_change: hear_other_tab(),
 )
 
 pub live party = @store.value
@@ -54,6 +65,7 @@ pub live sittings = seating.seat_guests(@guests, @served, @proposal)
 pub live apparent_counts = propose.apparent_counts(@platters, @counts)
 pub live accuracy = propose.accuracy(@platters, @counts)
 
+live step = Step { party: @party, replacements: @replacements }
 pub live can_undo = @history.can_undo()
 pub live can_redo = @history.can_redo()
 
@@ -68,25 +80,32 @@ fn is_up_to_date() -> Bool {
   false
 }
 
+fn go_to(next: Step) {
+  if next.replacements != @replacements { pointing.clear() }
+  @replacements = next.replacements
+  @store.set(next.party)
+  pointing.follow_edit()
+}
+
 // Makes a change as one step to undo. A change that fails partway leaves nothing behind. Returns
 // false if it was dropped.
 fn change<E>(make_change: fn(edit Party) fails E) -> ignorable Bool fails E {
   if not is_up_to_date() { return false }
 
-  var changed = copy @party
-  @history.change(edit changed, make_change)
-  if changed != @party { @store.set(changed) }
+  var changed = copy @step
+  @history.change(edit changed, it => make_change(edit it.party))
+  if changed != @step { go_to(changed) }
   true
 }
 
 pub fn step_back() {
-  var earlier = copy @party
-  if is_up_to_date() and @history.undo(edit earlier) { @store.set(earlier) }
+  var earlier = copy @step
+  if is_up_to_date() and @history.undo(edit earlier) { go_to(earlier) }
 }
 
 pub fn step_forward() {
-  var later = copy @party
-  if is_up_to_date() and @history.redo(edit later) { @store.set(later) }
+  var later = copy @step
+  if is_up_to_date() and @history.redo(edit later) { go_to(later) }
 }
 
 // A party that's waiting for the host to agree to it, because it would replace their own work.
@@ -100,7 +119,12 @@ pub fn offer(next: Party) {
 
 pub fn accept_offer() {
   next = replace(edit @offered, none) else return
-  change(it => it = copy next)
+  if not is_up_to_date() { return }
+
+  pointing.clear()
+  if next == @party { return }
+  @history.record(@step)
+  go_to(Step { party: next, replacements: @replacements + 1 })
 }
 
 pub fn decline_offer() { @offered = none }
