@@ -88,3 +88,11 @@ test "a finger can drag a guest, and a touch that's interrupted puts them back" 
   tab.finger_up()
   expect tab.name_of(face_of("Max")) == "Max: Salad"
 }
+
+test "one click on a face ends a rename and picks that guest" {
+  tab = open_still_tab()
+  tab.click("Guests (26)")
+  tab.type("Name of Max", "Maxine")
+  tab.click(face_of("Ana"))
+  expect tab.is_visible(face_of("Maxine")) and tab.is_visible("Ana likes")
+}
