@@ -96,3 +96,41 @@ test "one click on a face ends a rename and picks that guest" {
   tab.click(face_of("Ana"))
   expect tab.is_visible(face_of("Maxine")) and tab.is_visible("Ana likes")
 }
+
+type Gesture = click | click_picked | drag
+
+test "no press on a face is lost to the rename that it ends" {
+  set_time_limit(120s)
+  (panel, field) = each(("Guests (26)", "Name of Max"), ("Menu (5)", "Name of Pie"))
+  gesture = each(Gesture.all)
+  tab = open_still_tab()
+  if gesture == :click_picked { tab.click(face_of("Max")) }
+  tab.click(panel)
+
+  // As a dish's name, this moves Max's side plate from under the pointer.
+  tab.type(field, "A very much longer name")
+  if gesture == :drag {
+    carry_to_seat(tab, "Max", "Zoe")
+    tab.pointer_up()
+    expect tab.name_of(css(".guest:last-child")).ends_with(": Tacos + Curry")
+  } else {
+    tab.click(face_of("Max"))
+    expect tab.count(css(".guest.picked:last-child")) == 1
+  }
+
+  expect tab.is_visible("Name of A very much longer name")
+}
+
+test "a held guest is let go when a key or another tab changes the table" {
+  tab = open_still_tab()
+  tab.click("Serve Pie")
+  carry_to_seat(tab, "Max", "Zoe")
+  expect tab.count(css(".carried")) == 1
+  if each(true, false) {
+    tab.press("ctrl+z")
+  } else {
+    tab.store(:local, "party", tab.stored(:local, "party").map(text => text.replace("Max", "Nia")))
+  }
+
+  expect tab.count(css(".carried")) == 0
+}
