@@ -1,6 +1,7 @@
 // Carrying a guest to another place in the picture, which changes what they like.
 import ../layout/vector { Vector }
 import ../rules/combo { Combo }
+import ../rules/party { Party }
 import ./display
 import ./pointing
 import ./potluck
@@ -9,8 +10,14 @@ import ./potluck
 const wobble = 6.0
 
 // `pressed_at` is in the window's pixels. `carried_to` is in the picture's units, once it has
-// moved.
-data Grip { guest_id: Int, pointer_id: Int, pressed_at: Vector, carried_to: Vector? = none }
+// moved. `party` is as it was at the press.
+data Grip {
+  guest_id: Int,
+  pointer_id: Int,
+  pressed_at: Vector,
+  party: Party,
+  carried_to: Vector? = none,
+}
 
 var grip: Grip? = none
 
@@ -20,9 +27,12 @@ pub live position = @grip?.carried_to
 // The combination that the guest would have if they were dropped now.
 pub live target: Combo? = if @position is some(point) { display.combo_at(point) } else { none }
 
-// The picture can change under a held guest, by a key or from another tab.
+live tastes = potluck.guests.map(guest => (guest.id, guest.likes))
+
+// The picture can change under a held guest, by a key. A new name doesn't count, since the press
+// itself ends a rename.
 task let_go_on_change {
-  restart on potluck.party, display.shows_bars
+  restart on @tastes, potluck.served, potluck.replacements, display.shows_bars
 
   cancel()
 }
@@ -33,7 +43,12 @@ fn in_window(pointer: PointerEvent) -> Vector {
 
 pub fn grab(guest_id: Int, pointer: PointerEvent) {
   if pointer.button != 0 { return }
-  @grip = Grip { guest_id, pointer_id: pointer.id, pressed_at: in_window(pointer) }
+  @grip = Grip {
+    guest_id,
+    pointer_id: pointer.id,
+    pressed_at: in_window(pointer),
+    party: potluck.party,
+  }
 }
 
 // The event has to be the stage's own, so that it's measured from the picture's corner.
@@ -51,7 +66,12 @@ pub fn release(pointer: PointerEvent) {
   if pointer.id != held.pointer_id { return }
 
   if held.carried_to is none {
-    pointing.toggle_pick(held.guest_id)
+    // A click that ended a rename wasn't meant to close the card.
+    if held.party == potluck.party {
+      pointing.toggle_pick(held.guest_id)
+    } else {
+      pointing.pick_guest(held.guest_id)
+    }
   } else if copy @target is some(combo) {
     potluck.move_guest(held.guest_id, combo)
   }

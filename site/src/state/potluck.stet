@@ -12,6 +12,7 @@ import ../rules/pairs { rank_pairs }
 import ../rules/party { Party, Refusal, looks_blank }
 import ../rules/seating
 import ../samples
+import ./dragging
 import ./pointing
 
 // `replacements` counts the samples and links that led to this party. An id stands for the same
@@ -19,7 +20,7 @@ import ./pointing
 data Step { party: Party, replacements: Int }
 
 var history = undo.History<Step>.new(max_steps: 200)
-var replacements = 0
+pub var replacements = 0
 
 // A save that was edited by hand may leave no ids for new guests. It's numbered afresh here, and
 // not when they run out, so that no edit changes the id of a guest who's picked or being renamed.
@@ -39,6 +40,7 @@ fn read_saved(text: Str) -> Party? {
 fn hear_other_tab() {
   // Undoing past another tab's change would erase it.
   @history.clear()
+  dragging.cancel()
   pointing.follow_other_tab()
 }
 
