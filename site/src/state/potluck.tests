@@ -191,3 +191,24 @@ test "whatever a saved party's ids, guests can be added to it, together or one b
   tab.reload()
   expect seated(tab) == everyone
 }
+
+const notice = "Your saved potluck couldn't be read, so this is a sample."
+
+fn open_with_save(text: Str) -> BrowserTab {
+  tab = open_tab("/")
+  expect not tab.is_visible(notice)
+  tab.store(:local, "party", text)
+  tab.reload()
+  tab
+}
+
+test "a saved party that's cut short is owned up to, and its text is kept" {
+  whole = json.encode(samples.family_dinner())
+  cut = whole.first_bytes(whole.size / 2)
+  tab = open_with_save(cut)
+  expect tab.is_visible(notice) and tab.is_visible("Guests (26)")
+  tab.click("Serve Tacos")
+  expect not tab.is_visible(notice) and tab.stored(:local, "party.unread") == cut
+  tab.reload()
+  expect not tab.is_visible(notice)
+}
