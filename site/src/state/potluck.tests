@@ -1,6 +1,7 @@
 import json
-import test_tabs { BrowserTab, css, open_tab }
+import test_tabs { BrowserTab, css, open_blank_tab, open_tab, wait }
 import ../helpers { face_of, open_still_tab }
+import ../link
 
 with test_tabs
 
@@ -211,4 +212,30 @@ test "a saved party that's cut short is owned up to, and its text is kept" {
   expect not tab.is_visible(notice) and tab.stored(:local, "party.unread") == cut
   tab.reload()
   expect not tab.is_visible(notice)
+}
+
+type Ending = dismissal | change_and_undo | unsaved_change
+
+test "whatever is wrong with a save, the notice stays until it's dismissed or the party changes" {
+  damaged = each("", "null", "[1", `{"served":{"bits":1}}`)
+  tab = open_with_save(damaged)
+  tab.click("Unfold into bars")
+  wait(10m)
+  expect tab.is_visible(notice)
+
+  ending = each(Ending.all)
+  tab.set_storage_full(ending == :unsaved_change)
+  tab.click(if ending == :dismissal { "Dismiss" } else { "Serve Pie" })
+  if ending == :change_and_undo { tab.click("Undo") }
+  expect not tab.is_visible(notice)
+  expect ["party", "party.unread"].any(key => tab.stored(:local, key) == damaged)
+}
+
+test "a link that opens over an unreadable save doesn't hush it up" {
+  tab = open_blank_tab()
+  tab.store(:local, "party", "[1")
+  tab.visit("/#{link.write(samples.family_dinner())}")
+  wait(10m)
+  expect tab.is_visible("Guests (13)") and tab.is_visible("Your saved potluck couldn't be read.")
+  expect not tab.is_visible(notice) and tab.stored(:local, "party.unread") == "[1"
 }
