@@ -33,6 +33,9 @@ h2, h3 { font-family: var(--font-heading) }
 .masthead h1 { margin: 0; font-size: 1.9rem; letter-spacing: -0.01em; white-space: nowrap }
 .masthead p { margin: 0; color: var(--muted-foreground) }
 
+.notice { display: flex; align-items: center; justify-content: space-between; gap: 12px; margin-bottom: 14px }
+.notice button { flex: none }
+
 main { display: grid; grid-template-columns: minmax(0, 1fr) 380px; gap: 20px; align-items: start }
 
 .spread { display: grid; grid-template-columns: minmax(0, 1fr); gap: 10px }

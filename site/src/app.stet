@@ -40,6 +40,12 @@ view Page() {
       </hgroup>
       <Toolbar/>
     </header>
+    if potluck.has_notice {
+      <div class="alert warning notice" role="alert">
+        <span>"Your saved potluck couldn't be read, so this is a sample."</span>
+        <button class="small" on.click={potluck.dismiss_notice()}>"Dismiss"</button>
+      </div>
+    }
     <main>
       <section class="spread" aria-label="The picture">
         <Switches/>

@@ -21,6 +21,7 @@ data Step { party: Party, replacements: Int }
 
 var history = undo.History<Step>.new(max_steps: 200)
 pub var replacements = 0
+var is_notice_dismissed = false
 
 // A save that was edited by hand may leave no ids for new guests. It's numbered afresh here, and
 // not when they run out, so that no edit changes the id of a guest who's picked or being renamed.
@@ -40,6 +41,7 @@ fn read_saved(text: Str) -> Party? {
 fn hear_other_tab() {
   // Undoing past another tab's change would erase it.
   @history.clear()
+  @is_notice_dismissed = false
   dragging.cancel()
   pointing.follow_other_tab()
 }
@@ -71,6 +73,11 @@ live step = Step { party: @party, replacements: @replacements }
 pub live can_undo = @history.can_undo()
 pub live can_redo = @history.can_redo()
 
+// Whether to say that the sample is standing in for a saved party that can't be read.
+pub live has_notice = @store.is_unreadable and not @is_notice_dismissed
+
+pub fn dismiss_notice() { @is_notice_dismissed = true }
+
 // A tab that was asleep hasn't heard what the others saved meanwhile, so this looks before an edit.
 // An edit that was aimed at an older party is dropped, since its ids may now be other people's.
 fn is_up_to_date() -> Bool {
@@ -86,6 +93,7 @@ fn go_to(next: Step) {
   if next.replacements != @replacements { pointing.clear() }
   @replacements = next.replacements
   @store.set(next.party)
+  dismiss_notice()
   pointing.follow_edit()
 }
 

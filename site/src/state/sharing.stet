@@ -23,7 +23,13 @@ task open_link {
   fragment = router.fragment()
   if not fragment.starts_with(link.prefix) { return }
   if link.read(fragment) is some(party) {
+    had_notice = potluck.has_notice
     potluck.offer(party)
+
+    // The link has taken the notice away before it could be seen.
+    if had_notice and not potluck.has_notice {
+      toasts.show("Your saved potluck couldn't be read.", kind: :warning, duration: 0s)
+    }
   } else {
     toasts.show("That link is damaged. It may have been cut short.", kind: :error)
   }
