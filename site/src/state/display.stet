@@ -1,6 +1,7 @@
 // How the party is being looked at. None of this is saved.
 import ../layout/vector { Vector }
 import ../picture/chart { unfold }
+import ../picture/labels
 import ../picture/scene { narrow_frame, wide_frame }
 import ../picture/tabletop { lay_table }
 import ../rules/combo { Combo }
@@ -24,6 +25,8 @@ pub live frame = if @is_wide { wide_frame } else { narrow_frame }
 pub live top = lay_table(potluck.platters, potluck.sittings, potluck.dishes, @frame)
 pub live chart = unfold(potluck.sittings, potluck.served, potluck.apparent_counts, @frame)
 pub live cast = if @shows_bars { @chart.cast } else { @top.cast }
+
+pub live faces = labels.for_faces(potluck.guest_names)
 
 pub fn combo_at(point: Vector) -> Combo? {
   if @shows_bars { @chart.combo_at(point, @frame) } else { @top.combo_at(point) }

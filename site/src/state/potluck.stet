@@ -56,6 +56,7 @@ live store = storage.slot(
 pub live party = @store.value
 pub live dishes = @party.dishes
 pub live guests = @party.guests
+pub live guest_names = @guests.map(guest => "{guest.name}")
 pub live served = @party.served
 pub live menu = @party.menu()
 pub live ranking = rank_pairs(@dishes, @guests)

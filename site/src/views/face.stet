@@ -1,13 +1,10 @@
 // A guest, drawn round the origin. The ring has the color of each served dish that they like.
 import unicode
-import ../picture/wording
 import ../rules/combo { Combo }
 
 pub const face_radius = 20.0
 
-pub view Face(name: Str, combo: Combo) {
-  nickname = wording.nickname(name)
-
+pub view Face(nickname: Str, combo: Combo) {
   <circle class="skin" r={face_radius}/>
   <ColorRing combo={combo} radius={face_radius - 1.6}/>
   <path class="eyes" d="M-4.5 -10v1.6M4.5 -10v1.6"/>

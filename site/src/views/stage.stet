@@ -62,7 +62,10 @@ pub view Stage() {
         "An empty table, waiting for dishes."
       </text>
     }
-    for token in display.cast.tokens key token.guest.id { <GuestView token={token}/> }
+    // The tokens are in the guests' order, as their texts are.
+    for at, token in display.cast.tokens key token.guest.id {
+      <GuestView token={token} text={display.faces[at]}/>
+    }
   </svg>
 }
 
@@ -93,7 +96,7 @@ view Glaze(platter: Platter) {
   />
 }
 
-view GuestView(token: Token) {
+view GuestView(token: Token, text: Str) {
   live is_carried = dragging.carried_id == token.guest.id
   live at = if @is_carried { dragging.position else token.at } else { token.at }
 
@@ -118,7 +121,7 @@ view GuestView(token: Token) {
     on.touchstart.prevent={}
   >
     <title>{token.guest.name}</title>
-    <Face name={token.guest.name} combo={token.combo}/>
+    <Face nickname={text} combo={token.combo}/>
     <circle class="halo" r={face_radius + 3.0}/>
   </g>
 }
