@@ -1,12 +1,21 @@
 // The exact bars. The guests and the platters that head the columns are drawn by the stage.
 import ../layout/regions { Platter }
 import ../picture/chart { Bar, Chart }
+import ../picture/labels
 import ../picture/wording
 import ../state/display
 import ../state/pointing
 import ../state/potluck
 
 const letter_width = 7.2
+
+// How many letters fit beside a face. All the bars are of one height.
+live letters = if display.chart.bars.first() is some(bar) {
+  ((display.chart.step - bar.box.height - 6.0) / letter_width).to_int_clamped(0, 30)
+} else {
+  0
+}
+live names = labels.for_bars(potluck.guest_names, @letters)
 
 pub view Bars(chart: Chart) {
   <g class="bars">
@@ -97,16 +106,15 @@ view Dots(bar: Bar, heads: [Platter]) {
 // Marks off each guest's step of the bar, with their name if there's room.
 view Steps(bar: Bar, step: F64) {
   box = bar.box
-  letters = ((step - box.height - 6.0) / letter_width).to_int_clamped(0, 30)
 
   for at, guest in bar.group.guests {
     x = box.x + step * F64(at)
     if at > 0 and step > 12.0 {
       <path class="divider" d="M{x} {-box.height / 2.0}v{box.height}"/>
     }
-    if letters >= 5 {
+    if @letters >= 5 and potluck.guests.find_where(other => other.id == guest.id) is some(place) {
       <text class="name" x={x + box.height + 3.0} y="4.5">
-        {wording.shortened(guest.name, letters)}
+        {@names[place]}
       </text>
     }
   }

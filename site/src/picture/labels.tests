@@ -1,0 +1,48 @@
+import random
+
+test "a clashing face takes letters that only its own name has, wherever they are" {
+  expect for_faces(["Maria Garcia", "Maria Garza"]) == ["Mar…cia", "Mar…rza"]
+  expect for_faces(["Christina Smith", "Christopher Smith"]) == ["Chr…a S", "Chr…r S"]
+  expect for_faces(["Mariana", "Mariano", "Maria"]) == ["Mariana", "Mariano", "Maria"]
+  expect for_faces(["Christina", "Christinas"]) == ["Chr…ina", "Chr…nas"]
+  expect for_faces(["Ana Silva", "Ana S"]) == ["Ana Sil", "Ana S"]
+  expect for_faces([]).is_empty()
+}
+
+test "neither letters nor a number take the text of a face that had no clash" {
+  expect for_faces(["Ana Maria B", "Ana Maria C", "Ana Bell"]) == ["Ana…a B", "Ana C", "Ana B"]
+  expect for_faces(["Al", "A\u{200b}l", "Al #2"]) == ["Al", "Al #3", "Al #2"]
+}
+
+test "names that only a computer could tell apart are numbered" {
+  twin = each(
+    "Al  B",
+    "Al\u{a0}B",
+    "Al\tB",
+    "Al\u{200a}B",
+    "Al\u{2800}B",
+    "A\u{200b}l B",
+    "A\u{200d}l B",
+    "Al B\u{fe0f}",
+    "A\u{ad}l B",
+    "\u{202e}Al B",
+    "Al \u{3164}B",
+    "Al\u{1} B",
+    "\u{410}l \u{392}",
+  )
+  [plain, numbered] = for_faces(["Al B", twin]) else panic("there are two faces")
+  expect plain == "Al B" and numbered.ends_with(" #2")
+}
+
+test "in a full party of awkward names, every face is short, and none is blank or repeated" {
+  var dice = random.new(each(0..10))
+  parts = ["Chris", "t", "a", " ", "  ", "\u{200b}", "…", "#2", "é", "李"]
+  names = List.filled_by(200, _ => {
+    List.filled_by(1 + dice.below(6), _ => parts[dice.below(parts.size)]).join("")
+  })
+
+  texts = for_faces(names)
+  expect Set.of(texts.map(text => unicode.words(text.replace("\u{200b}", "")).join(" "))).size
+    == 200
+  expect texts.all(text => not text.is_blank() and unicode.grapheme_count(text) <= 11)
+}
