@@ -1,7 +1,9 @@
 // Measures the picture as Chromium has drawn it, without any of the code that laid it out.
 import json
 import test_tabs { BoundingBox, BrowserTab, css, open_blank_tab }
+import ./pantry
 import ./picture/wording { nickname }
+import ./rules/combo { Combo }
 import ./rules/party { Party }
 
 // A tab in which nothing glides, so that everything can be measured at once.
@@ -17,6 +19,22 @@ pub fn open_still_tab(address: Str = "/", has_touch: Bool = false) -> BrowserTab
 pub fn load(tab: BrowserTab, party: Party) {
   tab.store(:local, "party", json.encode(party))
   tab.reload()
+}
+
+pub const chicken_menu: List<Text> =
+  ["Chicken tikka masala", "Chicken tikka skewers", "Tabbouleh", "Pierogi", "BBQ MEATBALLS"]
+
+// Thirty guests with twenty tastes, so that some need side plates.
+pub fn buffet(menu: [Text]) -> Party {
+  var party = Party()
+  for name in menu { party.add_dish(name, pantry.emoji_for(name)) }
+  for number in 1..=30 { party.add_guest("G{number}", Combo { bits: number % 20 * 11 % 32 }) }
+  party
+}
+
+pub fn is_inside(inner: BoundingBox, outer: BoundingBox) -> Bool {
+  outer.x <= inner.x <= outer.x + outer.width - inner.width
+    and outer.y <= inner.y <= outer.y + outer.height - inner.height
 }
 
 pub data Disc { x: F64, y: F64, radius: F64 }
