@@ -1,5 +1,5 @@
 import test_tabs { BrowserTab, css, open_tab }
-import ../helpers { load }
+import ../helpers { Disc, discs, load, open_still_tab }
 import ../samples
 
 with test_tabs
@@ -45,4 +45,35 @@ test "the names beside the faces in the bars differ too" {
   invite(tab, ["Christopher Lee", "Christopher Ray", "Bartholomew Cubbins"])
   tab.click("Unfold into bars")
   expect tab.texts(css(".bar .name")) == ["Chr Lee", "Chr Ray", "Bartholo…"]
+}
+
+fn expect_texts_inside(tab: BrowserTab) {
+  skins = discs(tab, ".guest .skin")
+  for at, box in tab.bounding_boxes(css(".guest text")) {
+    for x in [box.x, box.x + box.width] {
+      for y in [box.y, box.y + box.height] { expect skins[at].contains(Disc { x, y, radius: 0.0 }) }
+    }
+  }
+}
+
+test "two hundred guests with one beginning have two hundred texts, each inside its face" {
+  set_time_limit(120s)
+  tab = open_still_tab()
+  invite(tab, List.filled_by(200, at => "Guest number {at + 1}"))
+  expect faces(tab) == List.filled_by(200, at => "Gue {at + 1}")
+  expect_texts_inside(tab)
+}
+
+test "the widest letters stay inside a face, and inside their guest's step of a bar" {
+  set_time_limit(120s)
+  letter = each("W", "m", "李", "🌮", "﷽")
+  tab = open_still_tab()
+  invite(tab, [1, 4, 6, 29, 30].map(count => letter.repeat(count)) + ["\u{200b}{letter.repeat(4)}"])
+  expect_texts_inside(tab)
+
+  tab.click("Unfold into bars")
+  bar = tab.bounding_box(css(".length"))
+  for at, name in tab.bounding_boxes(css(".bar .name")) {
+    expect name.x + name.width <= bar.x + bar.width * F64(at + 1) / 6.0
+  }
 }
