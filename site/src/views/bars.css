@@ -19,7 +19,6 @@ text { fill: var(--foreground) }
 .length { fill: var(--wood) }
 .bare .length { fill: var(--muted); stroke: var(--muted-foreground); stroke-dasharray: 4 4 }
 .divider { stroke: var(--panel); stroke-width: 1.5 }
-.bar .name { font-size: 13px }
 
 .total { font-size: 16px; font-weight: 700 }
 .note, .legend { fill: var(--muted-foreground); font-size: 12px; font-weight: 400 }

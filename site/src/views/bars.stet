@@ -2,10 +2,12 @@
 import ../layout/regions { Platter }
 import ../picture/chart { Bar, Chart }
 import ../picture/labels
+import ../picture/lettering
 import ../picture/wording
 import ../state/display
 import ../state/pointing
 import ../state/potluck
+import ./lettered { Lettered }
 
 const letter_width = 7.2
 
@@ -15,6 +17,7 @@ live letters = if display.chart.bars.first() is some(bar) {
 } else {
   0
 }
+
 live names = labels.for_bars(potluck.guest_names, @letters)
 
 pub view Bars(chart: Chart) {
@@ -113,9 +116,12 @@ view Steps(bar: Bar, step: F64) {
       <path class="divider" d="M{x} {-box.height / 2.0}v{box.height}"/>
     }
     if @letters >= 5 and potluck.guests.find_where(other => other.id == guest.id) is some(place) {
-      <text class="name" x={x + box.height + 3.0} y="4.5">
-        {@names[place]}
-      </text>
+      <Lettered
+        class="name"
+        x={x + box.height + 3.0}
+        y="4.5"
+        line={lettering.fit(@names[place], 13.0, step - box.height - 6.0)}
+      />
     }
   }
 }

@@ -1,6 +1,7 @@
 // A guest, drawn round the origin. The ring has the color of each served dish that they like.
-import unicode
+import ../picture/lettering
 import ../rules/combo { Combo }
+import ./lettered { Lettered }
 
 pub const face_radius = 20.0
 
@@ -8,9 +9,7 @@ pub view Face(nickname: Str, combo: Combo) {
   <circle class="skin" r={face_radius}/>
   <ColorRing combo={combo} radius={face_radius - 1.6}/>
   <path class="eyes" d="M-4.5 -10v1.6M4.5 -10v1.6"/>
-  <text y="3.2" font-size={min(11.5, 50.0 / F64(max(1, unicode.display_width(nickname))))}>
-    {nickname}
-  </text>
+  <Lettered class="nickname" y="3.2" line={lettering.fit(nickname, 11.5, 30.0)}/>
   <path class="mouth" d={mouth(combo.slots().size)}/>
 }
 
