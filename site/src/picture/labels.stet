@@ -1,5 +1,6 @@
 // What each guest and dish is called on the screen, so that no two of them read the same.
 import unicode
+import ../rules/party { Dish }
 import ./wording
 
 // A name that clashes is cut down to two pieces of this many letters.
@@ -68,6 +69,28 @@ pub fn for_bars(names: [Text], letters: Int) -> List<Text> {
   claim result.size == names.size and all_differ(result)
 
   told_apart(names, names.map(name => tidied(wording.shortened(name, letters))))
+}
+
+// The dishes under the names that the page shows, which are never cut short.
+pub fn for_dishes(dishes: [Dish]) -> List<Dish> {
+  claim result.size == dishes.size and all_differ(result.map(dish => dish.name))
+  claim every at, dish in dishes {
+    result[at].slot == dish.slot and result[at].emoji == dish.emoji
+  }
+
+  // A line can break in the middle of a word, so a space isn't enough to tell two dishes apart.
+  spellings = dishes.map(dish => reading(dish.name).replace(" ", ""))
+  wanted = List.filled_by(dishes.size, at => {
+    // Beside Rice, a dish that's called Rice + beans would pass for two dishes.
+    is_sum =
+      spellings[at].has('+') and spellings[at].split('+').list().any(part => spellings.has(part))
+    name = if is_sum { "“{tidied(dishes[at].name)}”" } else { tidied(dishes[at].name) }
+    twins = spellings[..at].count(other => other == spellings[at])
+    if twins == 0 { name } else { "{name} #{twins + 1}" }
+  })
+
+  names = settled(wanted, dishes.map(_ => List<Text>()))
+  List.filled_by(dishes.size, at => Dish { ..dishes[at], name: names[at] })
 }
 
 // Each name's `usual` short form, or if that reads like another's, some other letters of the name.

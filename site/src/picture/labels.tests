@@ -46,3 +46,10 @@ test "in a full party of awkward names, every face is short, and none is blank o
     == 200
   expect texts.all(text => not text.is_blank() and unicode.grapheme_count(text) <= 11)
 }
+
+test "a dish keeps its name, unless that could be taken for another dish or for two" {
+  names = ["Ice cream", "Icecream", "Icecream #2", "Mac + cheese", "ice cream + figs"]
+  dishes = List.filled_by(5, slot => Dish { slot, name: names[slot], emoji: "🍨" })
+  expect for_dishes(dishes).map(dish => dish.name)
+    == ["Ice cream", "Icecream #2", "Icecream #2 #2", "Mac + cheese", "“ice cream + figs”"]
+}

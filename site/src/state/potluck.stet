@@ -5,6 +5,7 @@ import extra/undo
 import widgets/toasts
 import ../layout/propose
 import ../pantry
+import ../picture/labels
 import ../picture/tabletop
 import ../rules/combo { Combo, Slot }
 import ../rules/groups { count_combos }
@@ -54,7 +55,10 @@ live store = storage.slot(
 )
 
 pub live party = @store.value
-pub live dishes = @party.dishes
+
+// These have the names to show. The names that were typed are in `party.dishes`.
+pub live dishes = labels.for_dishes(@party.dishes)
+
 pub live guests = @party.guests
 pub live guest_names = @guests.map(guest => "{guest.name}")
 pub live served = @party.served

@@ -78,12 +78,12 @@ view NewGuests() {
   // This outlasts a reload or a look at another panel.
   live draft = storage.slot("new-guests", Newcomers {}, area: :tab, shows_notice: false)
   live likes = combo_of(
-    potluck.dishes.filter(dish => @draft.value.liked.has(dish.name)).map(dish => dish.slot)
+    potluck.party.dishes.filter(dish => @draft.value.liked.has(dish.name)).map(dish => dish.slot)
   )
   var problem: Text? = none
 
   fn tick(chosen: Combo) {
-    liked = wording.dishes_in(chosen, potluck.dishes).map(dish => "{dish.name}")
+    liked = wording.dishes_in(chosen, potluck.party.dishes).map(dish => "{dish.name}")
     @draft.set(Newcomers { ..@draft.value, liked })
   }
 

@@ -1,6 +1,7 @@
 .dishes { --resting-border: var(--border); display: grid; gap: 8px; margin: 0; padding: 0; list-style: none; outline: none }
 .dishes:has(li) { margin-bottom: 14px }
-.dishes li { display: flex; align-items: center; gap: 8px; margin: 0 }
+.dishes li { display: grid; grid-template-columns: auto minmax(0, 1fr) auto; align-items: center; gap: 0 8px; margin: 0 }
+.dishes small { grid-column: 2 / -1; padding-inline: 7px; overflow-wrap: anywhere }
 
 .picture {
   display: grid;

@@ -3,14 +3,20 @@ import icons { Icon }
 import storage
 import widgets/menus
 import ../pantry
+import ../picture/lettering
 import ../rules/combo { max_dishes }
 import ../rules/party { Dish }
 import ../state/potluck
 import ./controls { NameField, complain, explain }
 
+// On a phone, a name's field cuts off one that's wider than this.
+const field_ems = 13.0
+
 pub view Menu() {
   <ul id="dishes" class="dishes" tabindex="-1">
-    for dish in potluck.dishes { <DishRow dish={dish}/> }
+    for at, dish in potluck.dishes {
+      <DishRow dish={dish} typed_name={potluck.party.dishes[at].name}/>
+    }
   </ul>
   if potluck.dishes.size < max_dishes {
     <NewDish/>
@@ -19,7 +25,7 @@ pub view Menu() {
   }
 }
 
-view DishRow(dish: Dish) {
+view DishRow(dish: Dish, typed_name: Str) {
   <li class="dish-{dish.slot}">
     <menus.Popover
       class="plain picture"
@@ -44,7 +50,7 @@ view DishRow(dish: Dish) {
       </div>
     </menus.Popover>
     <NameField
-      name={dish.name}
+      name={typed_name}
       label="Name of {dish.name}"
       on.rename={potluck.rename_dish(dish.slot, value) catch refusal { complain(refusal) }}
     />
@@ -55,6 +61,9 @@ view DishRow(dish: Dish) {
     >
       <Icon name={icons.x}/>
     </button>
+    if dish.name != typed_name or lettering.ems(typed_name) > field_ems {
+      <small class="muted">"Shown as {dish.name}"</small>
+    }
   </li>
 }
 

@@ -43,3 +43,12 @@ test "with one dish or none, there's no pair to recommend, and Undo brings back 
   tab.click("Best pair")
   expect tab.is_visible("Put two dishes on the menu, and the best pair will show here.")
 }
+
+test "a dish whose name looks like another's is saved as typed, and the menu says how it's shown" {
+  tab = open_menu()
+  tab.type("Name of Pie", "Cur ry")
+  tab.press("enter")
+  expect tab.value("Name of Cur ry #2") == "Cur ry"
+  expect (tab.stored(:local, "party") else "").contains(`"Cur ry"`)
+  expect tab.texts(css(".dishes small")) == ["Shown as Cur ry #2"]
+}
