@@ -2,11 +2,13 @@
 import random
 import ../layout/propose
 import ../rules/groups
-import ../rules/party { Party }
+import ../rules/party { Dish, Party }
 import ../rules/seating { Sitting }
 import ../samples
 import ./chart
+import ./lettering
 import ./tabletop
+import ./tags
 
 data Laid { party: Party, platters: List<Platter>, sittings: List<Sitting>, apparent: List<F64> }
 
@@ -91,6 +93,37 @@ test "in the bars, each guest is in their own row, which is as long as its count
       expect bar.box.x == unfolded.start
         and (bar.box.width / unfolded.step).is_near(F64(count), rounding)
       expect max(bar.box.x + bar.box.width, bar.apparent_end) < frame.width
+    }
+  }
+}
+
+test "with long names, no tag lies on another, or has its words under a face" {
+  set_time_limit(120s)
+  seed = each(0..150)
+  laid = lay_random_party(seed)
+  dishes = laid.party.dishes.map(dish => {
+    Dish {
+      ..dish,
+      name: if dish.slot == seed % 5 { "W".repeat(30) } else { "Chicken tikka skewers" },
+    }
+  })
+
+  for frame in [wide_frame, narrow_frame] {
+    top = tabletop.lay_table(laid.platters, laid.sittings, dishes, frame)
+    placed = tags.place_tags(top.cast, dishes, top.cloth)
+    for at, tag in placed {
+      for other in placed[..at] {
+        gap = tag.center - other.center
+        expect gap.x.abs() > (tag.width + other.width) / 2.0
+          or gap.y.abs() > (tag.height + other.height) / 2.0
+      }
+
+      for token in top.cast.tokens {
+        gap = token.at - tag.center
+        across = max(0.0, gap.x.abs() - lettering.widest(tag.lines) / 2.0)
+        down = max(0.0, gap.y.abs() - tags.line_pitch * F64(tag.lines.size) / 2.0)
+        expect across.hypot(down) > token.radius
+      }
     }
   }
 }

@@ -1,17 +1,16 @@
 // Sets out the side plates in rows, each with its label beneath it.
 import math
-import unicode
 import ../layout/vector { Vector }
 import ../rules/geometry { Point, seat_radius }
 import ../rules/groups { Group }
 import ../rules/party { Dish, Guest }
 import ../rules/seating { Sitting }
+import ./lettering { Line }
 import ./scene { Box, Token }
 import ./wording
 
 pub const line_height = 15.0
 
-const letter_width = 7.0
 const padding = 10.0
 const heading_height = 28.0
 
@@ -22,7 +21,7 @@ pub data SidePlate {
   group: Group,
   center: Vector,
   radius: F64,
-  label: List<Text>,
+  label: List<Line>,
   tokens: List<Token>,
 }
 
@@ -108,7 +107,7 @@ fn plate_for(sitting: Sitting, dishes: [Dish], scale: F64, room: F64) -> SidePla
     group: sitting.group,
     center: Vector {},
     radius: radius * own_scale,
-    label: wording.combo_lines(sitting.group.combo, dishes, 16),
+    label: wording.combo_lines(sitting.group.combo, dishes, 16).map(text => lettering.fit(text, 12.5, room - 2.0 * padding)),
     tokens: tokens_of(sitting, Vector {}, own_scale),
   }
 }
@@ -126,8 +125,7 @@ fn SidePlate.moved_to(self, center: Vector) -> SidePlate {
 }
 
 pub fn SidePlate.width(self) -> F64 {
-  letters = @label.map(line => unicode.display_width(line)).max() else 0
-  max(2.0 * @radius, letter_width * F64(letters)) + 2.0 * padding
+  max(2.0 * @radius, lettering.widest(@label)) + 2.0 * padding
 }
 
 fn in_rows(plates: [SidePlate], width: F64) -> List<List<SidePlate>> {

@@ -1,13 +1,17 @@
 // Finds a place for each platter's name, on its rim if that's in the open, or else on a string.
 import math { tau }
-import unicode
 import ../layout/regions { Platter }
 import ../layout/vector { Vector, heading }
 import ../rules/party { Dish }
+import ./lettering { Line }
 import ./scene { Box, Cast }
-import ./wording
 
-pub const tag_height = 28.0
+pub const line_pitch = 13.0
+
+// Two of the widest tags fit side by side on a phone.
+const text_room = 136.0
+
+const padding = Vector { x: 12.0, y: 4.0 }
 
 const directions = 48
 
@@ -15,14 +19,18 @@ const directions = 48
 const string_lengths = [8.0, 22.0, 40.0, 65.0, 95.0, 130.0, 180.0]
 
 // `knot` is the point of the rim that the tag is tied to.
-pub data Tag { dish: Dish, text: Text, center: Vector, width: F64, knot: Vector }
+pub data Tag { dish: Dish, lines: List<Line>, center: Vector, width: F64, height: F64, knot: Vector }
 
 pub fn place_tags(cast: Cast, dishes: [Dish], cloth: Box) -> List<Tag> {
-  var tags = List<Tag>()
-  for platter in cast.platters {
-    dish = dishes.first_where(dish => dish.slot == platter.slot) else continue
-    choices = possible_tags(dish, platter, cloth)
+  var all_choices = cast.platters.filter_map(platter => {
+    possible_tags(try dishes.first_where(dish => dish.slot == platter.slot), platter, cloth)
+  })
 
+  // The largest tags fit in the fewest places, so they choose first.
+  all_choices.sort_by(choices => if choices[0].lines.size > 1 { -choices[0].width } else { 0.0 })
+
+  var tags = List<Tag>()
+  for choices in all_choices {
     var best = 0, least = F64.infinity()
     for at, tag in choices {
       cost = clutter(tag, cast, tags)
@@ -32,13 +40,23 @@ pub fn place_tags(cast: Cast, dishes: [Dish], cloth: Box) -> List<Tag> {
     tags.push(choices[best])
   }
 
-  tags
+  tags.sorted_by(tag => tag.dish.slot)
+}
+
+fn lines_of(dish: Dish) -> List<Line> {
+  single = lettering.fit("{dish.emoji} {dish.name}", 15.0, text_room)
+  if single.width < text_room { return [single] }
+
+  var texts = lettering.in_two_lines(dish.name)
+  texts[0] = "{dish.emoji} {texts[0]}"
+  texts.map(text => lettering.fit(text, 12.5, text_room))
 }
 
 fn possible_tags(dish: Dish, platter: Platter, cloth: Box) -> List<Tag> {
-  text = "{dish.emoji} {wording.shortened(dish.name, 14)}"
-  width = 24.0 + 8.0 * F64(unicode.display_width(text))
-  inset = Vector { x: width / 2.0 + 4.0, y: tag_height / 2.0 + 4.0 }
+  lines = lines_of(dish)
+  width = 2.0 * padding.x + lettering.widest(lines)
+  height = if lines.size == 1 { 28.0 } else { 34.0 }
+  inset = Vector { x: width / 2.0 + 4.0, y: height / 2.0 + 4.0 }
 
   var choices = List<Tag>()
   for step in 0..directions {
@@ -51,7 +69,7 @@ fn possible_tags(dish: Dish, platter: Platter, cloth: Box) -> List<Tag> {
       }
 
       knot = platter.rim_at((center - platter.center).angle())
-      choices.push(Tag { dish, text, center, width, knot })
+      choices.push(Tag { dish, lines, center, width, height, knot })
     }
   }
 
@@ -62,12 +80,15 @@ fn possible_tags(dish: Dish, platter: Platter, cloth: Box) -> List<Tag> {
 fn clutter(tag: Tag, cast: Cast, placed: [Tag]) -> F64 {
   var cost = tag.center.distance_to(tag.knot)
   for token in cast.tokens {
-    cost += 200.0 * max(0.0, token.radius + 2.0 - tag.distance_to(token.at))
+    intrusion = token.radius + 2.0 - tag.distance_to(token.at)
+    if intrusion <= 0.0 { continue }
+    cost += 200.0 * intrusion
+    if tag.distance_to(token.at, inset: padding) < token.radius { cost += 2_000.0 }
   }
 
   for other in placed {
     if (tag.center.x - other.center.x).abs() < (tag.width + other.width) / 2.0 + 4.0
-        and (tag.center.y - other.center.y).abs() < tag_height + 4.0 {
+        and (tag.center.y - other.center.y).abs() < (tag.height + other.height) / 2.0 + 4.0 {
       cost += 10_000.0
     }
   }
@@ -84,8 +105,8 @@ fn clutter(tag: Tag, cast: Cast, placed: [Tag]) -> F64 {
   cost
 }
 
-fn Tag.distance_to(self, point: Vector) -> F64 {
-  across = max(0.0, (point.x - @center.x).abs() - @width / 2.0)
-  down = max(0.0, (point.y - @center.y).abs() - tag_height / 2.0)
+fn Tag.distance_to(self, point: Vector, inset: Vector = Vector {}) -> F64 {
+  across = max(0.0, (point.x - @center.x).abs() - @width / 2.0 + inset.x)
+  down = max(0.0, (point.y - @center.y).abs() - @height / 2.0 + inset.y)
   Vector { x: across, y: down }.length()
 }

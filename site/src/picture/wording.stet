@@ -2,6 +2,7 @@
 import unicode
 import ../rules/combo { Combo }
 import ../rules/party { Dish }
+import ./lettering
 
 pub fn dishes_in(combo: Combo, dishes: [Dish]) -> List<Dish> {
   dishes.filter(dish => combo.has(dish.slot))
@@ -45,7 +46,9 @@ pub fn combo_lines(combo: Combo, dishes: [Dish], width: Int) -> List<Text> {
     if unicode.display_width(phrase) <= width {
       wrap(edit lines, phrase, width)
     } else {
-      for word in phrase.split(' ') { wrap(edit lines, shortened(word, width + 4), width) }
+      for word in phrase.split(' ') {
+        for piece in lettering.broken(word) { wrap(edit lines, piece, width) }
+      }
     }
   }
 

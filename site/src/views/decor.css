@@ -8,6 +8,6 @@ pattern path { stroke: #35281f; stroke-opacity: 0.3; stroke-width: 1.2 }
 .tag line { stroke: var(--dish); stroke-width: 2 }
 .tag circle { fill: var(--dish) }
 .tag rect { fill: var(--china); stroke: var(--dish); stroke-width: 2.5 }
-.tag text { fill: var(--ink); font: 700 15px var(--font-heading); text-anchor: middle }
+.tag .name { fill: var(--ink); font-family: var(--font-heading); font-weight: 700; text-anchor: middle }
 
 @keyframes arrive { from { opacity: 0 } }

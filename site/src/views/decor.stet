@@ -1,9 +1,10 @@
 // What lies on the table besides platters and guests: the dishes' name tags, and the hatching.
 import ../picture/outlines
-import ../picture/tags { Tag, place_tags, tag_height }
+import ../picture/tags { Tag, line_pitch, place_tags }
 import ../state/display
 import ../state/pointing
 import ../state/potluck
+import ./lettered { Lettered }
 
 // Circles make some overlaps that nobody asked for, and hatching owns up to them.
 pub view Regions() {
@@ -47,11 +48,14 @@ view TagView(tag: Tag) {
     <circle cx={tag.knot.x} cy={tag.knot.y} r="4"/>
     <rect
       x={tag.center.x - tag.width / 2.0}
-      y={tag.center.y - tag_height / 2.0}
+      y={tag.center.y - tag.height / 2.0}
       width={tag.width}
-      height={tag_height}
-      rx={tag_height / 2.0}
+      height={tag.height}
+      rx="14"
     />
-    <text x={tag.center.x} y={tag.center.y + 5.0}>{tag.text}</text>
+    for at, line in tag.lines key at {
+      middle = tag.center.y + line_pitch * (F64(at) - F64(tag.lines.size - 1) / 2.0)
+      <Lettered class="name" x={tag.center.x} y={middle + line.font_size / 3.0} line={line}/>
+    }
   </g>
 }

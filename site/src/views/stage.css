@@ -55,6 +55,6 @@ svg.unfolded { background: var(--panel) }
 
 .saucer { fill: var(--china); filter: drop-shadow(0 2px 2px #2a180840) }
 .bare .saucer { fill: #ece7de; stroke: #8a7d6d; stroke-width: 1.5; stroke-dasharray: 5 4 }
-.caption { font-size: 12.5px; font-weight: 600 }
+.caption { font-weight: 600 }
 circle.count { fill: var(--ink); stroke: var(--china) }
 .sideboard text.count { fill: white; font-size: 11px; font-weight: 700 }

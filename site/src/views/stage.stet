@@ -11,6 +11,7 @@ import ../state/potluck
 import ./bars { Bars, ColumnNames }
 import ./decor { Regions, Tags }
 import ./face { ColorRing, Face, face_radius }
+import ./lettered { Lettered }
 
 // A platter is drawn at this radius, and then scaled.
 const unit = 100.0
@@ -151,7 +152,7 @@ view SidePlateView(plate: SidePlate) {
     <circle class="count" cx={corner + 7.0} cy={-corner - 4.0} r="10"/>
     <text class="count" x={corner + 7.0} y={-corner}>"{plate.group.guests.size}"</text>
     for at, line in plate.label key at {
-      <text class="caption" y={plate.radius + 2.0 + line_height * F64(at + 1)}>{line}</text>
+      <Lettered class="caption" y={plate.radius + 2.0 + line_height * F64(at + 1)} line={line}/>
     }
   </g>
 }
