@@ -4,11 +4,13 @@ import ../layout/regions { Platter }
 import ../layout/vector { Vector }
 import ../rules/combo { Combo }
 import ../rules/groups { Group, times_in }
-import ../rules/party { Guest }
+import ../rules/party { Dish, Guest }
 import ../rules/seating { Sitting }
+import ./lettering { Line }
 import ./scene { Box, Cast, Frame, Token }
 
 const header_height = 70.0
+const stair_height = 17.0
 const edge = 14.0
 const longest_step = 130.0
 
@@ -20,11 +22,14 @@ pub data Bar {
   apparent_end: F64,
 }
 
-// `step` is the length that each guest adds to a bar.
-pub data Chart { cast: Cast, bars: List<Bar>, start: F64, step: F64 }
+// A column's head. `name_at` is the middle of its name's baseline.
+pub data Head { dish: Dish, platter: Platter, name: Line, name_at: Vector }
+
+// The first bar's row has its corner at `start` and `top`, and each guest adds `step` to a bar.
+pub data Chart { cast: Cast, heads: List<Head>, bars: List<Bar>, start: F64, top: F64, step: F64 }
 
 // `apparent` has the number of guests that each combination's area suggests.
-pub fn unfold(sittings: [Sitting], served: Combo, apparent: [F64], frame: Frame) -> Chart {
+pub fn unfold(sittings: [Sitting], served: [Dish], apparent: [F64], frame: Frame) -> Chart {
   // Each group has one bar, and each of its guests has one face.
   claim result.bars.map(bar => bar.group) == sittings.map(sitting => sitting.group)
   claim every guest: Guest {
@@ -33,18 +38,18 @@ pub fn unfold(sittings: [Sitting], served: Combo, apparent: [F64], frame: Frame)
 
   is_wide = frame.width > frame.height
   (column_width, notes_width) = if is_wide { (56.0, 130.0) } else { (26.0, 44.0) }
-  heads = column_heads(served, column_width)
+  (heads, top) = column_heads(served, column_width, frame)
   start = 2.0 * edge + column_width * F64(heads.size)
 
   most =
     sittings.map(sitting => max(F64(sitting.spots.size), apparent[sitting.group.combo.bits])).max()
   step = min(longest_step, (frame.width - start - notes_width) / (most else 1.0))
-  room = frame.height - header_height - edge
+  room = frame.height - top - edge
   pitch = (room / F64(max(1, sittings.size))).clamp(34.0, 60.0)
 
   bars = List.filled_by(sittings.size, row => {
     group = sittings[row].group
-    y = header_height + pitch * F64(row)
+    y = top + pitch * F64(row)
     Bar {
       group,
       box: Box { x: start, y: y + 2.0, width: step * F64(group.guests.size), height: pitch - 7.0 },
@@ -53,7 +58,7 @@ pub fn unfold(sittings: [Sitting], served: Combo, apparent: [F64], frame: Frame)
     }
   })
 
-  height = max(frame.height, header_height + pitch * F64(bars.size) + edge)
+  height = max(frame.height, top + pitch * F64(bars.size) + edge)
   var tokens = List<Token>()
   for row, bar in bars {
     invariant every guest: Guest {
@@ -63,8 +68,8 @@ pub fn unfold(sittings: [Sitting], served: Combo, apparent: [F64], frame: Frame)
     tokens.append(line_up(bar, step))
   }
 
-  cast = Cast { height, platters: heads, tokens: scene.in_guest_order(tokens) }
-  Chart { cast, bars, start, step }
+  cast = Cast { height, platters: heads.map(head => head.platter), tokens: scene.in_guest_order(tokens) }
+  Chart { cast, heads, bars, start, top, step }
 }
 
 // The combination of the row that a point is in.
@@ -72,13 +77,28 @@ pub fn Chart.combo_at(self, point: Vector, frame: Frame) -> Combo? {
   @bars.first_where(bar => Box { ..bar.box, x: 0.0, width: frame.width }.has(point))?.group.combo
 }
 
-fn column_heads(served: Combo, column_width: F64) -> List<Platter> {
-  slots = served.slots()
-  List.filled_by(slots.size, at => Platter {
-    slot: slots[at],
-    center: Vector { x: edge + column_width * (F64(at) + 0.5), y: 32.0 },
-    radius: min(18.0, column_width / 2.0 - 2.0),
+// The heads, and the height that they take. The names go under the platters if they all fit their
+// columns, and otherwise above them like stairs, each on a line of its own.
+fn column_heads(served: [Dish], column_width: F64, frame: Frame) -> (List<Head>, F64) {
+  dishes = served.sorted_by(dish => dish.slot)
+  has_stairs = dishes.any(dish => 10.5 * lettering.ems(dish.name) > column_width - 2.5)
+  stairs = if has_stairs { stair_height * F64(dishes.size) } else { 0.0 }
+  radius = min(18.0, column_width / 2.0 - 2.0)
+
+  heads = List.filled_by(dishes.size, at => {
+    (dish, x) = (dishes[at], edge + column_width * (F64(at) + 0.5))
+    name = lettering.fit(dish.name, if has_stairs { 12.0 } else { 10.5 }, frame.width - edge - x)
+    name_at = if has_stairs {
+      Vector { x: x + 5.0 + name.width / 2.0, y: 22.0 + stair_height * F64(at) }
+    } else {
+      Vector { x, y: 64.0 }
+    }
+
+    platter = Platter { slot: dish.slot, center: Vector { x, y: stairs + 32.0 }, radius }
+    Head { dish, platter, name, name_at }
   })
+
+  (heads, if has_stairs { stairs + 38.0 + radius } else { header_height })
 }
 
 // Each guest stands at the start of their own step of the bar.

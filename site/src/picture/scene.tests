@@ -82,7 +82,8 @@ test "in the bars, each guest is in their own row, which is as long as its count
   set_time_limit(120s)
   laid = lay_random_party(each(0..150))
   for frame in [wide_frame, narrow_frame] {
-    unfolded = chart.unfold(laid.sittings, laid.party.served, laid.apparent, frame)
+    served = laid.party.dishes.filter(dish => laid.party.served.has(dish.slot))
+    unfolded = chart.unfold(laid.sittings, served, laid.apparent, frame)
     expect_all_visible(unfolded.cast, laid.party, frame)
     for token in unfolded.cast.tokens { expect unfolded.combo_at(token.at, frame) == token.combo }
 

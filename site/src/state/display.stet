@@ -4,6 +4,7 @@ import ../picture/chart { unfold }
 import ../picture/labels
 import ../picture/scene { narrow_frame, wide_frame }
 import ../picture/tabletop { lay_table }
+import ../picture/wording
 import ../rules/combo { Combo }
 import ./potluck
 
@@ -23,7 +24,7 @@ pub var shows_bars = false
 pub live is_wide = @window_width >= narrow_below
 pub live frame = if @is_wide { wide_frame } else { narrow_frame }
 pub live top = lay_table(potluck.platters, potluck.sittings, potluck.dishes, @frame)
-pub live chart = unfold(potluck.sittings, potluck.served, potluck.apparent_counts, @frame)
+pub live chart = unfold(potluck.sittings, wording.dishes_in(potluck.served, potluck.dishes), potluck.apparent_counts, @frame)
 pub live cast = if @shows_bars { @chart.cast } else { @top.cast }
 
 pub live faces = labels.for_faces(potluck.guest_names)

@@ -3,10 +3,11 @@
 
 @keyframes arrive { from { opacity: 0 } }
 
-text { fill: var(--foreground) }
+text, .name { fill: var(--foreground) }
 
 .column-name { pointer-events: none; text-anchor: middle }
-.column-name .name { font-size: 10.5px; font-weight: 600 }
+.column-name .name { font-weight: 600 }
+.column-name path { stroke: var(--dish); stroke-width: 1.5 }
 
 .row { fill: transparent }
 .bar:nth-of-type(odd) .row { fill: light-dark(#35281f09, #ffffff08) }

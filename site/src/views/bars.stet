@@ -1,6 +1,6 @@
 // The exact bars. The guests and the platters that head the columns are drawn by the stage.
 import ../layout/regions { Platter }
-import ../picture/chart { Bar, Chart }
+import ../picture/chart { Bar, Chart, Head }
 import ../picture/labels
 import ../picture/lettering
 import ../picture/wording
@@ -22,22 +22,25 @@ live names = labels.for_bars(potluck.guest_names, @letters)
 
 pub view Bars(chart: Chart) {
   <g class="bars">
-    <path class="mark" d="M{chart.start} 56h22"/>
-    <text class="legend" x={chart.start + 28.0} y="60">"what the platters' areas suggested"</text>
+    <path class="mark" d="M{chart.start} {chart.top - 14.0}h22"/>
+    <text class="legend" x={chart.start + 28.0} y={chart.top - 10.0}>
+      "what the platters' areas suggested"
+    </text>
     for bar in chart.bars key bar.group.combo.bits { <BarView bar={bar} chart={chart}/> }
   </g>
 }
 
-pub view ColumnNames(heads: [Platter]) {
-  for head in heads {
-    dish = potluck.dishes.first_where(dish => dish.slot == head.slot) else continue
-    <g class="column-name">
-      <text x={head.center.x} y={head.center.y + 0.38 * head.radius} font-size={1.1 * head.radius}>
-        {dish.emoji}
+pub view ColumnNames(heads: [Head]) {
+  for head in heads key head.dish.slot {
+    (center, radius) = (head.platter.center, head.platter.radius)
+    <g class="column-name dish-{head.dish.slot}">
+      <text x={center.x} y={center.y + 0.38 * radius} font-size={1.1 * radius}>
+        {head.dish.emoji}
       </text>
-      if display.is_wide {
-        <text class="name" x={head.center.x} y="64">{wording.shortened(dish.name, 9)}</text>
+      if head.name_at.y < center.y {
+        <path d="M{center.x} {head.name_at.y - 10.0}V{center.y - radius}"/>
       }
+      <Lettered class="name" x={head.name_at.x} y={head.name_at.y} line={head.name}/>
     </g>
   }
 }

@@ -53,7 +53,7 @@ pub view Stage() {
       </Placed>
     }
     if display.shows_bars {
-      <ColumnNames heads={display.chart.cast.platters}/>
+      <ColumnNames heads={display.chart.heads}/>
     } else {
       <Regions/>
       <Tags/>
