@@ -38,8 +38,8 @@ h3 small { color: var(--muted-foreground); font: 400 0.78rem var(--font-sans) }
 }
 .rival:hover, .rival[aria-pressed="true"] { background: var(--accent) }
 .rival b { text-align: end; font-variant-numeric: tabular-nums }
-.pair-name { white-space: nowrap }
-.pair-name span { display: inline-block; max-width: 45%; overflow: hidden; text-overflow: ellipsis; vertical-align: bottom }
+.pair-name { padding-block: 4px; line-height: 1.2; white-space: normal }
+.pair-name span { display: inline-block; overflow-wrap: anywhere }
 
 .meter { display: flex; height: 12px; overflow: hidden; border-radius: 6px; background: var(--muted) }
 .meter span { background: var(--dish); transition: width 0.5s }
