@@ -1,5 +1,5 @@
 import test_tabs { BrowserTab, css, open_tab, role, wait }
-import ../helpers { side_labels }
+import ../helpers { buffet, chicken_menu, face_of, load, open_still_tab, side_labels }
 
 with test_tabs
 
@@ -89,4 +89,19 @@ test "tabbing to a checkbox says which dish it's for" {
   tab.press_in("Name of Max", "tab")
   wait(1s)
   expect tab.is_focused("Max likes Tacos") and tab.texts(role(:tooltip)) == ["Tacos"]
+}
+
+fn open_all_boxes(menu: [Text]) -> BrowserTab {
+  tab = open_still_tab()
+  load(tab, buffet(menu))
+  tab.click(face_of("G1"))
+  tab.click("Guests (30)")
+  tab
+}
+
+test "the form, the list and the card each say Pierogi in words" {
+  tab = open_all_boxes(chicken_menu)
+  for place in [".new-guests", ".guests", ".guest-card"] {
+    expect tab.has_text(css(place), "Pierogi")
+  }
 }
