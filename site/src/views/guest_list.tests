@@ -1,5 +1,5 @@
 import test_tabs { BrowserTab, css, open_tab, role, wait }
-import ../helpers { buffet, chicken_menu, face_of, load, open_still_tab, side_labels }
+import ../helpers { buffet, chicken_menu, face_of, is_inside, load, open_still_tab, side_labels }
 
 with test_tabs
 
@@ -103,5 +103,31 @@ test "the form, the list and the card each say Pierogi in words" {
   tab = open_all_boxes(chicken_menu)
   for place in [".new-guests", ".guests", ".guest-card"] {
     expect tab.has_text(css(place), "Pierogi")
+  }
+}
+
+test "every box has its dish's name on it, or at the head of its column however far that's scrolled" {
+  set_time_limit(120s)
+  menus: List<List<Text>> = [
+    chicken_menu,
+    ["Pie"],
+    ["A", "B", "C", "D", "E"].map(end => "{"W".repeat(29)}{end}"),
+  ]
+  menu = each(menus)
+  tab = open_all_boxes(menu)
+  for width in [1280, 390] {
+    tab.resize(width, 800)
+    expect tab.texts(css(".new-guests .like .dish-name")) == menu
+    expect tab.texts(css(".guest-card .like .dish-name")) == menu
+
+    tab.scroll_by(css(".guests"), 0.0, 5000.0)
+    list = tab.bounding_box(css(".guests"))
+    expect tab.texts(css(".guests .dish-name")) == menu
+    expect not tab.overflows_horizontally(css("html, .dish-name"))
+    for at, name in tab.bounding_boxes(css(".guests .dish-name")) {
+      box = tab.bounding_box("G1 likes {menu[at]}")
+      expect is_inside(name, list) and is_inside(box, list) and name.y + name.height < box.y
+      expect box.x < name.x + name.width < box.x + box.width
+    }
   }
 }
