@@ -12,8 +12,7 @@
 }
 
 .words { display: grid; flex: 1; gap: 2px; min-width: 0; overflow-wrap: anywhere }
-.guest-card { display: flex; flex: 1; flex-wrap: wrap; align-items: center; gap: 6px; overflow-wrap: anywhere }
-.guest-card b { margin-right: 6px }
+.guest-card { display: flex; flex: 1; flex-wrap: wrap; align-items: center; gap: 4px 12px; overflow-wrap: anywhere }
 b { font: 700 1.15rem var(--font-heading) }
 .words span { color: var(--muted-foreground) }
 .primary { flex: none; min-width: 11.5rem; min-height: 42px }

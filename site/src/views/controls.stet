@@ -44,8 +44,8 @@ pub view NameField(name: Str, label: Str, on.rename: Text) {
   />
 }
 
-// A checkbox that looks like a small plate of the dish.
-pub view LikeBox(dish: Dish, label: Str, is_liked: Bool, on.toggle: Bool) {
+// A checkbox that looks like a small plate of the dish. It has the dish's name, unless its column does.
+pub view LikeBox(dish: Dish, label: Str, is_liked: Bool, is_in_column: Bool = false, on.toggle: Bool) {
   <label class="like dish-{dish.slot}">
     <input
       type="checkbox"
@@ -54,6 +54,7 @@ pub view LikeBox(dish: Dish, label: Str, is_liked: Bool, on.toggle: Bool) {
       checked={is_liked}
       on.change={on.toggle(checked)}
     />
-    <span aria-hidden="true">{dish.emoji}</span>
+    <span class="plate" aria-hidden="true">{dish.emoji}</span>
+    if not is_in_column { <span class="dish-name">{dish.name}</span> }
   </label>
 }

@@ -15,9 +15,11 @@ const searchable_from = 10
 data Row { id: Int, name: Text, likes: Combo }
 Row is Fields
 
+const likes_width = 168
+
 const columns = [
   data_table.column("name", "Name"),
-  data_table.column("liked", "Likes", width: 168, has_data: false),
+  data_table.column("liked", "Likes", width: likes_width, has_data: false),
   data_table.actions_column("Remove", width: 48),
 ]
 
@@ -38,6 +40,13 @@ pub view GuestList() {
     cards={false}
     class="guests"
   >
+    view header(index, column) {
+      if column.field == "liked" {
+        <DishHeads/>
+      } else {
+        <data_table.Header table={@table} index={index} column={column}/>
+      }
+    }
     view cell(row, field) {
       match field {
         "name" => <NameField
@@ -58,6 +67,18 @@ pub view GuestList() {
   </data_table.Table>
 }
 
+// The names are too long for their columns, so they're set like stairs, each with a line down to
+// its boxes.
+view DishHeads() {
+  <th scope="col" class="dish-heads" aria-label="Likes" style.width="{likes_width}px">
+    <div>
+      for at, dish in potluck.dishes {
+        <span class="dish-name dish-{dish.slot}" style.--column="{at}">{dish.name}</span>
+      }
+    </div>
+  </th>
+}
+
 view Likes(id: Int, name: Str, likes: Combo) {
   <div class="likes">
     for dish in potluck.dishes {
@@ -65,6 +86,7 @@ view Likes(id: Int, name: Str, likes: Combo) {
         dish={dish}
         label="{name} likes {dish.name}"
         is_liked={likes.has(dish.slot)}
+        is_in_column={true}
         on.toggle={potluck.set_like(id, dish.slot, value)}
       />
     }
