@@ -1,3 +1,5 @@
+import colors { Color }
+import palette { Scheme }
 import test_tabs { css, open_tab }
 import ../helpers { load, side_labels }
 import ../samples
@@ -67,4 +69,28 @@ test "a tie goes by the menu's order, in which a dish that's added again comes l
   for name in ["Al", "Cy"] { tab.click("{name} likes Tacos") }
   tab.click("Best pair")
   expect tab.texts(css(".pair-name"))[..2] == ["Curry + Salad", "Dumplings + Tacos"]
+}
+
+// A test can't read a color off the page, so these are taken from the style sheets.
+const page_styles: [u8] = embed "../../style.css"
+const own_styles: [u8] = embed "advice.css"
+
+fn color_after(styles: [u8], marker: Str, scheme: Scheme) -> Color? {
+  sheet = try styles.utf8()
+  (light, dark) = (try sheet.cut_text("{marker} light-dark(").1).cut(')').0.cut(',')
+  colors.parse(if scheme == :light { light } else { (try dark).trim() })
+}
+
+test "in either mode, the part for both stands out from the empty part and from the panel" {
+  scheme = each(Scheme.all)
+  both = color_after(own_styles, ".both \{ background:", scheme) else panic("it has no color")
+  panel = color_after(page_styles, "--panel:", scheme) else panic("the panel has no color")
+  empty = palette.Palette(colors.rgb(0xb4, 0x43, 0x2b), gray: :warm).color(:muted, scheme)
+  expect palette.contrast(both, empty) > 3.0 and palette.contrast(both, panel) > 3.0
+}
+
+test "the legend shows the color for both, and doesn't call it dark" {
+  tab = open_tab("/")
+  expect tab.is_visible(css("h3 .both"))
+  expect tab.texts(css("h3 small")) == ["by guests who like either. is both."]
 }

@@ -131,3 +131,13 @@ test "every box has its dish's name on it, or at the head of its column however 
     }
   }
 }
+
+// The test's Chromium has scroll bars that take no room. At 371 wide, the list is as narrow as a
+// real one leaves it at 1280.
+test "the guest list doesn't scroll sideways" {
+  tab = open_all_boxes(chicken_menu)
+  for width in [1280, 1040, 390, 371, 360] {
+    tab.resize(width, 800)
+    expect not tab.overflows_horizontally(css(".guests, .guests .likes"))
+  }
+}
