@@ -10,6 +10,7 @@
 
 /* It's never taller than the window, so its heads can be seen with any row. */
 .guests { max-height: min(470px, 90dvh); margin-top: 8px }
+.guests :global(table) { min-width: 0 }
 .guests :global(td) { padding: 3px 2px }
 .guests :global(th) { padding-inline: 8px; vertical-align: bottom }
 
