@@ -43,4 +43,5 @@ h3 small { color: var(--muted-foreground); font: 400 0.78rem var(--font-sans) }
 
 .meter { display: flex; height: 12px; overflow: hidden; border-radius: 6px; background: var(--muted) }
 .meter span { background: var(--dish); transition: width 0.5s }
-.meter .both { background: light-dark(#5d4a3c, #0d0b09) }
+:is(.meter, h3) .both { background: light-dark(#5d4a3c, #eadfcb) }
+.swatch { display: inline-block; width: 16px; height: 9px; border-radius: 2px }

@@ -12,7 +12,14 @@ fn name_of(pair: Pair) -> Text { "{pair.first.name} + {pair.second.name}" }
 pub view Advice() {
   if potluck.ranking.first() is some(best) and best.pleased > 0 {
     <Recommendation best={best}/>
-    <h3>"Every pair " <small>"by guests who like either. Dark is both."</small></h3>
+    <h3>
+      "Every pair "
+      <small>
+        "by guests who like either. "
+        <span class="swatch both" role="img" aria-label="The middle part"></span>
+        " is both."
+      </small>
+    </h3>
     <ol class="ranking">
       for pair in potluck.ranking key dishes_of(pair).bits { <li><Rival pair={pair}/></li> }
     </ol>
