@@ -6,6 +6,9 @@ import ./wording
 // A name that clashes is cut down to two pieces of this many letters.
 const piece_length = 3
 
+// In bytes. Any emoji fits, and only a heap of accents doesn't.
+const largest_letter = 40
+
 // Cyrillic and Greek letters, and the Latin ones that they can't be told from.
 const foreign_twins = "АВЕКМНОРСТХаеорсухіјѕΑΒΕΖΗΙΚΜΝΟΡΤΥΧο".chars.list()
 const latin_twins = "ABEKMHOPCTXaeopcyxijsABEZHIKMNOPTYXo".chars.list()
@@ -45,7 +48,13 @@ fn tidied(text: Str) -> Text {
   var seen = ""
   for letter in unicode.graphemes(text) {
     if letter.chars.all(is_unseen) { continue }
-    seen.add(if letter.chars.all(char => is_gap(char) or is_unseen(char)) { " " } else { letter })
+    seen.add(
+      if letter.chars.all(char => is_gap(char) or is_unseen(char)) {
+        " "
+      } else {
+        letter.first_bytes(largest_letter)
+      }
+    )
   }
 
   if seen.is_blank() { "?" } else { unicode.words(seen).join(" ") }
@@ -153,7 +162,7 @@ fn settled(usual: [Text], spares: [List<Text>]) -> List<Text> {
   claim every at in 0..usual.size { not stands_alone(at, usual) or result[at] == usual[at] }
 
   reserved = usual.map(text => reading(text))
-  var given = List<Text>(), taken = Set<Text>()
+  var given = List<Text>(), taken = Set<Text>(), last_numbers = Map<Text, Int>()
   for at, text in usual {
     invariant given.size == at and all_differ(given)
     invariant every done in 0..at { taken.has(reading(given[done])) }
@@ -167,7 +176,7 @@ fn settled(usual: [Text], spares: [List<Text>]) -> List<Text> {
       if spares[at].first_where(spare => is_free(spare, reserved, taken)) is some(spare) {
         label = copy spare
       } else if taken.has(reserved[at]) {
-        var number = 2
+        edit number = last_numbers.get_or_insert(reserved[at], 2)
         while not is_free("{text} #{number}", reserved, taken) { number += 1 }
         label = "{text} #{number}"
       }

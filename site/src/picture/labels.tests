@@ -53,3 +53,8 @@ test "a dish keeps its name, unless that could be taken for another dish or for 
   expect for_dishes(dishes).map(dish => dish.name)
     == ["Ice cream", "Icecream #2", "Icecream #2 #2", "Mac + cheese", "“ice cream + figs”"]
 }
+
+test "a full party of the heaviest names, all alike, is numbered without stalling" {
+  texts = for_faces(List.filled(200, "Z{"\u{301}\u{316}".repeat(280)}{"o".repeat(29)}"))
+  expect texts[199].ends_with(" #199") and texts.all(text => text.size < 60)
+}
