@@ -9,20 +9,6 @@ like. When the circles have no place for someone, it says so and gives them a si
 
 It's written in Stet, whose pages are experimental. It has been tried only in Chromium.
 
-## Questions for the owner
-
-- **How much area is a seat worth?** A seat comes first, within the limit that's given below. So six
-  guests who like two dishes and one who likes just one are 82% right, where circles could be exact.
-  In about one five-dish party in nine, a dish with a fifth more fans than another gets the smaller
-  platter. More side plates, or smaller faces, would buy truer areas.
-- **Should shortened names be kept distinct?** Christina and Christopher both have "Chris…" on their
-  faces, and long dishes' tags can match too. Pointing and the lists give the whole name. Names that
-  differ only in inner spaces or invisible characters count as different.
-- **Should the party outlast a crash?** A browser that's killed can lose its last minute of saves.
-  Stet's `:unsent` storage wouldn't, but the parties that are already saved would have to move to it.
-- **Should the page say when a saved party can't be read?** It shows the sample with no notice, and
-  keeps the old text under the key `party.unread`. The page itself never saves such a party.
-
 ## Using it
 
 - **Switch a dish** on or off, and the table rearranges itself.
@@ -36,6 +22,26 @@ It's written in Stet, whose pages are experimental. It has been tried only in Ch
 - What's typed in a form stays through a reload, until it's added or the tab is closed.
 - Tabs share the party. One that has slept through another's changes catches up at the next edit, and
   asks for that edit again.
+
+## Telling guests and dishes apart
+
+Two texts *read the same* if they differ only in case, invisible characters, the width of a gap, or
+how a letter was typed. The common Cyrillic and Greek twins of Latin letters count as those letters.
+Likenesses that depend on the font, such as I and l, aren't caught.
+
+- **No two faces read the same.** A face has a short form of its name, such as "Sam", "Ana S" or
+  "Barth…". If that clashes, it has the name's first three letters and up to three later ones, as in
+  "Mar Gom" and "Chr…ine", or the whole of a name that has up to seven. It prefers letters that no
+  other clashing name offers, then the start of a word, then the end of the name. If all of those are
+  taken, it keeps its short form, with a number if need be, as in "Al B" and "Al B #2". The texts
+  depend only on the names and their order. The names beside the faces in the bars follow the same rule.
+- **No two dishes read the same.** A dish's name is always shown whole, and is wrapped or set smaller
+  to fit. If two read the same, or differ only in spaces, the later one gets a number. "Rice + beans" is
+  put in quotes if Rice or Beans is a dish too. What's saved and shared is the name as it was typed.
+- **Every box names its dish,** beside it or at the head of its column.
+- **A card never passes to another guest.** It closes when its guest goes, and when the party is
+  replaced, by a sample, a link, or Undo or Redo of either. Another tab's save closes it if that changes
+  the guest's name, or both the menu and who's coming.
 
 ## The rules, and how far each is checked
 
@@ -81,6 +87,15 @@ These cover the methods that edit a party, in rules/party.stet. A plain function
 around them, and any code can replace the whole party, as Undo, the samples and links do. Those three
 are only tested, and so is that each control asks for the right edit.
 
+**Proved about the names,** for any party:
+
+- Each guest gets one text for their face, and no two of those read the same. Nor do two of the names
+  in the bars. A face whose short form clashes with no other keeps it.
+- No two dishes' names to show read the same, and each dish keeps its slot and its picture.
+
+Telling which texts read the same is only tested. So are making the short forms, choosing letters
+before a number, keeping a dish's name whole, and drawing each text in the right place.
+
 **Checked at run time:** a party that's read from storage or a link is refused if it has over 200
 guests, repeats a guest's id or a dish's slot, or likes or serves a dish that isn't on its menu. A
 link's names and pictures are checked too.
@@ -92,6 +107,10 @@ link's names and pictures are checked too.
   parties of 1 to 200 at the widths of a laptop and a phone. Without a browser, they check the table
   and the bars for 150 random parties. They also check that no guests overlap on a side plate, and
   that side plates keep their guests off the platters.
+- That text stays in its face, tag, switch or column, and that each box is named. Tests measure long,
+  wide and look-alike names in Chromium, at the widths of a laptop and a phone. The meter's contrast is
+  worked out from the style sheets.
+- The card, against each way to replace a party, and the notice for a save that can't be read.
 - That the search is any good. The proofs would allow it to put everyone on side plates. In the tests,
   three dishes never need a side plate, and nor do three tastes among five dishes. Beyond that, it may
   set a group aside that a cleverer layout could have seated, as it does in up to 2% of the test
@@ -107,7 +126,7 @@ link's names and pictures are checked too.
   after every step, and then undone. Each way to edit is tried in a tab that has missed a save, and each
   field for a name is tried with a reload.
 
-## What the brief left open
+## Other rules and limits
 
 - A pair *pleases* a guest who likes at least one of the two. Ties go to the pair that more guests
   like both of, then to the one whose first dish is earlier on the menu, and then to the one whose
@@ -115,11 +134,17 @@ link's names and pictures are checked too.
 - Guests who like none of the served dishes get a side plate labeled "None of these".
 - A true seat comes before a true area, so the platters bend to fit one more guest in. A group that
   the first layouts leave out is squeezed in, unless that costs over ten points of accuracy and leaves
-  the areas under 55% right. With up to three tastes, there's no such limit.
+  the areas under 55% right. With up to three tastes, there's no such limit. Faces don't shrink for a
+  seat. Where circles can't show a party, a dish with more fans may get the smaller platter.
 - Dishes with just the same fans have platters that coincide, and share the rim in stripes.
 - A party has up to 200 guests. Names have up to 30 letters and 1,200 bytes, and two guests or two
   dishes can't share one. A name that draws nothing counts as blank.
 - The same counts always give the same platters, so Undo and links bring back the same picture.
+- A browser that's killed may lose its last minute of saves.
+- A saved party that can't be read gives way to the sample, with a notice that stays until it's
+  dismissed or the party is changed. That change moves the old text to the key `party.unread`. Until
+  then, each visit has the notice. A link that opens over such a save gives a shorter one.
+- A saved party whose ids are over half the largest Int has its guests numbered afresh as it's read.
 
 ## The code
 
@@ -127,7 +152,7 @@ link's names and pictures are checked too.
 |-|-|
 | rules/ | The party, its groups, the seating and the pairs, with most of the claims |
 | layout/ | The search: exact region areas, platters that move as if guests were air pressure, and then guests who jostle for seats |
-| picture/ | Where each thing goes in the SVG, as a table or as bars, with the claims that no face is lost |
+| picture/ | Where each thing goes in the SVG, as a table or as bars, and what it's called, with the claims that no face is lost and no two names read the same |
 | state/, views/ | The vars, and the markup with its styles |
 
 `stet prove` checks the claims, and `stet test` runs the tests, many of which need Chromium.

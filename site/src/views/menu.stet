@@ -9,7 +9,7 @@ import ../rules/party { Dish }
 import ../state/potluck
 import ./controls { NameField, complain, explain }
 
-// On a phone, a name's field cuts off one that's wider than this.
+// On a phone, a name's field may cut off one that's wider than this.
 const field_ems = 13.0
 
 pub view Menu() {
