@@ -101,11 +101,16 @@ test "in the bars, each guest is in their own row, which is as long as its count
 test "with long names, no tag lies on another, or has its words under a face" {
   set_time_limit(120s)
   seed = each(0..150)
+  are_all_wide = each(false, true)
   laid = lay_random_party(seed)
   dishes = laid.party.dishes.map(dish => {
     Dish {
       ..dish,
-      name: if dish.slot == seed % 5 { "W".repeat(30) } else { "Chicken tikka skewers" },
+      name: if are_all_wide or dish.slot == seed % 5 {
+        "W".repeat(30)
+      } else {
+        "Chicken tikka skewers"
+      },
     }
   })
 

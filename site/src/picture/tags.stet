@@ -8,8 +8,9 @@ import ./scene { Box, Cast }
 
 pub const line_pitch = 13.0
 
-// Two of the widest tags fit side by side on a phone.
+// Two of the widest tags fit side by side on a phone. One that finds no place is set smaller.
 const text_room = 136.0
+const cramped_room = 90.0
 
 const padding = Vector { x: 12.0, y: 4.0 }
 
@@ -23,7 +24,14 @@ pub data Tag { dish: Dish, lines: List<Line>, center: Vector, width: F64, height
 
 pub fn place_tags(cast: Cast, dishes: [Dish], cloth: Box) -> List<Tag> {
   var all_choices = cast.platters.filter_map(platter => {
-    possible_tags(try dishes.first_where(dish => dish.slot == platter.slot), platter, cloth)
+    dish = try dishes.first_where(dish => dish.slot == platter.slot)
+    lines = lines_of(dish, text_room)
+    var choices = possible_tags(dish, lines, platter, cloth)
+    if lines.size > 1 {
+      choices.append(possible_tags(dish, lines_of(dish, cramped_room), platter, cloth))
+    }
+
+    choices
   })
 
   // The largest tags fit in the fewest places, so they choose first.
@@ -43,17 +51,16 @@ pub fn place_tags(cast: Cast, dishes: [Dish], cloth: Box) -> List<Tag> {
   tags.sorted_by(tag => tag.dish.slot)
 }
 
-fn lines_of(dish: Dish) -> List<Line> {
-  single = lettering.fit("{dish.emoji} {dish.name}", 15.0, text_room)
-  if single.width < text_room { return [single] }
+fn lines_of(dish: Dish, room: F64) -> List<Line> {
+  single = lettering.fit("{dish.emoji} {dish.name}", 15.0, room)
+  if single.width < room { return [single] }
 
   var texts = lettering.in_two_lines(dish.name)
   texts[0] = "{dish.emoji} {texts[0]}"
-  texts.map(text => lettering.fit(text, 12.5, text_room))
+  texts.map(text => lettering.fit(text, 12.5, room))
 }
 
-fn possible_tags(dish: Dish, platter: Platter, cloth: Box) -> List<Tag> {
-  lines = lines_of(dish)
+fn possible_tags(dish: Dish, lines: [Line], platter: Platter, cloth: Box) -> List<Tag> {
   width = 2.0 * padding.x + lettering.widest(lines)
   height = if lines.size == 1 { 28.0 } else { 34.0 }
   inset = Vector { x: width / 2.0 + 4.0, y: height / 2.0 + 4.0 }
@@ -78,7 +85,7 @@ fn possible_tags(dish: Dish, platter: Platter, cloth: Box) -> List<Tag> {
 
 // Hiding a guest or a tag is worst. Next is lying on another dish's platter, which would mislead.
 fn clutter(tag: Tag, cast: Cast, placed: [Tag]) -> F64 {
-  var cost = tag.center.distance_to(tag.knot)
+  var cost = tag.center.distance_to(tag.knot) - 400.0 * tag.lines[0].font_size
   for token in cast.tokens {
     intrusion = token.radius + 2.0 - tag.distance_to(token.at)
     if intrusion <= 0.0 { continue }
