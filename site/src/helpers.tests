@@ -21,14 +21,22 @@ pub fn load(tab: BrowserTab, party: Party) {
   tab.reload()
 }
 
-pub const chicken_menu: List<Text> =
-  ["Chicken tikka masala", "Chicken tikka skewers", "Tabbouleh", "Pierogi", "BBQ MEATBALLS"]
+pub const chicken_menu: List<Text> = [
+  "Chicken tikka masala",
+  "Chicken tikka skewers",
+  "Tabbouleh",
+  "Pierogi",
+  "BBQ MEATBALLS",
+]
 
 // Thirty guests with twenty tastes, so that some need side plates.
 pub fn buffet(menu: [Text]) -> Party {
   var party = Party()
   for name in menu { party.add_dish(name, pantry.emoji_for(name)) }
-  for number in 1..=30 { party.add_guest("G{number}", Combo { bits: number % 20 * 11 % 32 }) }
+  for number in 1..=30 {
+    party.add_guest("G{number}", Combo { bits: number % 20 * 11 % 32 })
+  }
+
   party
 }
 

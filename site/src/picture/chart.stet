@@ -68,7 +68,12 @@ pub fn unfold(sittings: [Sitting], served: [Dish], apparent: [F64], frame: Frame
     tokens.append(line_up(bar, step))
   }
 
-  cast = Cast { height, platters: heads.map(head => head.platter), tokens: scene.in_guest_order(tokens) }
+  cast = Cast {
+    height,
+    platters: heads.map(head => head.platter),
+    tokens: scene.in_guest_order(tokens),
+  }
+
   Chart { cast, heads, bars, start, top, step }
 }
 

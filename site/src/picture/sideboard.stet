@@ -107,7 +107,8 @@ fn plate_for(sitting: Sitting, dishes: [Dish], scale: F64, room: F64) -> SidePla
     group: sitting.group,
     center: Vector {},
     radius: radius * own_scale,
-    label: wording.combo_lines(sitting.group.combo, dishes, 16).map(text => lettering.fit(text, 12.5, room - 2.0 * padding)),
+    label: wording.combo_lines(sitting.group.combo, dishes, 16)
+      .map(text => lettering.fit(text, 12.5, room - 2.0 * padding)),
     tokens: tokens_of(sitting, Vector {}, own_scale),
   }
 }
@@ -124,9 +125,7 @@ fn SidePlate.moved_to(self, center: Vector) -> SidePlate {
   }
 }
 
-pub fn SidePlate.width(self) -> F64 {
-  max(2.0 * @radius, lettering.widest(@label)) + 2.0 * padding
-}
+pub fn SidePlate.width(self) -> F64 { max(2.0 * @radius, lettering.widest(@label)) + 2.0 * padding }
 
 fn in_rows(plates: [SidePlate], width: F64) -> List<List<SidePlate>> {
   claim every guest: Guest {

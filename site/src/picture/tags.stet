@@ -20,7 +20,14 @@ const directions = 48
 const string_lengths = [8.0, 22.0, 40.0, 65.0, 95.0, 130.0, 180.0]
 
 // `knot` is the point of the rim that the tag is tied to.
-pub data Tag { dish: Dish, lines: List<Line>, center: Vector, width: F64, height: F64, knot: Vector }
+pub data Tag {
+  dish: Dish,
+  lines: List<Line>,
+  center: Vector,
+  width: F64,
+  height: F64,
+  knot: Vector,
+}
 
 pub fn place_tags(cast: Cast, dishes: [Dish], cloth: Box) -> List<Tag> {
   var all_choices = cast.platters.filter_map(platter => {

@@ -24,7 +24,14 @@ pub var shows_bars = false
 pub live is_wide = @window_width >= narrow_below
 pub live frame = if @is_wide { wide_frame } else { narrow_frame }
 pub live top = lay_table(potluck.platters, potluck.sittings, potluck.dishes, @frame)
-pub live chart = unfold(potluck.sittings, wording.dishes_in(potluck.served, potluck.dishes), potluck.apparent_counts, @frame)
+
+pub live chart = unfold(
+  potluck.sittings,
+  wording.dishes_in(potluck.served, potluck.dishes),
+  potluck.apparent_counts,
+  @frame,
+)
+
 pub live cast = if @shows_bars { @chart.cast } else { @top.cast }
 
 pub live faces = labels.for_faces(potluck.guest_names)

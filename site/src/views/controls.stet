@@ -44,8 +44,15 @@ pub view NameField(name: Str, label: Str, on.rename: Text) {
   />
 }
 
-// A checkbox that looks like a small plate of the dish. It has the dish's name, unless its column does.
-pub view LikeBox(dish: Dish, label: Str, is_liked: Bool, is_in_column: Bool = false, on.toggle: Bool) {
+// A checkbox that looks like a small plate of the dish. It has the dish's name, unless its column
+// does.
+pub view LikeBox(
+  dish: Dish,
+  label: Str,
+  is_liked: Bool,
+  is_in_column: Bool = false,
+  on.toggle: Bool,
+) {
   <label class="like dish-{dish.slot}">
     <input
       type="checkbox"
