@@ -19,9 +19,58 @@ It's written in Stet, whose pages are experimental. It has been tried only in Ch
   keyboard too. **New potluck** has an empty table and three samples.
 - The party is saved in this browser, and Undo (Ctrl+Z) takes back up to 200 changes until the page
   is left. **Copy link** puts the whole party in a link, names and all.
+- **Paste a sheet** takes guests, dishes and tastes from a spreadsheet, and **Copy sheet** gives them
+  back. Their rules are below.
 - What's typed in a form stays through a reload, until it's added or the tab is closed.
 - Tabs share the party. One that has slept through another's changes catches up at the next edit, and
   asks for that edit again.
+
+## Sign-up sheets
+
+Three rules must always hold:
+
+- Apply does exactly what the preview showed, or nothing. What the sheet doesn't answer stays as it was.
+- Applying the same sheet again, with the same choices, changes nothing.
+- Any party's copied sheet, pasted on an empty table, gives the same guests, dishes and tastes in the
+  same order.
+
+**Reading**
+
+- Cells are separated by tabs if the first line that isn't blank has one, and otherwise by commas. They
+  may be quoted as in CSV, and are trimmed. Blank rows are skipped, and missing cells are blank, as is
+  one that draws nothing. A quote is *broken* if it opens a cell and never closes, or has text after it
+  closes. One in the middle of a plain cell is just a letter, since spreadsheets copy it that way.
+- The first row has the heads. The names are in the first column that's headed Name, or else in the
+  first column, unless the host chooses another.
+- Yes, y, x, 1, true and ✓ mean "likes", and no, n, 0 and false mean "doesn't", in any case. A blank
+  keeps the recorded taste, and means "doesn't" where there's none.
+- Each other column with a head has a tick box, and only ticked ones are read. It starts ticked if it
+  names a dish on the menu. Otherwise it's a new dish, and starts ticked unless it holds something that
+  isn't an answer, or has rows that are all blank. Each column that's left out says why.
+- A choice stays with its head while the text is edited, and is forgotten when the text is emptied.
+- Names match by the rule for a name that's taken, and keep their first spelling. If a guest has several
+  rows, later answers win, cell by cell.
+
+**The preview and Apply**
+
+- The preview names the new dishes, the new guests with their tastes, each taste that changes, and anyone
+  with several rows, and counts the sheet's unchanged guests. It follows the text, the choices and the
+  party. The text and the choices outlast closing the dialog or a reload, until they're applied.
+- These are problems: a ticked cell that's neither an answer nor blank, a blank or overlong name, two
+  ticked columns for one dish, a broken quote, over five dishes or 200 guests in the end, and a first row
+  that has an answer and no Name. Each is listed with its row, as a spreadsheet numbers it, and its head.
+  Without heads there's no preview. Apply is off while there's a problem, or nothing would change.
+- Apply is one edit, with one Undo. New guests and dishes go last, in the sheet's order. New dishes are
+  switched on, and those that are off take answers and stay off. Nothing is removed or renamed.
+- If a name in the form for new guests has a tab between two words, Add guest moves the form's text to
+  Paste a sheet, in place of any that was there, and adds nobody.
+
+**Copying**
+
+- Copy sheet gives tab-separated text, headed by Name and every dish in the menu's order, with a row of
+  yes and no for each guest, oldest first. It says whether the browser let it copy.
+- Names are as typed, but are quoted where that's needed, and get a ' where a spreadsheet could run them
+  as a formula. Pasting takes that mark off.
 
 ## Telling guests and dishes apart
 
@@ -41,7 +90,9 @@ Likenesses that depend on the font, such as I and l, aren't caught.
 - **Every box names its dish,** beside it or at the head of its column.
 - **A card never passes to another guest.** It closes when its guest goes, and when the party is
   replaced, by a sample, a link, or Undo or Redo of either. Another tab's save closes it if that changes
-  the guest's name, or both the menu and who's coming.
+  the guest's name, or both the menu and who's coming, unless it only adds to the ends of both, as a
+  sheet does, or takes that back.
+- **No pointer line is drawn over a tag's words,** and no dish's head touches the guest list's sort arrow.
 
 ## The rules, and how far each is checked
 
