@@ -1,8 +1,9 @@
-// Sends a party to someone else as a link, and opens one that has been sent.
+// Gives a party away as a link or a sheet, and opens a link that has been sent.
 import browser
 import router
 import widgets/toasts
 import ../link
+import ../sheet/copying
 import ./potluck
 
 fn page_address() -> Text { "{window.origin}{router.url.cut('#').0}" }
@@ -14,6 +15,16 @@ pub action copy_link() {
     toasts.show("Link copied. It holds every guest's name and tastes.", kind: :success)
   } else {
     toasts.show("This browser wouldn't copy the link.", kind: :error)
+  }
+}
+
+pub action copy_sheet() {
+  skip if running
+
+  if await Clipboard.write(copying.write(potluck.party)) {
+    toasts.show("Sheet copied. Paste it into a spreadsheet.", kind: :success)
+  } else {
+    toasts.show("This browser wouldn't copy the sheet.", kind: :error)
   }
 }
 

@@ -65,3 +65,11 @@ test "a link keeps names in any script, and the tastes for dishes that are switc
   friend = open_tab("/#{fragment}", browser: "friend")
   expect friend.stored(:local, "party") == json.encode(party)
 }
+
+test "Copy sheet puts the names as they were typed on the clipboard, and says so" {
+  tab = open_tab("/")
+  load(tab, samples.party_of([("🍨", "Ice cream"), ("🍨", "Icecream")], [("Al", [1])]))
+  tab.click("Copy sheet")
+  expect tab.copied() == "Name\tIce cream\tIcecream\nAl\tno\tyes"
+  expect tab.has_text(css(".toast"), "Sheet copied.")
+}

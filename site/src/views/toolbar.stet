@@ -27,7 +27,10 @@ pub view Toolbar() {
     >
       <Icon name={icons.redo_2}/>
     </button>
-    <button class="ghost end" on.click={sharing.copy_link()}>
+    <button class="ghost end" on.click={sharing.copy_sheet()}>
+      <Icon name={icons.sheet}/>"Copy sheet"
+    </button>
+    <button class="ghost" on.click={sharing.copy_link()}>
       <Icon name={icons.link}/>"Copy link"
     </button>
     <menus.Menu>
