@@ -147,7 +147,7 @@ spec fn is_fair_name(typed: Str, others: [Text]) -> Bool {
 }
 
 // Tidies a name that was typed, and refuses one that could be mistaken for any of `others`.
-fn checked_name(typed: Str, others: [Text]) -> Name {
+pub fn checked_name(typed: Str, others: [Text]) -> Name {
   claim succeeds == is_fair_name(typed, others)
   claim if succeeds { result == unicode.trim(typed) }
 
