@@ -28,7 +28,7 @@ h2, h3 { font-family: var(--font-heading) }
 /* The picture keeps its shape, so the window's height decides how wide the page can be. */
 .page { max-width: clamp(1120px, 150dvh + 130px, 1640px); margin-inline: auto; padding: 14px 20px }
 
-.masthead { display: flex; flex-wrap: wrap; align-items: center; gap: 8px 16px; margin-bottom: 14px }
+.masthead { display: flex; flex-wrap: wrap; align-items: center; gap: 8px 16px; margin-bottom: 8px }
 .masthead hgroup { flex: 1 1 320px; display: flex; flex-wrap: wrap; align-items: baseline; gap: 0 14px }
 .masthead h1 { margin: 0; font-size: 1.9rem; letter-spacing: -0.01em; white-space: nowrap }
 .masthead p { margin: 0; color: var(--muted-foreground) }
@@ -67,7 +67,7 @@ main { display: grid; grid-template-columns: minmax(0, 1fr) 380px; gap: 20px; al
 @media (max-width: 639px) {
   .page { padding-inline: 10px }
   .masthead h1 { font-size: 1.6rem }
-  .masthead .row { flex: 1 }
+  .masthead .row { flex: 1 1 100%; justify-content: end; row-gap: 2px }
   .panel { padding-inline: 12px }
 }
 

@@ -13,6 +13,7 @@ import ../rules/pairs { rank_pairs }
 import ../rules/party { Party, Refusal, looks_blank }
 import ../rules/seating
 import ../samples
+import ../sheet/plan { Plan }
 import ./dragging
 import ./pointing
 
@@ -153,6 +154,8 @@ pub fn add_guests(list: Str, likes: Combo) -> Bool {
   if names.is_empty() { fail Refusal.blank }
   change(it => for name in names { it.add_guest(name, likes) })
 }
+
+pub fn apply(previewed: Plan) -> Bool { change(it => it = previewed.applied_to(it)) }
 
 pub fn rename_guest(id: Int, name: Str) { change(it => it.rename_guest(id, name)) }
 pub fn move_guest(id: Int, place: Combo) { change(it => it.move_guest(id, place)) }

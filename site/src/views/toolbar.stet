@@ -4,8 +4,10 @@ import widgets/dialog
 import widgets/menus
 import ../rules/party { Party }
 import ../samples
+import ../state/pasting
 import ../state/potluck
 import ../state/sharing
+import ./sheet_dialog { SheetDialog }
 
 pub view Toolbar() {
   <div class="row">
@@ -27,7 +29,10 @@ pub view Toolbar() {
     >
       <Icon name={icons.redo_2}/>
     </button>
-    <button class="ghost end" on.click={sharing.copy_sheet()}>
+    <button id="paste-sheet" class="ghost end" on.click={pasting.open()}>
+      <Icon name={icons.clipboard_paste}/>"Paste a sheet"
+    </button>
+    <button class="ghost" on.click={sharing.copy_sheet()}>
       <Icon name={icons.sheet}/>"Copy sheet"
     </button>
     <button class="ghost" on.click={sharing.copy_link()}>
@@ -51,6 +56,7 @@ pub view Toolbar() {
       </menus.MenuItem>
     </menus.Menu>
   </div>
+  if pasting.is_open { <SheetDialog/> }
   if potluck.offered is not none { <ReplaceQuestion/> }
 }
 
