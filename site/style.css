@@ -60,6 +60,9 @@ main { display: grid; grid-template-columns: minmax(0, 1fr) 380px; gap: 20px; al
 
 .panel [role="tabpanel"] { padding-top: 16px }
 
+/* In their usual corner, they would cover the sheet's Apply. */
+.page:has(.paste) .toasts { --toasts-inset: 1rem 1rem auto auto }
+
 @media (max-width: 1040px) {
   main { grid-template-columns: minmax(0, 1fr) }
 }

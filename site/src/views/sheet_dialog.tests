@@ -1,6 +1,11 @@
-import test_tabs { BrowserTab, css, in_row, open_tab }
-import ../helpers { face_of, load, open_still_tab, side_labels }
+import csv
+import json
+import test_tabs { BoundingBox, BrowserTab, css, in_row, open_tab }
+import ../helpers { face_of, is_inside, load, open_still_tab, side_labels }
+import ../pantry
+import ../rules/combo { Combo }
 import ../rules/party { Party }
+import ../samples
 
 with test_tabs
 
@@ -174,4 +179,143 @@ test "a sixth dish stops Apply until it's unticked" {
   tab.click(box_of("Soup"))
   tab.click("Apply")
   expect seated(tab, ["Max"]) == ["Max: Pie"] and tab.is_visible("Menu (5)")
+}
+
+fn pie_fans(count: Int) -> Text {
+  "Name,Pie\nAna,yes{List.filled_by(count, at => "\nGuest {at + 1},yes").join("")}"
+}
+
+fn expect_all_in_reach(tab: BrowserTab, width: Int) {
+  expect not tab.overflows_horizontally(css("html, dialog, .halves, .source, .outcome"))
+  window = BoundingBox { x: 0.0, y: 0.0, width: F64(width), height: 800.0 }
+  expect is_inside(tab.bounding_box(css("dialog")), window)
+  expect is_inside(tab.bounding_box("Apply"), tab.bounding_box(css("dialog")))
+}
+
+test "a sheet can fill the table and no more, and its preview fits a laptop and a phone" {
+  set_time_limit(120s)
+  width = each(1280, 390)
+  tab = open_still_tab()
+  tab.resize(width, 800)
+  paste_sheet(tab, pie_fans(175))
+  expect lines(tab, ".problems") == ["That would make 201 guests, and there's room for 200."]
+  expect tab.is_disabled("Apply")
+
+  retype(tab, pie_fans(174))
+  expect lines(tab, ".guests-added") == List.filled_by(174, at => "Guest {at + 1} likes Pie")
+  expect_all_in_reach(tab, width)
+  tab.scroll_by(css(".outcome li", text: "Guest 1 likes Pie"), 0.0, 20_000.0)
+  expect is_inside(tab.bounding_box(css(".unchanged")), tab.bounding_box(css(".halves")))
+
+  tab.click("Apply")
+  expect tab.is_visible("Guests (200)") and tab.texts(css(".dish-switch small"))[4] == "181 fans"
+  tab.click("Undo")
+  expect tab.is_visible("Guests (26)") and tab.is_disabled("Undo")
+}
+
+test "long heads, names and cells wrap" {
+  wide = "W".repeat(30)
+  tab = open_still_tab()
+  paste_sheet(tab, "{wide.repeat(9)},{wide},{wide.repeat(4)},Pie\n{wide},y,y,{wide.repeat(9)}")
+  for width in [1280, 390, 320] {
+    tab.resize(width, 800)
+    expect_all_in_reach(tab, width)
+  }
+}
+
+test "a sheet can be pasted, applied and copied by keyboard" {
+  tab = open_still_tab()
+  tab.press_in("Paste a sheet", "enter")
+  expect tab.is_focused(field)
+  tab.paste(field, "Name,Soup,Pie\nMax,yes,yes")
+  tab.press("escape")
+  expect tab.count(css("dialog")) == 0 and tab.is_focused("Paste a sheet")
+
+  for key in ["enter", "tab", "tab", "space", "tab", "tab", "tab", "tab", "enter"] {
+    tab.press(key)
+  }
+
+  expect seated(tab, ["Max"]) == ["Max: Pie"] and tab.is_focused("Paste a sheet")
+  for key in ["tab", "enter"] { tab.press(key) }
+  expect (tab.copied() else "").ends_with("\nMax\tno\tno\tno\tno\tyes")
+}
+
+fn copied_sheet(tab: BrowserTab) -> Text {
+  tab.click("Copy sheet")
+  tab.copied() else panic("nothing was copied")
+}
+
+test "the block party's own sheet leaves all 26 unchanged" {
+  tab = open_tab("/")
+  tab.click("Serve Curry")
+  paste_sheet(tab, copied_sheet(tab))
+  expect unchanged(tab) == "26 guests on the sheet are unchanged." and tab.is_disabled("Apply")
+}
+
+fn party_named(dishes: List<Text>, guests: List<Text>) -> Party {
+  var party = Party()
+  for name in dishes { party.add_dish(name, pantry.emoji_for(name)) }
+  for at, name in guests { party.add_guest(name, Combo { bits: at * 7 % 16 }) }
+  party
+}
+
+test "awkward names come back from a copied sheet, as do a menu alone and a guest alone" {
+  set_time_limit(120s)
+  dishes: List<Text> = ["Name", "Ice cream", "Icecream", `Mac, "cheese"`, "X"]
+  guests: List<Text> = [
+    "=1+1",
+    "'=1+1",
+    "+1 for Sam",
+    `"Bo"`,
+    "Name",
+    "yes",
+    "Al B",
+    "Al  B",
+    "A\tB",
+  ]
+  party =
+    each(party_named(dishes, guests), party_named(dishes, []), party_named([], ["Smith, John"]))
+  tab = open_still_tab()
+  load(tab, party)
+  text = copied_sheet(tab)
+  expect not text.contains("#2")
+  expect csv.rows(text, '\t')
+    .all(row => not row.any(cell => cell.starts_with("=") or cell.starts_with("+")))
+
+  paste_sheet(tab, text)
+  expect tab.is_disabled("Apply") and tab.is_visible("Nothing would change.")
+  load(tab, Party())
+  expect lines(tab, ".dishes-added").any(line => line.ends_with("Icecream #2"))
+    != party.dishes.is_empty()
+  tab.click("Apply")
+  expect tab.stored(:local, "party") == json.encode(party)
+}
+
+test "the preview follows another tab's edit" {
+  (tab, other) = (open_tab("/"), open_tab("/"))
+  paste_sheet(tab, "Name,Curry\nAna,yes")
+  expect lines(tab) == ["Ana now likes Curry"]
+  other.click("Guests (26)")
+  other.type("Find a guest", "Ana")
+  other.click("Remove Ana")
+  expect lines(tab) == ["Ana likes Curry"] and tab.texts(css(".outcome h3")) == ["1 new guest"]
+  expect other.count(css("dialog")) == 0
+}
+
+test "in a tab that slept, Apply only shows the new preview, and the next Apply does that" {
+  tab = open_still_tab(has_touch: true)
+  tab.resize(each(1280, 390), 800)
+  paste_sheet(tab, "Name,Curry\nAna,yes")
+  var newer = samples.block_party()
+  newer.remove_guest(1)
+  tab.store(:local, "party", json.encode(newer), is_heard: false)
+  expect lines(tab) == ["Ana now likes Curry"]
+
+  tab.tap("Apply")
+  expect tab.stored(:local, "party") == json.encode(newer)
+  expect tab.value(field) == "Name,Curry\nAna,yes" and lines(tab) == ["Ana likes Curry"]
+  expect tab.has_text(css(".toast"), "changed in another tab")
+  expect not tab.bounding_box(css(".toast")).overlaps(tab.bounding_box("Apply"))
+  tab.tap("Apply")
+  expect seated(tab, ["Ana"]) == ["Ana: Curry"] and tab.is_visible("Guests (26)")
 }
