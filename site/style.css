@@ -41,6 +41,7 @@ main { display: grid; grid-template-columns: minmax(0, 1fr) 380px; gap: 20px; al
 .spread { display: grid; grid-template-columns: minmax(0, 1fr); gap: 10px }
 
 .cloth {
+  position: relative;
   overflow: hidden;
   border-radius: 16px;
   background:
@@ -49,6 +50,9 @@ main { display: grid; grid-template-columns: minmax(0, 1fr) 380px; gap: 20px; al
     var(--cloth);
   box-shadow: 0 0 0 1px var(--border), 0 1px 4px #3a251030;
 }
+
+/* This goes just under the empty table's words. */
+.cloth .offer { position: absolute; top: 50%; left: 50%; translate: -50% 22px; box-shadow: 0 0 0 1px var(--input) }
 
 .panel {
   --background: var(--panel);

@@ -2,6 +2,7 @@ import widgets/shortcuts { Command }
 import widgets/toasts
 import widgets/tooltips
 import ./state/dragging
+import ./state/pasting
 import ./state/pointing
 import ./state/potluck
 import ./views/caption { Caption }
@@ -49,7 +50,12 @@ view Page() {
     <main>
       <section class="spread" aria-label="The picture">
         <Switches/>
-        <div class="cloth"><Stage/></div>
+        <div class="cloth">
+          <Stage/>
+          if potluck.is_table_empty {
+            <button class="offer" on.click={pasting.open()}>"Paste a sheet"</button>
+          }
+        </div>
         <Caption/>
       </section>
       <Panel/>

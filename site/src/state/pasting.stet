@@ -1,6 +1,7 @@
 // The sheet that's been pasted, and not yet applied.
 import json { Json }
 import storage
+import ../rules/party { looks_blank }
 import ../sheet/columns { Choices, ColumnId }
 import ../sheet/plan { Plan }
 import ./potluck
@@ -16,6 +17,13 @@ pub live is_open = @draft.value.is_open
 
 pub fn open() { @draft.set(Draft { ..@draft.value, is_open: true }) }
 pub fn close() { @draft.set(Draft { ..@draft.value, is_open: false }) }
+
+// Whether a list of guests is really a sheet. A tab that's only beside a name doesn't make it one.
+pub fn is_sheet(list: Str) -> Bool {
+  potluck.names_in(list).any(name => name.split('\t').list().count(word => not looks_blank(word)) > 1)
+}
+
+pub fn open_with(sheet: Str) { @draft.set(Draft { text: sheet, is_open: true }) }
 
 pub fn set_text(typed: Str) {
   kept = if typed.is_blank() { Choices {} } else { copy @choices }

@@ -64,6 +64,7 @@ pub live guests = @party.guests
 pub live guest_names = @guests.map(guest => "{guest.name}")
 pub live served = @party.served
 pub live menu = @party.menu()
+pub live is_table_empty = @guests.is_empty() and @served.is_empty()
 pub live ranking = rank_pairs(@dishes, @guests)
 
 // The layout is the slow part, and depends only on these counts, so a new name doesn't redo it.
@@ -148,9 +149,14 @@ pub fn decline_offer() { @offered = none }
 pub fn serve(chosen: Combo) { change(it => it.serve(chosen)) }
 pub fn set_served(slot: Slot, is_on: Bool) { serve(@served.setting(slot, is_on)) }
 
-// Adds everyone in a list that's separated by commas or lines, or nobody if any name is refused.
+// The names in a list that's separated by commas or lines.
+pub fn names_in(list: Str) -> List<Text> {
+  list.replace("\n", ",").split(',').list().filter(name => not looks_blank(name)).map(name => "{name}")
+}
+
+// Adds everyone in a list, or nobody if any name is refused.
 pub fn add_guests(list: Str, likes: Combo) -> Bool {
-  names = list.replace("\n", ",").split(',').list().filter(name => not looks_blank(name))
+  names = names_in(list)
   if names.is_empty() { fail Refusal.blank }
   change(it => for name in names { it.add_guest(name, likes) })
 }

@@ -6,6 +6,7 @@ import storage
 import extra/data_table
 import ../picture/wording
 import ../rules/combo { Combo, combo_of }
+import ../state/pasting
 import ../state/potluck
 import ./controls { LikeBox, NameField, complain, explain }
 
@@ -111,6 +112,12 @@ view NewGuests() {
 
   fn submit() {
     Window.focus("new-guests")
+    if pasting.is_sheet(@draft.value.names) {
+      pasting.open_with(@draft.value.names)
+      @draft.set(Newcomers { ..@draft.value, names: "" })
+      return
+    }
+
     is_added = potluck.add_guests(@draft.value.names, @likes) catch refusal {
       @problem = explain(refusal)
       return

@@ -319,3 +319,48 @@ test "in a tab that slept, Apply only shows the new preview, and the next Apply 
   tab.tap("Apply")
   expect seated(tab, ["Ana"]) == ["Ana: Curry"] and tab.is_visible("Guests (26)")
 }
+
+test "only an empty table offers to take a sheet, and a finger can fill it" {
+  tab = open_still_tab(has_touch: true)
+  tab.resize(each(1280, 390), 800)
+  offer = css(".cloth button", text: "Paste a sheet")
+  expect tab.count(offer) == 0
+  load(tab, Party())
+  if each(false, true) { tab.click("Unfold into bars") }
+  expect is_inside(tab.bounding_box(offer), tab.bounding_box(css(".cloth")))
+  expect not tab.bounding_box(offer).overlaps(tab.bounding_box(css(".invitation")))
+
+  tab.tap(offer)
+  tab.paste(field, sign_ups)
+  tab.tap("Apply")
+  expect_signed_up(tab)
+  expect tab.count(offer) == 0
+}
+
+test "a sheet in the form for new guests opens the same preview, and adds nobody by itself" {
+  tab = open_tab("/")
+  paste_sheet(tab, "Name,Pie")
+  tab.click(box_of("Pie"))
+  tab.click("Close")
+
+  tab.click("Guests (26)")
+  tab.click("New guests like Salad")
+  tab.paste("New guests", late_replies)
+  if each(false, true) { tab.click("Add guest") } else { tab.press("enter") }
+  expect tab.value(field) == late_replies
+  expect_late_preview(tab)
+  tab.click("Close")
+  expect tab.is_visible("Guests (26)") and tab.is_disabled("Undo") and tab.value("New guests") == ""
+}
+
+test "a tab has to be between two words to make the form's text a sheet" {
+  tab = open_tab("/")
+  tab.click("Guests (26)")
+  tab.paste("New guests", "\tAda\t\nBea Li,\tCal\t\u{200b}")
+  tab.click("Add guest")
+  expect tab.is_visible("Guests (29)") and tab.count(css("dialog")) == 0
+
+  tab.paste("New guests", "Dee\tyes\tno")
+  tab.click("Add guest")
+  expect tab.count(css(".guest")) == 29 and lines(tab)[0].contains("no heads")
+}

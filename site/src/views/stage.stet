@@ -58,7 +58,7 @@ pub view Stage() {
       <Regions/>
       <Tags/>
     }
-    if potluck.guests.is_empty() and potluck.served.is_empty() {
+    if potluck.is_table_empty {
       <text class="invitation" x={display.frame.width / 2.0} y={display.frame.height / 2.0}>
         "An empty table, waiting for dishes."
       </text>
