@@ -51,14 +51,25 @@ pub fn follow_edit() {
   if @pick?.id is some(id) { pick_guest(id) }
 }
 
-// Another tab doesn't say whether it edited the party or replaced it. But no one edit changes both
-// the menu and who's coming, and a new name may be a new guest.
+// Another tab doesn't say whether it edited the party or replaced it. But the only edit that
+// changes both the menu and who's coming is a sheet, which adds to their ends. A new name may be a
+// new guest.
 pub fn follow_other_tab() {
   Pick { id, party: was } = copy (@pick else return)
   now = copy potluck.party
   is_edit = was.dishes == now.dishes
     or was.guests.map(guest => guest.name) == now.guests.map(guest => guest.name)
+    or is_start_of(was, now)
+    or is_start_of(now, was)
   if is_edit and was.guest(id)?.name == now.guest(id)?.name { pick_guest(id) } else { @pick = none }
+}
+
+fn is_start_of(smaller: Party, larger: Party) -> Bool {
+  (dishes, guests) = (smaller.dishes.size, smaller.guests.size)
+  dishes <= larger.dishes.size
+    and guests <= larger.guests.size
+    and larger.dishes[..dishes] == smaller.dishes
+    and larger.guests[..guests].map(guest => guest.name) == smaller.guests.map(guest => guest.name)
 }
 
 pub fn clear() { (@pointed, @pick) = (none, none) }

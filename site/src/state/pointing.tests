@@ -148,3 +148,16 @@ test "the card stays with its guest through ordinary edits, their Undo, and anot
   tab.store(:local, "party", json.encode(edited))
   expect card(tab) == ""
 }
+
+test "the card stays when another tab applies a sheet with a new dish and guest, or undoes that" {
+  tab = open_still_tab()
+  load_family(tab)
+  tab.click(face_of("Sal"))
+  other = open_still_tab()
+  other.click("Paste a sheet")
+  other.paste(css("#sheet"), "Name,Eel\nNia,yes\nSal,yes")
+  other.click("Apply")
+  expect tab.is_visible("Guests (14)") and card(tab) == "Sal likes" and tab.is_checked("Likes Eel")
+  other.click("Undo")
+  expect tab.is_visible("Guests (13)") and card(tab) == "Sal likes"
+}
