@@ -22,7 +22,8 @@
   gap: 2px;
   overflow: clip;
   margin-left: calc(-1 * var(--overhang));
-  padding-bottom: 4px;
+  /* The names overhang the first column, so they start above its head and sort arrow. */
+  padding-bottom: 30px;
   pointer-events: none;
 }
 

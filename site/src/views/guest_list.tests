@@ -141,3 +141,16 @@ test "the guest list doesn't scroll sideways" {
     expect not tab.overflows_horizontally(css(".guests, .guests .likes"))
   }
 }
+
+// As above, 371 stands in for 1280 with a scroll bar, and leaves the list two pixels narrower.
+test "no dish's head touches the sort arrow beside Name" {
+  tab = open_all_boxes(chicken_menu)
+  tab.click(css(".guests th button"))
+  for width in [1280, 390, 371, 320] {
+    tab.resize(width, 800)
+    for part in [".guests th button", ".guests th button svg"] {
+      sorter = tab.bounding_box(css(part))
+      expect not tab.bounding_boxes(css(".guests .dish-name")).any(head => head.overlaps(sorter))
+    }
+  }
+}
