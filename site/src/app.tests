@@ -37,12 +37,18 @@ test "each platter's tag names its dish, is tied to its rim, and hides nobody" {
   ] {
     expect tab.texts(css(".tag.dish-{slot}")) == [name]
     (knot, platter) =
-      (discs(tab, ".tag.dish-{slot} circle")[0], discs(tab, ".dish-{slot} .glaze")[0])
+      (discs(tab, ".string.dish-{slot} circle")[0], discs(tab, ".dish-{slot} .glaze")[0])
     expect (knot.gap_to(platter) - platter.radius).abs() < 3.0
 
     tag = tab.bounding_box(css(".tag.dish-{slot} rect"))
     expect not tab.bounding_boxes(css(".guest text")).any(text => text.overlaps(tag))
   }
+}
+
+test "every string is drawn before every tag, so none can be over a tag's words" {
+  tab = open_tab("/")
+  expect tab.count(css(".string line")) == 5 and tab.count(css(".string ~ .tag")) == 5
+  expect tab.count(css(".tag ~ .string, .tag line")) == 0
 }
 
 test "only the regions where nobody sits are hatched" {

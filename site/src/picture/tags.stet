@@ -90,7 +90,8 @@ fn possible_tags(dish: Dish, lines: [Line], platter: Platter, cloth: Box) -> Lis
   choices
 }
 
-// Hiding a guest or a tag is worst. Next is lying on another dish's platter, which would mislead.
+// Hiding a guest or a tag is worst. Next is a string through another tag, and then lying on another
+// dish's platter. Both would mislead.
 fn clutter(tag: Tag, cast: Cast, placed: [Tag]) -> F64 {
   var cost = tag.center.distance_to(tag.knot) - 400.0 * tag.lines[0].font_size
   for token in cast.tokens {
@@ -105,6 +106,8 @@ fn clutter(tag: Tag, cast: Cast, placed: [Tag]) -> F64 {
         and (tag.center.y - other.center.y).abs() < (tag.height + other.height) / 2.0 + 4.0 {
       cost += 10_000.0
     }
+
+    if tag.is_crossed_by(other) or other.is_crossed_by(tag) { cost += 1_500.0 }
   }
 
   for platter in cast.platters {
@@ -123,4 +126,15 @@ fn Tag.distance_to(self, point: Vector, inset: Vector = Vector {}) -> F64 {
   across = max(0.0, (point.x - @center.x).abs() - @width / 2.0 + inset.x)
   down = max(0.0, (point.y - @center.y).abs() - @height / 2.0 + inset.y)
   Vector { x: across, y: down }.length()
+}
+
+// Whether the other's string meets this tag. It does unless they're apart across, down, or at right
+// angles to the string.
+fn Tag.is_crossed_by(self, other: Tag) -> Bool {
+  half = (other.center - other.knot) * 0.5
+  gap = other.knot + half - @center
+  (across, down) = (@width / 2.0, @height / 2.0)
+  gap.x.abs() <= across + half.x.abs()
+    and gap.y.abs() <= down + half.y.abs()
+    and (gap.x * half.y - gap.y * half.x).abs() <= across * half.y.abs() + down * half.x.abs()
 }

@@ -39,13 +39,20 @@ pub view Regions() {
 pub view Tags() {
   live placed = place_tags(display.top.cast, potluck.dishes, display.top.cloth)
 
-  for tag in @placed key "{tag.dish.slot} {tag.center.x} {tag.center.y}" { <TagView tag={tag}/> }
+  // All the strings go under all the tags, in case one found no way round.
+  for tag in @placed key key_of(tag) {
+    <g class="string dish-{tag.dish.slot}">
+      <line x1={tag.knot.x} y1={tag.knot.y} x2={tag.center.x} y2={tag.center.y}/>
+      <circle cx={tag.knot.x} cy={tag.knot.y} r="4"/>
+    </g>
+  }
+  for tag in @placed key key_of(tag) { <TagView tag={tag}/> }
 }
+
+fn key_of(tag: Tag) -> Text { "{tag.dish.slot} {tag.center.x} {tag.center.y}" }
 
 view TagView(tag: Tag) {
   <g class="tag dish-{tag.dish.slot}">
-    <line x1={tag.knot.x} y1={tag.knot.y} x2={tag.center.x} y2={tag.center.y}/>
-    <circle cx={tag.knot.x} cy={tag.knot.y} r="4"/>
     <rect
       x={tag.center.x - tag.width / 2.0}
       y={tag.center.y - tag.height / 2.0}
