@@ -27,8 +27,38 @@ pub data Replies {
   answers: Map<(Text, Text), Bool> = Map(),
 }
 
+// So the party will store each name just as it's spelled here.
+pub spec fn Replies.are_trimmed(self) -> Bool {
+  (every _, name in @dishes { unicode.trim(name) == name })
+    and every _, signer in @guests { unicode.trim(signer.name) == signer.name }
+}
+
+// Whether a ticked cell in one of that guest's rows gives that answer about that dish.
+spec fn is_given(
+  taste: (Text, Text),
+  is_liked: Bool,
+  rows: [Row],
+  columns: [Column],
+  names: Column,
+) -> Bool {
+  any row in rows {
+    unicode.name_key(unicode.trim(row.cell(names.at))) == taste.0 and any column in columns {
+      column.is_ticked
+        and column.id.head_key == taste.1
+        and answer_in(row.cell(column.at)) == is_liked
+    }
+  }
+}
+
 // Whatever has a problem is left out of the replies.
 pub fn gather(heads: Row, rows: [Row], columns: [Column]) -> (Replies, List<Problem>) {
+  claim result.0.are_trimmed()
+
+  // No answer is made up, as from a blank or from a column that isn't ticked.
+  claim if columns.first_where(column => column.kind == :names) is some(names) {
+    every taste, is_liked in result.0.answers { is_given(taste, is_liked, rows, columns, names) }
+  }
+
   var replies = Replies {}, problems = List<Problem>()
   ticked = columns.filter(column => column.is_ticked)
   for column in ticked {

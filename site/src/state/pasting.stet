@@ -20,7 +20,8 @@ pub fn close() { @draft.set(Draft { ..@draft.value, is_open: false }) }
 
 // Whether a list of guests is really a sheet. A tab that's only beside a name doesn't make it one.
 pub fn is_sheet(list: Str) -> Bool {
-  potluck.names_in(list).any(name => name.split('\t').list().count(word => not looks_blank(word)) > 1)
+  potluck.names_in(list)
+    .any(name => name.split('\t').list().count(word => not looks_blank(word)) > 1)
 }
 
 pub fn open_with(sheet: Str) { @draft.set(Draft { text: sheet, is_open: true }) }

@@ -151,7 +151,11 @@ pub fn set_served(slot: Slot, is_on: Bool) { serve(@served.setting(slot, is_on))
 
 // The names in a list that's separated by commas or lines.
 pub fn names_in(list: Str) -> List<Text> {
-  list.replace("\n", ",").split(',').list().filter(name => not looks_blank(name)).map(name => "{name}")
+  list.replace("\n", ",")
+    .split(',')
+    .list()
+    .filter(name => not looks_blank(name))
+    .map(name => "{name}")
 }
 
 // Adds everyone in a list, or nobody if any name is refused.
