@@ -142,15 +142,11 @@ pub fn Plan.applied_to(self, party: Party) -> Party {
 
   for at, name in @new_guests {
     invariant adds_dishes(next, party, @new_dishes) and adds_guests(next, party, @new_guests[..at])
-    invariant every guest in 0..next.guests.size {
-      every dish in 0..next.dishes.size { likes(next, guest, dish) == likes(party, guest, dish) }
-    }
 
     next.add_guest(name, Combo {})
   }
 
   for guest, row in @changes {
-    invariant adds_dishes(next, party, @new_dishes) and adds_guests(next, party, @new_guests)
     invariant every other, changes in @changes {
       every dish, change in changes {
         was = likes(party, other, dish)
