@@ -63,7 +63,8 @@ Three rules must always hold:
 - Apply is one edit, with one Undo. New guests and dishes go last, in the sheet's order. New dishes are
   switched on, and those that are off take answers and stay off. Nothing is removed or renamed.
 - If a name in the form for new guests has a tab between two words, Add guest moves the form's text to
-  Paste a sheet, in place of any that was there, and adds nobody.
+  Paste a sheet, in place of any that was there, and adds nobody. A tab at a name's start or end, as
+  after a comma, is trimmed.
 
 **Copying**
 
@@ -71,6 +72,8 @@ Three rules must always hold:
   yes and no for each guest, oldest first. It says whether the browser let it copy.
 - Names are as typed, but are quoted where that's needed, and get a ' where a spreadsheet could run them
   as a formula. Pasting takes that mark off.
+- A browser's text field turns a carriage return into a line feed, so a name that has one comes back
+  with the other. Only a link or a save that was written by hand can hold such a name.
 
 ## Telling guests and dishes apart
 
@@ -147,6 +150,20 @@ are only tested, and so is that each control asks for the right edit.
 Telling which texts read the same is only tested. So are making the short forms, choosing letters
 before a number, keeping a dish's name whole, and drawing each text in the right place.
 
+**Proved about a pasted sheet,** once it has been cut into cells and its columns are chosen:
+
+- Every answer that's taken is in a ticked cell, in one of that guest's rows.
+- The plan behind the preview adds just the gathered names that the party hasn't got, in their order.
+  It lists a taste just if the answer that was taken differs from the record.
+- If Apply goes through, it does that plan and no more. The old guests and dishes keep their names and
+  places, the old dishes their pictures and switches, and the new dishes are on. Every taste that
+  wasn't answered stays as it was.
+- After that, the same answers plan no change.
+
+The rest is only tested: cutting the text into cells, choosing the columns, missing no name or answer,
+letting later answers win, finding the problems, and wording the preview. So is that an Apply that's on
+does go through, and that the same text gives the same answers the second time.
+
 **Checked at run time:** a party that's read from storage or a link is refused if it has over 200
 guests, repeats a guest's id or a dish's slot, or likes or serves a dish that isn't on its menu. A
 link's names and pictures are checked too.
@@ -161,6 +178,11 @@ link's names and pictures are checked too.
 - That text stays in its face, tag, switch or column, and that each box is named. Tests measure long,
   wide and look-alike names in Chromium, at the widths of a laptop and a phone. The meter's contrast is
   worked out from the style sheets.
+- Sheets, from the text to the party. A thousand random sheets are compared with retyping them, and
+  then pasted again. Two thousand parties with awkward names are copied and pasted back. The dialog is
+  tried by keyboard, by touch and in two tabs. A browser's refusal to copy isn't tested.
+- That pointer lines miss the other tags' words on a phone, for 200 random parties with long dishes.
+  One that found no way round would go under the tag. The guest list's heads are measured in Chromium.
 - The card, against each way to replace a party, and the notice for a save that can't be read.
 - That the search is any good. The proofs would allow it to put everyone on side plates. In the tests,
   three dishes never need a side plate, and nor do three tastes among five dishes. Beyond that, it may
@@ -204,15 +226,19 @@ link's names and pictures are checked too.
 | rules/ | The party, its groups, the seating and the pairs, with most of the claims |
 | layout/ | The search: exact region areas, platters that move as if guests were air pressure, and then guests who jostle for seats |
 | picture/ | Where each thing goes in the SVG, as a table or as bars, and what it's called, with the claims that no face is lost and no two names read the same |
+| sheet/ | Copying a sheet, and pasting one: its cells, its columns, its replies, and the plan that's previewed and applied |
 | state/, views/ | The vars, and the markup with its styles |
 
 `stet prove` checks the claims, and `stet test` runs the tests, many of which need Chromium.
 
 The page uses Stet's look, data_table, undo, dialog, menus, tabs, toasts, tooltips, shortcuts and
-icons. It leaves out three parts that might have fitted:
+icons. It leaves out five parts that might have fitted:
 
 - **zoomable,** because dragging already moves guests. In a large party the faces are small, so
   pointing at one gives its name.
 - **MultiSelect** for a guest's dishes, since five checkboxes take one click each and line up in a list.
 - **data_table for the pairs,** which are a ranked list of buttons whose order is the point. The guest
   list does use it.
+- **data_table for a sheet's preview,** which is a few lists of sentences, so that it wraps on a phone.
+- **data_table's clipboard_text,** which reads only tabs, can't report a broken quote, and leaves a
+  guest called +1 unmarked. Sheets use Stet's csv instead.

@@ -206,6 +206,7 @@ pub proof fn applies_once(party: Party, replies: Replies) {
     second.is_empty()
   }
 
+  // Each of the sheet's names was in the party or has been added, so none is new the second time.
   if first.applied_to(party) returns next and draw_up(next, replies) returns second {
     prove every at, name in first.new_dishes { next.dishes[party.dishes.size + at].name == name }
     prove every name in first.new_dishes { next.dishes.any(dish => is_same_name(dish.name, name)) }

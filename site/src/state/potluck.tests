@@ -79,6 +79,7 @@ type Control =
   | rename_dish
   | picture
   | remove_dish
+  | sheet
 
 fn enter(tab: BrowserTab, field: Str, text: Str) {
   tab.type(field, text)
@@ -109,6 +110,11 @@ fn use(tab: BrowserTab, control: Control) {
       tab.click("fruit")
     }
     :remove_dish => tab.click("Remove Pasta")
+    :sheet => {
+      tab.click("Paste a sheet")
+      tab.paste(css("#sheet"), "Name,Pasta\nSal,yes")
+      tab.click("Apply")
+    }
   }
 }
 
