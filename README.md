@@ -160,9 +160,10 @@ before a number, keeping a dish's name whole, and drawing each text in the right
   wasn't answered stays as it was.
 - After that, the same answers plan no change.
 
-The rest is only tested: cutting the text into cells, choosing the columns, missing no name or answer,
-letting later answers win, finding the problems, and wording the preview. So is that an Apply that's on
-does go through, and that the same text gives the same answers the second time.
+The rest is only tested: cutting the text into cells, choosing the columns, telling which words are
+answers, missing no name or answer, letting later answers win, finding the problems, and wording the
+preview. So is that an Apply that's on does go through, and that the same text gives the same answers
+the second time.
 
 **Checked at run time:** a party that's read from storage or a link is refused if it has over 200
 guests, repeats a guest's id or a dish's slot, or likes or serves a dish that isn't on its menu. A
