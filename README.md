@@ -27,12 +27,13 @@ It's written in Stet, whose pages are experimental. It has been tried only in Ch
 
 ## Sign-up sheets
 
-Three rules must always hold:
+Four rules must always hold:
 
 - Apply does exactly what the preview showed, or nothing. What the sheet doesn't answer stays as it was.
 - Applying the same sheet again, with the same choices, changes nothing.
 - Any party's copied sheet, pasted on an empty table, gives the same guests, dishes and tastes in the
   same order.
+- An answer under a question goes to the dish in its brackets, and to no other.
 
 **Reading**
 
@@ -47,7 +48,13 @@ Three rules must always hold:
 - Each other column with a head has a tick box, and only ticked ones are read. It starts ticked if it
   names a dish on the menu. Otherwise it's a new dish, and starts ticked unless it holds something that
   isn't an answer, or has rows that are all blank. Each column that's left out says why.
-- A choice stays with its head while the text is edited, and is forgotten when the text is emptied.
+- A head that ends in square brackets, such as `Would you eat? [Tacos]`, is a *question*. It stands for
+  the dish that's named after the `[` that pairs with its final `]`, trimmed, whatever comes before. If
+  those brackets are blank, or that `]` has no partner, it's a plain head.
+- A question's dish does all that a plain head does, and is all that the preview names. Its tick box has
+  the whole head and says which dish it stands for, in the menu's spelling if it's there. Problems give
+  the whole head. The row of heads and the column of names are found by whole cells.
+- A choice stays with its whole head while the text is edited, and is forgotten when the text is emptied.
 - Names match by the rule for a name that's taken, and keep their first spelling. If a guest has several
   rows, later answers win, cell by cell.
 
@@ -72,6 +79,10 @@ Three rules must always hold:
   yes and no for each guest, oldest first. It says whether the browser let it copy.
 - Names are as typed, but are quoted where that's needed, and get a ' where a spreadsheet could run them
   as a formula. Pasting takes that mark off.
+- A dish whose own name would pass for a question is put in brackets, so `Rice [fried]` is headed
+  `[Rice [fried]]`. Brackets can't hold such a name if its own don't all pair up, so that gets a ' at its
+  end, as in `Dip :] [hot]'`, and one more if it has some there already. Pasting takes one off such a
+  head, and off no other.
 - A browser's text field turns a carriage return into a line feed, so a name that has one comes back
   with the other. Only a link or a save that was written by hand can hold such a name.
 
