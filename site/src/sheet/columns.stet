@@ -3,6 +3,7 @@ import json { Json }
 import unicode
 import ../rules/party { Dish }
 import ./cells { Row }
+import ./heads { dish_in }
 
 // Whether the cell says "likes", or none if it isn't an answer.
 pub fn answer_in(cell: Str) -> Bool? {
@@ -15,7 +16,7 @@ pub fn answer_in(cell: Str) -> Bool? {
 
 pub fn is_name_head(cell: Str) -> Bool { unicode.name_key(cell) == "name" }
 
-// A column goes by its head, so that a choice doesn't pass to another as the text is edited.
+// A column goes by its whole head, so that a choice doesn't pass to another as the text is edited.
 // `twins` counts the earlier columns with that head.
 pub data ColumnId is Json { head_key: Text, twins: Int }
 
@@ -38,7 +39,16 @@ pub type Kind =
   | all_blank
   | not_answers(row: Int, cell: Text)
 
-pub data Column { at: Size, id: ColumnId, head: Text, kind: Kind, is_ticked: Bool }
+// `dish` is the name that the head stands for, and `dish_key` is its `name_key`.
+pub data Column {
+  at: Size,
+  id: ColumnId,
+  head: Text,
+  dish: Text,
+  dish_key: Text,
+  kind: Kind,
+  is_ticked: Bool,
+}
 
 pub fn Column.has_box(self) -> Bool { @kind is not :names | :unused | :headless }
 
@@ -58,17 +68,19 @@ pub fn survey(heads: Row, rows: [Row], menu: [Dish], choices: Choices) -> List<C
   menu_keys = menu.map(dish => unicode.name_key(dish.name))
   List.filled_by(width, at => {
     (id, head) = (ids[at], heads.cell(at))
+    dish = dish_in(head)
+    dish_key = unicode.name_key(dish)
     kind: Kind = if at == names_at {
       :names
     } else if head == "" {
       if rows.all(row => row.cell(at) == "") { :unused } else { :headless }
-    } else if menu_keys.has(id.head_key) {
+    } else if menu_keys.has(dish_key) {
       :on_menu
     } else {
       kind_of_new(at, rows)
     }
 
-    usual = Column { at, id, head, kind, is_ticked: kind is :on_menu | :new_dish }
+    usual = Column { at, id, head, dish, dish_key, kind, is_ticked: kind is :on_menu | :new_dish }
     if usual.has_box() and choices.ticks.first_where(tick => tick.column == id) is some(tick) {
       Column { ..usual, is_ticked: tick.is_on }
     } else {

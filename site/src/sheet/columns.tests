@@ -37,6 +37,20 @@ test "a column starts ticked if it's on the menu, or could be a new dish" {
   expect ticked("Name,Soup,Name") == ["Soup", "Name"]
 }
 
+test "a question's dish decides how it starts, but only a whole cell heads the names" {
+  text = "Eat? [Name],Eat? [PIE],Pie [Soup],Pie [Eel],Eat? [Figs],Name\ny,maybe,maybe,y,,Al"
+  expect columns_of(text).map(column => column.kind)
+    == [:new_dish, :on_menu, :not_answers(2, "maybe"), :new_dish, :all_blank, :names]
+  expect names_at("Who,Your [Name]") == [0]
+}
+
+test "a tick stays with its whole question, and not with its dish" {
+  var choices = Choices {}
+  choices.tick(columns_of("Name,Eat? [Pie],Bring? [Pie]")[2].id, false)
+  expect ticked("Name,Bring? [Pie],Pie,Eat? [Pie],Bring? [Tacos]", choices)
+    == ["Pie", "Eat? [Pie]", "Bring? [Tacos]"]
+}
+
 test "a tick stays with its head when the columns move, and twins have a tick each" {
   text = "Name,Pie,pie,Bringing\nAl"
   var choices = Choices {}

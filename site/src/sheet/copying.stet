@@ -1,10 +1,11 @@
 // Writes a party as the text that a spreadsheet takes from the clipboard.
 import csv
 import ../rules/party { Party }
+import ./heads { head_for }
 
 pub fn write(party: Party) -> Text {
   var text = "Name"
-  for dish in party.dishes { text.add("\t{as_cell(dish.name)}") }
+  for dish in party.dishes { text.add("\t{as_cell(head_for(dish.name))}") }
   for guest in party.guests {
     text.add("\n{as_cell(guest.name)}")
     for dish in party.dishes {

@@ -59,3 +59,21 @@ fn read_slowly(head: Str) -> Text {
 test "every short head is read as pairing its brackets from the left would" {
   for head in all_texts("[]é ", 8) { expect dish_in(head) == read_slowly(head) }
 }
+
+test head_for {
+  "Tacos"          => "Tacos"
+  "Soup []"        => "Soup []"
+  "Dip]"           => "Dip]"
+  "Rice [fried]"   => "[Rice [fried]]"
+  "[Pie]"          => "[[Pie]]"
+  "Rice [fried]'"  => "Rice [fried]'"
+  "Dip :] [hot]"   => "Dip :] [hot]'"
+  "Dip :[ [hot]"   => "Dip :[ [hot]'"
+  "Dip :] [hot]''" => "Dip :] [hot]'''"
+}
+
+test "every short name is read back from its head" {
+  for name in all_texts("[]é '", 7) {
+    if name == name.trim() { expect dish_in(head_for(name)) == name }
+  }
+}

@@ -41,6 +41,18 @@ test "a first row with an answer and no Name isn't taken for heads" {
   expect previewed(" \n", party) == Preview {}
 }
 
+test "a question about a dish called Yes or Name doesn't change which row has the heads" {
+  expect pasted("Who,Eat? [Yes]\nAl,y", Party()).dishes.map(dish => dish.name) == ["Yes"]
+  expect previewed("Your [Name],yes", Party()).problems == [Problem { fault: :no_heads, row: 1 }]
+}
+
+test "an answer goes to the dish in the brackets, even if the rest names one on the menu" {
+  party = samples.party_of([("🍚", "Rice"), ("🍚", "Rice [fried]")], [])
+  expect record_of(pasted("Name,Rice [fried]\nAl,y", party)).liked == [("Al", "fried")]
+  expect record_of(pasted("Name,Rice [Rice [fried]]\nAl,y", party)).liked
+    == [("Al", "Rice [fried]")]
+}
+
 test "the limits count each new guest and dish once, and those already there not at all" {
   party = samples.block_party()
   text = "Name,pie\nana,y{List.filled_by(174, at => "\nG{at}\ng{at}").join("")}"
@@ -116,7 +128,20 @@ test "Apply agrees with retyping the sheet, and a second Apply has nothing to do
       rows.push(row)
     }
 
-    text = "Name,{heads.join(",")}\n{rows.map(row => row.join(",")).join("\n")}"
+    var written = List<Text>()
+    for head in heads {
+      other = dishes[dice.below(dishes.size)]
+      ways: List<Text> = [
+        head,
+        head,
+        "[{head}]",
+        "{other}? [ {head} ]",
+        "Eat :] [{other}] [{head}]",
+      ]
+      written.push(ways[dice.below(ways.size)])
+    }
+
+    text = "Name,{written.join(",")}\n{rows.map(row => row.join(",")).join("\n")}"
     (was, next) = (record_of(party), pasted(text, party))
     now = record_of(next)
     expect now == retyped(was, heads, rows)
@@ -148,18 +173,33 @@ const awkward_pieces: List<Text> = [
   "＝", "\\", "1", "007", "x", "true", "Name", "é",
 ]
 
+fn expect_random_round_trip(pieces: [Text], seed: Int) {
+  var dice = random.new(seed), names = List<Text>()
+  for _ in 0..12 {
+    var name = ""
+    for _ in 0..=dice.below(5) { name.add(pieces[dice.below(pieces.size)]) }
+    names.push(name)
+  }
+
+  expect_round_trip(random_party(names[..dice.below(7)], names[dice.below(13)..], edit dice))
+}
+
 test "any party's copied sheet gives that party back, and changes nothing in it" {
   set_time_limit(120s)
-  for seed in 0..2000 {
-    var dice = random.new(seed), names = List<Text>()
-    for _ in 0..12 {
-      var name = ""
-      for _ in 0..=dice.below(5) { name.add(awkward_pieces[dice.below(awkward_pieces.size)]) }
-      names.push(name)
-    }
+  for seed in 0..2000 { expect_random_round_trip(awkward_pieces, seed) }
+}
 
-    expect_round_trip(random_party(names[..dice.below(7)], names[dice.below(13)..], edit dice))
-  }
+test "so does one whose names are full of brackets" {
+  set_time_limit(120s)
+  pieces = awkward_pieces + ["[", "]", "[x]", "'"].flat_map(piece => List.filled(8, "{piece}"))
+  for seed in 0..2000 { expect_random_round_trip(pieces, seed) }
+
+  longest = "W".repeat(26)
+  names: List<Text> = ["fried", "Rice [fried]", "[fried]", "{longest} [a]", "{longest}][a]"]
+  var dice = random.new(1)
+  party = random_party(names, names, edit dice)
+  expect party.dishes.size == 5
+  expect_round_trip(party)
 }
 
 test "so does one with any names at all" (dishes: List<Text>, guests: List<Text>, seed: Int) {
@@ -168,7 +208,7 @@ test "so does one with any names at all" (dishes: List<Text>, guests: List<Text>
 }
 
 test "whatever the text, an Apply that's on works, and then goes off" (picks: List<u8>) {
-  pieces = awkward_pieces + [",", ",", "\n", "\n", "yes", "no", "Pasta", "Pip"]
+  pieces = awkward_pieces + [",", ",", "\n", "\n", "yes", "no", "Pasta", "Pip", "[", "]", "[Pasta]"]
   text = picks.map(pick => pieces[Int(pick) % pieces.size]).join("")
   party = samples.family_dinner()
   next = (previewed(text, party).to_apply() else return).applied_to(party)

@@ -43,9 +43,7 @@ spec fn is_given(
 ) -> Bool {
   any row in rows {
     unicode.name_key(unicode.trim(row.cell(names.at))) == taste.0 and any column in columns {
-      column.is_ticked
-        and column.id.head_key == taste.1
-        and answer_in(row.cell(column.at)) == is_liked
+      column.is_ticked and column.dish_key == taste.1 and answer_in(row.cell(column.at)) == is_liked
     }
   }
 }
@@ -62,15 +60,15 @@ pub fn gather(heads: Row, rows: [Row], columns: [Column]) -> (Replies, List<Prob
   var replies = Replies {}, problems = List<Problem>()
   ticked = columns.filter(column => column.is_ticked)
   for column in ticked {
-    name = checked_name(column.head, []) catch refusal {
+    name = checked_name(column.dish, []) catch refusal {
       problems.push(Problem { fault: :bad_name(refusal), row: heads.number, head: column.head })
       continue
     }
 
-    if replies.dishes.get(column.id.head_key) is some(first) {
+    if replies.dishes.get(column.dish_key) is some(first) {
       problems.push(Problem { fault: :second_column(first), row: heads.number, head: column.head })
     } else {
-      replies.dishes[column.id.head_key] = name
+      replies.dishes[column.dish_key] = name
     }
   }
 
@@ -94,7 +92,7 @@ pub fn gather(heads: Row, rows: [Row], columns: [Column]) -> (Replies, List<Prob
         continue
       }
 
-      if guest is some(key) { replies.answers[(key, column.id.head_key)] = is_liked }
+      if guest is some(key) { replies.answers[(key, column.dish_key)] = is_liked }
     }
   }
 
