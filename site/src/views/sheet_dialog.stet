@@ -1,8 +1,10 @@
 // Where the host pastes a sheet, chooses its columns, and sees what Apply would do.
+import unicode
 import widgets/dialog
+import ../picture/labels
 import ../picture/wording
 import ../rules/combo { max_dishes }
-import ../rules/party { max_guests }
+import ../rules/party { Dish, max_guests }
 import ../sheet/columns { Column }
 import ../sheet/plan { Plan }
 import ../sheet/preview { Preview }
@@ -98,7 +100,16 @@ view Columns(all: [Column]) {
               checked={column.is_ticked}
               on.change={pasting.tick(column.id, checked)}
             />
-            <span><b>{title_of(column)}</b>" "<small>{standing_of(column)}</small></span>
+            <span>
+              <b>{title_of(column)}</b>
+              " "
+              <small>
+                if column.dish != column.head {
+                  "Stands for {dish_of(column, potluck.party.dishes)}. "
+                }
+                {standing_of(column)}
+              </small>
+            </span>
           </label>
         </li>
       } else if column.kind == :headless {
@@ -160,6 +171,13 @@ expect [0, 25, 26, 701, 702].map(at => letters_of(at)) == ["A", "Z", "AA", "ZZ",
 fn title_of(column: Column) -> Text {
   if column.head == "" { return "Column {letters_of(column.at)}" }
   if column.id.twins == 0 { column.head } else { "{column.head} (column {letters_of(column.at)})" }
+}
+
+// A dish that's on the menu has the name that the page shows for it.
+fn dish_of(column: Column, menu: [Dish]) -> Text {
+  at = menu.find_where(dish => unicode.name_key(dish.name) == column.dish_key)
+    else return column.dish
+  labels.for_dishes(menu)[at].name
 }
 
 fn standing_of(column: Column) -> Text {

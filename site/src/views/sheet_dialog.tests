@@ -32,6 +32,8 @@ fn box_of(head: Str) -> Text { in_row(head, css("input")) }
 // The lines in one part of the preview, or in all of it.
 fn lines(tab: BrowserTab, part: Str = "") -> List<Text> { tab.texts(css(".outcome {part} li")) }
 
+fn ticked(tab: BrowserTab) -> List<Text> { tab.texts(css(".ticks li:has(:checked) b")) }
+
 fn unchanged(tab: BrowserTab) -> Text { tab.texts(css(".unchanged")).join("") }
 
 fn seated(tab: BrowserTab, names: [Str]) -> List<Text> {
@@ -66,7 +68,7 @@ test "a sign-up sheet fills an empty table, and one Undo empties it" {
     "Notes Left out, since “Late, sorry” in row 3 isn't an answer.",
     "Bringing Left out, since all its cells are blank.",
   ]
-  expect tab.texts(css(".ticks li:has(:checked) b")) == ["Tacos", "Curry", "Salad"]
+  expect ticked(tab) == ["Tacos", "Curry", "Salad"]
   expect tab.texts(css(".outcome h3")) == ["3 new dishes", "4 new guests", "Later answers win"]
   expect lines(tab, ".dishes-added") == ["🌮 Tacos", "🍛 Curry", "🥗 Salad"]
   expect lines(tab, ".guests-added") == [
@@ -181,6 +183,127 @@ test "a sixth dish stops Apply until it's unticked" {
   expect seated(tab, ["Max"]) == ["Max: Pie"] and tab.is_visible("Menu (5)")
 }
 
+test "a form's questions become the dishes in their brackets" {
+  eat = "Which of these would you eat?"
+  tab = open_empty_table()
+  paste_sheet(tab, """
+    Timestamp,Name,{eat} [Tacos],{eat} [ Curry ],{eat} [Pie]
+    1/9 9:00,Dee,Yes,No,Yes
+    1/9 9:05,Flo,No,Yes,
+    1/9 9:10,Gil,No,No,Yes
+    """)
+  expect tab.texts(css(".ticks li")) == [
+    "Timestamp Left out, since “1/9 9:00” in row 2 isn't an answer.",
+    "{eat} [Tacos] Stands for Tacos. A new dish.",
+    "{eat} [ Curry ] Stands for Curry. A new dish.",
+    "{eat} [Pie] Stands for Pie. A new dish.",
+  ]
+  expect ticked(tab) == ["{eat} [Tacos]", "{eat} [ Curry ]", "{eat} [Pie]"]
+  expect lines(tab) == [
+    "🌮 Tacos",
+    "🍛 Curry",
+    "🥧 Pie",
+    "Dee likes Tacos + Pie",
+    "Flo likes Curry",
+    "Gil likes Pie",
+  ]
+
+  tab.click("Apply")
+  tab.click("Best pair")
+  expect tab.texts(css(".recommendation h2")) == ["Curry + Pie"]
+  expect tab.texts(css(".verdict b")) == ["Pleases 3 of 3 guests."]
+}
+
+test "a question and a plain head share a sheet, and a dish that's off stays off" {
+  tab = open_tab("/")
+  tab.click("Serve Pie")
+  paste_sheet(tab, "Name,Would you eat? [pie],Tacos\nAna,yes,\nTheo,,no")
+  expect ticked(tab) == ["Would you eat? [pie]", "Tacos"]
+  expect tab.texts(css(".ticks small")) == ["Stands for Pie. On the menu.", "On the menu."]
+  expect lines(tab) == ["Ana now likes Pie", "Theo no longer likes Tacos"]
+  tab.click("Apply")
+  expect tab.texts(css(".dish-switch small"))
+    == ["11 fans", "11 fans", "9 fans", "8 fans", "7 fans"]
+  expect not tab.is_checked("Serve Pie")
+}
+
+test "two questions about one dish are a problem, and a tick follows its question" {
+  (eat, bring) = ("Would you eat? [Salad]", "Can you bring? [Salad]")
+  tab = open_tab("/")
+  tab.click("Paste a sheet")
+  for second in ["Salad", bring] {
+    retype(tab, "Name,{eat},{second}\nMax,yes,no")
+    expect lines(tab, ".problems")
+      == ["Row 1, under {second}: This is a second column for Salad. Untick one of them."]
+    expect tab.is_disabled("Apply")
+  }
+
+  tab.click(box_of(bring))
+  tab.type(field, "Name,{bring},{eat}\nMax,no,yes")
+  if each(false, true) { tab.reload() }
+  expect ticked(tab) == [eat] and lines(tab) == ["Max now likes Salad"]
+  expect tab.texts(css(".ticks li"))[0]
+    == "{bring} Stands for Salad. Left out, since you unticked it."
+  tab.click("Apply")
+  expect seated(tab, ["Max"]) == ["Max: Salad"]
+    and tab.texts(css(".dish-switch small"))[2] == "10 fans"
+}
+
+test "only a final pair of brackets with a name in it makes a question" {
+  tab = open_empty_table()
+  paste_sheet(tab, "Name,Mains [hot] [Curry],[Pie],Soup [],Rice [fried] bowl,Dip]\nDee,y,y,y,y,y")
+  expect lines(tab, ".dishes-added")
+    == ["🍛 Curry", "🥧 Pie", "🍲 Soup []", "🍚 Rice [fried] bowl", "🍽️ Dip]"]
+  tab.click("Apply")
+  expect seated(tab, ["Dee"]) == ["Dee: Curry + Pie + Soup [] + Rice [fried] bowl + Dip]"]
+}
+
+test "a question's dish is held to 30 letters" {
+  wide = "W".repeat(30)
+  tab = open_empty_table()
+  paste_sheet(tab, "Name,Would you eat? [{wide}W]\nDee,yes")
+  expect lines(tab, ".problems")
+    == ["Row 1, under Would you eat? [{wide}W]: A name can have up to 30 letters."]
+  expect tab.is_disabled("Apply")
+  retype(tab, "Name,Would you eat? [{wide}]\nDee,yes")
+  tab.click("Apply")
+  expect seated(tab, ["Dee"]) == ["Dee: {wide}"]
+}
+
+test "a question can be of any length, and its tick box fits a phone" {
+  head = "{each("W".repeat(200), "Would you ".repeat(20))}[Tacos]"
+  tab = open_still_tab()
+  load(tab, Party())
+  tab.resize(390, 800)
+  paste_sheet(tab, "Name,{head}\nDee,yes")
+  expect tab.texts(css(".ticks li")) == ["{head} Stands for Tacos. A new dish."]
+  expect_all_in_reach(tab, 390)
+  expect is_inside(tab.bounding_box(css(".ticks span")), tab.bounding_box(css(".halves")))
+  tab.click("Apply")
+  expect seated(tab, ["Dee"]) == ["Dee: Tacos"]
+}
+
+test "a maybe is a problem under a dish on the menu, and leaves a new one out" {
+  tab = open_tab("/")
+  paste_sheet(tab, "Name,Would you eat? [Tacos]\nMax,maybe")
+  expect ticked(tab) == ["Would you eat? [Tacos]"]
+  expect lines(tab, ".problems")
+    == ["Row 2, under Would you eat? [Tacos]: “maybe” isn't an answer. Use yes, no or a blank."]
+
+  tab.type(field, "Name,Would you eat? [Soup]\nMax,maybe")
+  expect ticked(tab) == [] and lines(tab) == []
+  expect tab.texts(css(".ticks small"))
+    == ["Stands for Soup. Left out, since “maybe” in row 2 isn't an answer."]
+  expect tab.is_disabled("Apply") and tab.is_visible("Nothing would change.")
+}
+
+test "a tick box tells look-alike dishes apart, as the page does" {
+  tab = open_tab("/")
+  load(tab, party_named(["Ice cream", "Icecream"], []))
+  paste_sheet(tab, "Name,Eat? [icecream]")
+  expect tab.texts(css(".ticks small")) == ["Stands for Icecream #2. On the menu."]
+}
+
 fn pie_fans(count: Int) -> Text {
   "Name,Pie\nAna,yes{List.filled_by(count, at => "\nGuest {at + 1},yes").join("")}"
 }
@@ -287,6 +410,19 @@ test "awkward names come back from a copied sheet, as do a menu alone and a gues
   load(tab, Party())
   expect lines(tab, ".dishes-added").any(line => line.ends_with("Icecream #2"))
     != party.dishes.is_empty()
+  tab.click("Apply")
+  expect tab.stored(:local, "party") == json.encode(party)
+}
+
+test "dishes whose names end in brackets come back from a copied sheet" {
+  party = party_named(["Rice [fried]", "fried", "Dip :] [hot]", "[Pie]"], ["Al [1]", "Bo", "Cy"])
+  tab = open_tab("/")
+  load(tab, party)
+  text = copied_sheet(tab)
+  expect text.starts_with("Name\t\"[Rice [fried]]\"\tfried\tDip :] [hot]'\t\"[[Pie]]\"\nAl [1]\t")
+  paste_sheet(tab, text)
+  expect tab.is_visible("Nothing would change.")
+  load(tab, Party())
   tab.click("Apply")
   expect tab.stored(:local, "party") == json.encode(party)
 }
