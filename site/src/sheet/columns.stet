@@ -54,6 +54,15 @@ pub fn Column.has_box(self) -> Bool { @kind is not :names | :unused | :headless 
 
 // Just one of the columns has the names.
 pub fn survey(heads: Row, rows: [Row], menu: [Dish], choices: Choices) -> List<Column> {
+  // Each column stands for the dish in its own head.
+  claim result.size >= heads.cells.size
+  claim every at, column in result {
+    column.at == at
+      and column.head == heads.cell(at)
+      and column.dish == dish_in(column.head)
+      and column.dish_key == unicode.name_key(column.dish)
+  }
+
   width = max(heads.cells.size, rows.map(row => row.cells.size).max() else 0)
   var ids = List<ColumnId>(), counts = Map<Text, Int>()
   for at in 0..width {

@@ -52,6 +52,13 @@ spec fn is_given(
 pub fn gather(heads: Row, rows: [Row], columns: [Column]) -> (Replies, List<Problem>) {
   claim result.0.are_trimmed()
 
+  // Each dish is one that a ticked column stands for, and never the question around it.
+  claim every key, name in result.0.dishes {
+    any column in columns {
+      column.is_ticked and column.dish_key == key and name == unicode.trim(column.dish)
+    }
+  }
+
   // No answer is made up, as from a blank or from a column that isn't ticked.
   claim if columns.first_where(column => column.kind == :names) is some(names) {
     every taste, is_liked in result.0.answers { is_given(taste, is_liked, rows, columns, names) }
