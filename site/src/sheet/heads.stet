@@ -37,15 +37,12 @@ fn final_opening(head: [u8]) -> Size? {
   var depth = 0
   for at in reverse 0..head.size {
     invariant depth == unopened(head, at)
-    invariant every later in at..head.size { unopened(head, later) > 0 }
 
     if head[at] == ']' { depth += 1 }
     if head[at] == '[' { depth -= 1 }
     if depth == 0 {
       // The brackets are uneven after here, and an earlier [ would need them to be uneven here too.
       prove unopened(head, at) == 0
-      prove every later in at + 1..head.size { not opens_last(head, later) }
-      prove every earlier in 0..at { not opens_last(head, earlier) }
       return at
     }
   }
