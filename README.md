@@ -80,8 +80,10 @@ Four rules must always hold:
 - Names are as typed, but are quoted where that's needed, and get a ' where a spreadsheet could run them
   as a formula. Pasting takes that mark off.
 - A dish whose own name would pass for a question is put in brackets, so `Rice [fried]` is headed
-  `[Rice [fried]]`. Brackets can't hold such a name if its own don't all pair up, so that gets a ' at its
-  end, as in `Dip :] [hot]'`, and one more if it has some there already. Pasting takes one off such a
+  `[Rice [fried]]`. That's also how to head it by hand, since a bare `Rice [fried]` stands for "fried",
+  whatever is on the menu.
+- Brackets can't hold such a name if its own don't all pair up. Its head then ends in a ', as in
+  `Dip :] [hot]'`, and a name that looks like that head gets one more. Pasting takes one ' off such a
   head, and off no other.
 - A browser's text field turns a carriage return into a line feed, so a name that has one comes back
   with the other. Only a link or a save that was written by hand can hold such a name.
@@ -161,9 +163,19 @@ are only tested, and so is that each control asks for the right edit.
 Telling which texts read the same is only tested. So are making the short forms, choosing letters
 before a number, keeping a dish's name whole, and drawing each text in the right place.
 
+**Proved about a sheet's heads:**
+
+- A question stands for the trimmed name in its final pair of brackets. Any other head stands for itself,
+  or for itself without a final '. Each column has the dish that its own head stands for.
+- The head that's chosen for a dish in a copied sheet stands for that dish, whatever its name.
+
+Telling which brackets look blank, and which heads lose a ', is only tested. So is that a copied head
+comes through its quoting unchanged.
+
 **Proved about a pasted sheet,** once it has been cut into cells and its columns are chosen:
 
-- Every answer that's taken is in a ticked cell, in one of that guest's rows.
+- Every answer that's taken is in a ticked cell, in one of that guest's rows, and in a column that stands
+  for that dish. Every dish that's gathered is one that a ticked column stands for.
 - The plan behind the preview adds just the gathered names that the party hasn't got, in their order.
   It lists a taste just if the answer that was taken differs from the record.
 - If Apply goes through, it does that plan and no more. The old guests and dishes keep their names and
@@ -190,9 +202,10 @@ link's names and pictures are checked too.
 - That text stays in its face, tag, switch or column, and that each box is named. Tests measure long,
   wide and look-alike names in Chromium, at the widths of a laptop and a phone. The meter's contrast is
   worked out from the style sheets.
-- Sheets, from the text to the party. A thousand random sheets are compared with retyping them, and
-  then pasted again. Two thousand parties with awkward names are copied and pasted back. The dialog is
-  tried by keyboard, by touch and in two tabs. A browser's refusal to copy isn't tested.
+- Sheets, from the text to the party. A thousand random sheets, with plain heads and questions, are
+  compared with retyping them, and then pasted again. Four thousand parties with awkward names, half of
+  them full of brackets, are copied and pasted back. The dialog is tried by keyboard, by touch and in two
+  tabs. A browser's refusal to copy isn't tested.
 - That pointer lines miss the other tags' words on a phone, for 200 random parties with long dishes.
   One that found no way round would go under the tag. The guest list's heads are measured in Chromium.
 - The card, against each way to replace a party, and the notice for a save that can't be read.
@@ -238,7 +251,7 @@ link's names and pictures are checked too.
 | rules/ | The party, its groups, the seating and the pairs, with most of the claims |
 | layout/ | The search: exact region areas, platters that move as if guests were air pressure, and then guests who jostle for seats |
 | picture/ | Where each thing goes in the SVG, as a table or as bars, and what it's called, with the claims that no face is lost and no two names read the same |
-| sheet/ | Copying a sheet, and pasting one: its cells, its columns, its replies, and the plan that's previewed and applied |
+| sheet/ | Copying a sheet, and pasting one: its cells, its heads, its columns, its replies, and the plan that's previewed and applied |
 | state/, views/ | The vars, and the markup with its styles |
 
 `stet prove` checks the claims, and `stet test` runs the tests, many of which need Chromium.
