@@ -118,17 +118,19 @@ plate to any group whose seats would mislead.
 
 **Proved about the seating,** for any party and any proposal:
 
-- Every guest is in exactly one group, and each group has a seat for each of its guests.
+- Guests who like just the same served dishes make a *group*. Every guest is in exactly one, and has
+  one seat.
 - A seat among the platters is wholly inside each served platter that its guest likes, and wholly
   outside the other served ones. No two such seats overlap. Any other seat is wholly on a side plate,
   whose combination is just the served dishes that its guest likes.
-- A group is set aside only if it likes nothing that's served, or its proposed seats wouldn't do.
+- A group gets a side plate only if it likes nothing that's served, or the search didn't find it true
+  seats. That doesn't prove that no circles could have seated it.
 - A combination's group has exactly the guests with that combination, so its count is exact, and so
   are the counts that the platters are sized by. The largest group comes first.
 - The table and the bars each have exactly one face for every guest, and each group has one bar.
 
-These proofs stop at the seats in whole numbers, and at the list of faces. Scaling them to the frame
-is only tested.
+Drawing all this is only tested: where each face lands on the screen, the side plates' labels, the
+bars' lengths, and the numbers that are shown.
 
 **Proved about the pairs:**
 
@@ -150,9 +152,10 @@ These stop at the ranking. Counting the ties in it, and wording the advice, are 
   that removes them. Likewise, a name or a picture is changed only by its own edit, only a tick or a
   move changes what a guest thinks of a dish on the menu, and only serving flips a dish's switch.
 
-These cover the methods that edit a party, in rules/party.stet. A plain function in that file could go
-around them, and any code can replace the whole party, as Undo, the samples and links do. Those three
-are only tested, and so is that each control asks for the right edit.
+These cover the methods that edit a party, in rules/party.stet, though a plain function in that file
+could go around them. They don't stop the whole party from being replaced, as it is by Undo, a sample,
+a link or another tab. Those are only tested, as are saving, getting a replaced party back, and that
+each control asks for the right edit.
 
 **Proved about the names,** for any party:
 
@@ -174,19 +177,21 @@ comes through its quoting unchanged.
 
 **Proved about a pasted sheet,** once it has been cut into cells and its columns are chosen:
 
-- Every answer that's taken is in a ticked cell, in one of that guest's rows, and in a column that stands
-  for that dish. Every dish that's gathered is one that a ticked column stands for.
-- The plan behind the preview adds just the gathered names that the party hasn't got, in their order.
-  It lists a taste just if the answer that was taken differs from the record.
+- No answer or dish is made up. Each answer that's read comes from one of that guest's rows, in a ticked
+  column that stands for that dish. Each dish that's read has such a column.
+- The preview is worded from a *plan*. Of the guests and dishes that were read, the plan adds just those
+  that the party hasn't got, in order. It changes just the tastes whose answers differ from the record.
 - If Apply goes through, it does that plan and no more. The old guests and dishes keep their names and
   places, the old dishes their pictures and switches, and the new dishes are on. Every taste that
   wasn't answered stays as it was.
 - After that, the same answers plan no change.
 
-The rest is only tested: cutting the text into cells, choosing the columns, telling which words are
-answers, missing no name or answer, letting later answers win, finding the problems, and wording the
-preview. So is that an Apply that's on does go through, and that the same text gives the same answers
-the second time.
+It isn't proved that the whole sheet is read. These are only tested:
+
+- That the guests who are read are just the sheet's, that no answer is missed, and that later answers win.
+- Cutting the text into cells, choosing the columns, and telling which words are answers.
+- Finding the problems, and wording the preview.
+- That an Apply that's on does go through, and that the same text gives the same answers the second time.
 
 **Checked at run time:** a party that's read from storage or a link is refused if it has over 200
 guests, repeats a guest's id or a dish's slot, or likes or serves a dish that isn't on its menu. A
@@ -211,8 +216,9 @@ link's names and pictures are checked too.
 - The card, against each way to replace a party, and the notice for a save that can't be read.
 - That the search is any good. The proofs would allow it to put everyone on side plates. In the tests,
   three dishes never need a side plate, and nor do three tastes among five dishes. Beyond that, it may
-  set a group aside that a cleverer layout could have seated, as it does in up to 2% of the test
-  parties that circles are known to have room for.
+  set a group aside that another layout could have seated. It does so in up to 2% of the test parties
+  that circles are known to have room for, but other parties fare worse. In a review, it did so for
+  about one in five with four tastes among five dishes.
 - The areas of the platters that the host finally sees. In the tests, two dishes that have fans are
   over 98% right, or over 80% if a thin crescent has to be widened for a seat. Parties that three to
   five circles can show are over 96% right on average, and over 80% at worst. In all of those, a dish
