@@ -77,3 +77,15 @@ test "the widest letters stay inside a face, and inside their guest's step of a 
     expect name.x + name.width <= bar.x + bar.width * F64(at + 1) / 6.0
   }
 }
+
+test "Cyrillic and Greek faces that would differ only in case are told apart, as are Latin twins" {
+  tab = open_tab("/")
+  tab.click("Guests (26)")
+  tab.type("New guests", "Владимир, владислав, Κωνσταντίνος, κωνσταντίνα, Ульяна Ким, ульяна Кац")
+  tab.click("Add guest")
+  expect faces(tab)[26..] == ["Вла…мир", "вла…лав", "Κων…νος", "κων…ίνα", "Уль Ким", "уль Кац"]
+
+  tab.type("New guests", "\u{410}na")
+  tab.click("Add guest")
+  expect faces(tab)[0] == "Ana" and faces(tab)[32] == "\u{410}na #2"
+}
