@@ -58,3 +58,22 @@ test "a full party of the heaviest names, all alike, is numbered without stallin
   texts = for_faces(List.filled(200, "Z{"\u{301}\u{316}".repeat(280)}{"o".repeat(29)}"))
   expect texts[199].ends_with(" #199") and texts.all(text => text.size < 60)
 }
+
+test "every letter reads the same in each of its cases, in any script" {
+  for pair in unicode.case_pairs().chunks(2) {
+    expect reading("{Char(u32(pair[0]))}") == reading("{Char(u32(pair[1]))}")
+  }
+}
+
+test "Cyrillic and Greek words read the same in either case, and differ if a letter does" {
+  alphabet = each("абвгдеёжзийклмнопрстуфхцчшщъыьэюяіїјѕ", "αάβγδεζηήθιΐκλμνξοπρστυφχψωᾳ")
+  expect reading(alphabet) == reading(unicode.upper(alphabet))
+  expect Set.of(alphabet.chars.list().map(letter => reading("{letter}"))).size
+    == alphabet.char_count()
+}
+
+test "the twin of a Latin letter reads as that letter, whichever case either is in" {
+  (foreign, latin) =
+    each(("АВЕКМНОРСТХУІЈЅ", "ABEKMHOPCTXYIJS"), ("ΑΒΕΖΗΙΚΜΝΟΡΤΥΧ", "ABEZHIKMNOPTYX"))
+  expect reading(foreign) == reading(latin) and reading(unicode.lower(foreign)) == reading(latin)
+}
