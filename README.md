@@ -91,8 +91,9 @@ Four rules must always hold:
 ## Telling guests and dishes apart
 
 Two texts *read the same* if they differ only in case, invisible characters, the width of a gap, or
-how a letter was typed. The common Cyrillic and Greek twins of Latin letters count as those letters.
-Likenesses that depend on the font, such as I and l, aren't caught.
+how a letter was typed. The common Cyrillic and Greek twins of Latin letters count as those letters, in
+either case, so в reads as b because В looks like B. Likenesses that depend on the font, such as I and l,
+aren't caught.
 
 - **No two faces read the same.** A face has a short form of its name, such as "Sam", "Ana S" or
   "Barth…". If that clashes, it has the name's first three letters and up to three later ones, as in
@@ -163,8 +164,9 @@ each control asks for the right edit.
   in the bars. A face whose short form clashes with no other keeps it.
 - No two dishes' names to show read the same, and each dish keeps its slot and its picture.
 
-Telling which texts read the same is only tested. So are making the short forms, choosing letters
-before a number, keeping a dish's name whole, and drawing each text in the right place.
+Telling which texts read the same is only tested, though that covers every letter that has two cases. So
+are making the short forms, choosing letters before a number, keeping a dish's name whole, and drawing
+each text in the right place.
 
 **Proved about a sheet's heads:**
 

@@ -9,9 +9,10 @@ const piece_length = 3
 // In bytes. Any emoji fits, and only a heap of accents doesn't.
 const largest_letter = 40
 
-// Cyrillic and Greek letters, and the Latin ones that they can't be told from.
-const foreign_twins = "АВЕКМНОРСТХаеорсухіјѕΑΒΕΖΗΙΚΜΝΟΡΤΥΧο".chars.list()
-const latin_twins = "ABEKMHOPCTXaeopcyxijsABEZHIKMNOPTYXo".chars.list()
+// Cyrillic and Greek letters, and the Latin ones that they can't be told from in one case or both.
+// They're looked up once the case is gone, so that a letter's two cases can't part ways.
+const foreign_twins = "авекмнорстухіјѕαβεζηικμνορτυχ".chars.list()
+const latin_twins = "abekmhopctyxijsabezhikmnoptyx".chars.list()
 
 // The empty Braille cell looks just like a space.
 fn is_gap(char: Char) -> Bool { char.is_space() or char == '\u{2800}' }
@@ -25,7 +26,7 @@ fn is_unseen(char: Char) -> Bool {
 // invisible characters, the width of their gaps and how their letters were typed.
 pub fn reading(text: Str) -> Text {
   var seen = ""
-  for char in unicode.nfkd(text).chars {
+  for char in unicode.fold_full(unicode.nfkd(text)).chars {
     if is_gap(char) {
       seen.push(' ')
     } else if not is_unseen(char) {
