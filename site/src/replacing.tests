@@ -1,0 +1,113 @@
+// Getting back a party that the host agreed to replace.
+import json
+import test_tabs { BrowserTab, css, open_tab }
+import ./helpers { face_of }
+import ./link
+import ./rules/combo { combo_of }
+import ./rules/party { Party }
+import ./samples
+
+with test_tabs
+
+const bring_back = "Bring back the replaced potluck"
+const question = "Replace your potluck?"
+
+fn choose(tab: BrowserTab, item: Str) {
+  tab.click("New potluck")
+  tab.click(item)
+}
+
+fn offers_to_bring_back(tab: BrowserTab) -> Bool {
+  tab.click("New potluck")
+  is_offered = tab.is_visible(bring_back)
+  tab.press("escape")
+  is_offered
+}
+
+fn saved(tab: BrowserTab) -> Party {
+  json.decode<Party>(tab.stored(:local, "party") else return samples.block_party())
+}
+
+fn fish_supper() -> Party {
+  samples.party_of([("🐟", "Eel"), ("🍲", "Soup")], [("Al Bo", [0])])
+}
+
+fn address_of(party: Party) -> Text { "/#{link.write(party)}" }
+
+// A tab in which the host has added Vera to the block party.
+fn open_own_party() -> BrowserTab {
+  tab = open_tab("/")
+  tab.click("Guests (26)")
+  tab.type("New guests", "Vera")
+  tab.click("New guests like Pie")
+  tab.click("Add guest")
+  tab.click("Best pair")
+  tab
+}
+
+test "a replaced party comes back whole after another tab's edit, and that takes one Undo" {
+  set_time_limit(120s)
+  first = open_own_party()
+  first.click("Serve Salad")
+  own = saved(first)
+  expect not offers_to_bring_back(first)
+
+  second = open_tab(address_of(fish_supper()))
+  expect second.has_text(css("dialog"), "New potluck can bring back the last one that you agreed")
+  second.click("Replace")
+  first.click("Serve Eel")
+  choose(second, bring_back)
+  second.click("Replace")
+
+  expect saved(second) == own and not offers_to_bring_back(first)
+  for tab in [first, second] {
+    expect tab.texts(css(".guest text")) == own.guests.map(guest => guest.name)
+    expect tab.is_visible("Guests (27)") and tab.texts(css(".dish-4 small")) == ["7 fans"]
+    expect not tab.is_checked("Serve Salad")
+  }
+
+  second.click("Undo")
+  expect second.is_visible("Guests (2)") and second.is_disabled("Undo")
+  expect second.is_checked("Serve Soup") and not second.is_checked("Serve Eel")
+}
+
+test "replacing a sample doesn't displace the kept party, in this tab or by a link in another" {
+  set_time_limit(120s)
+  tab = open_own_party()
+  own = saved(tab)
+  choose(tab, "Sample: a picky family")
+  tab.click("Replace")
+  choose(tab, "Start with an empty table")
+  expect not tab.is_visible(question)
+  _ = open_tab(address_of(fish_supper()))
+  expect tab.is_visible("Guests (2)")
+
+  choose(tab, bring_back)
+  tab.click("Replace")
+  expect saved(tab) == own
+}
+
+test "a replaced party outlasts more changes than Undo can take back, but not the page" {
+  set_time_limit(180s)
+  tab = open_own_party()
+  own = saved(tab)
+  tab.visit(address_of(fish_supper()))
+  tab.click("Replace")
+  for _ in 0..201 { tab.click("Serve Soup") }
+  choose(tab, bring_back)
+  tab.click("Replace")
+  expect saved(tab) == own
+
+  tab.reload()
+  expect not offers_to_bring_back(tab)
+}
+
+test "bringing a party back over a sample asks nothing, and closes the card" {
+  tab = open_own_party()
+  choose(tab, "Sample: the block party")
+  tab.click("Replace")
+  tab.click(face_of("Ana"))
+  expect tab.is_visible("Ana likes")
+  choose(tab, bring_back)
+  expect tab.is_visible("Guests (27)") and not tab.is_visible("Ana likes")
+}
