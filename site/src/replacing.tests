@@ -1,9 +1,9 @@
 // Getting back a party that the host agreed to replace.
 import json
+import random
 import test_tabs { BrowserTab, css, open_tab }
 import ./helpers { face_of }
 import ./link
-import ./rules/combo { combo_of }
 import ./rules/party { Party }
 import ./samples
 
@@ -110,4 +110,64 @@ test "bringing a party back over a sample asks nothing, and closes the card" {
   expect tab.is_visible("Ana likes")
   choose(tab, bring_back)
   expect tab.is_visible("Guests (27)") and not tab.is_visible("Ana likes")
+}
+
+type Move = edit_party | sample | link | bring_back | undo | redo
+
+// Asks for another party, or makes some other move. `fresh` is a name that nothing has yet.
+fn make(move: Move, fresh: Str, tab: BrowserTab) {
+  match move {
+    :edit_party => {
+      tab.click("Paste a sheet")
+      tab.paste(css("#sheet"), "Name\n{fresh}")
+      tab.click("Apply")
+    }
+    :sample => choose(tab, "Sample: a picky family")
+    :link => tab.visit(address_of(samples.party_of([("🐟", "Eel")], [(fresh, [0])])))
+    :bring_back => if offers_to_bring_back(tab) { choose(tab, bring_back) }
+    :undo => tab.press("ctrl+z")
+    :redo => tab.press("ctrl+shift+z")
+  }
+}
+
+test "whatever two tabs do, each can bring back the last party that the host agreed to replace there" {
+  set_time_limit(180s)
+  var dice = random.new(each(0..3))
+  tabs = [open_own_party(), open_tab("/")]
+  var agreed: List<Party?> = [none, none]
+  var moves = Move.all[..] + Move.all + [Move.edit_party, :link, :bring_back]
+  dice.shuffle(edit moves)
+
+  for step, move in moves {
+    at = dice.below(2)
+    make(move, "N{step}", tabs[at])
+    if not tabs[at].is_visible(question) { continue }
+
+    // The party may go on changing while the question waits.
+    if dice.below(3) == 0 { make(:edit_party, "M{step}", tabs[1 - at]) }
+    is_agreed = dice.below(4) > 0
+    if is_agreed { agreed[at] = saved(tabs[at]) }
+    tabs[at].click(if is_agreed { "Replace" } else { "Cancel" })
+  }
+
+  for at, tab in tabs {
+    expect offers_to_bring_back(tab) == (agreed[at] is not none)
+    party = agreed[at] else continue
+    choose(tab, bring_back)
+    if tab.is_visible(question) { tab.click("Replace") }
+    expect saved(tab) == party
+  }
+}
+
+test "a party that became a sample while the question waited doesn't displace the kept one" {
+  set_time_limit(120s)
+  tab = open_own_party()
+  own = saved(tab)
+  tab.visit(address_of(fish_supper()))
+  tab.click("Replace")
+  choose(tab, "Start with an empty table")
+  tab.store(:local, "party", json.encode(samples.family_dinner()), is_heard: each(true, false))
+  tab.click("Replace")
+  choose(tab, bring_back)
+  expect saved(tab) == own
 }
