@@ -18,12 +18,22 @@ It's written in Stet, whose pages are experimental. It has been tried only in Ch
 - **Best pair** says which two dishes to make. **Guests** and **Menu** edit the party, and work by
   keyboard too. **New potluck** has an empty table and three samples.
 - The party is saved in this browser, and Undo (Ctrl+Z) takes back up to 200 changes until the page
-  is left. **Copy link** puts the whole party in a link, names and all.
+  is left, or another tab changes the party. **Copy link** puts the whole party in a link, names and all.
+- A sample or a link asks before it replaces the host's own work. The tab where they press Replace keeps
+  that party until the page is left or reloaded, whatever happens in any tab, and New potluck offers
+  **Bring back the replaced potluck**. That's a replacement like any other, so if it asks, the two
+  parties change places. Replacing an untouched sample asks nothing, and leaves the kept party alone.
 - **Paste a sheet** takes guests, dishes and tastes from a spreadsheet, and **Copy sheet** gives them
   back. Their rules are below.
 - What's typed in a form stays through a reload, until it's added or the tab is closed.
 - Tabs share the party. One that has slept through another's changes catches up at the next edit, and
   asks for that edit again.
+
+Three rules must always hold:
+
+- Scrolling and zooming never change the party.
+- The last party that the host agreed to replace can be brought back, whole, until they leave that page.
+- A click acts on what was pressed, even if it ends a rename.
 
 ## Sign-up sheets
 
@@ -231,6 +241,7 @@ link's names and pictures are checked too.
 - Editing, dragging, saving, Undo and links. Random sessions of edits are compared with a plain record
   after every step, and then undone. Each way to edit is tried in a tab that has missed a save, and each
   field for a name is tried with a reload.
+- Bringing back a replaced party, after random sessions in two tabs, and after 201 changes.
 
 ## Other rules and limits
 

@@ -128,6 +128,10 @@ pub fn step_forward() {
 // A party that's waiting for the host to agree to it, because it would replace their own work.
 pub var offered: Party? = none
 
+// The last of their own that the host agreed to replace in this tab. It's kept apart from the
+// history, which forgets its oldest steps, and all of them when another tab saves.
+pub var replaced: Party? = none
+
 pub fn offer(next: Party) {
   @store.read_again()
   @offered = next
@@ -140,6 +144,7 @@ pub fn accept_offer() {
 
   pointing.clear()
   if next == @party { return }
+  if not samples.is_disposable(@party) { @replaced = @party }
   @history.record(@step)
   go_to(Step { party: next, replacements: @replacements + 1 })
 }

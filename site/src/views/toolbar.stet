@@ -44,6 +44,11 @@ pub view Toolbar() {
         "New potluck"
       }
       <menus.MenuItem on.click={potluck.offer(Party())}>"Start with an empty table"</menus.MenuItem>
+      if potluck.replaced is some(party) {
+        <menus.MenuItem on.click={potluck.offer(party)}>
+          "Bring back the replaced potluck"
+        </menus.MenuItem>
+      }
       <hr/>
       <menus.MenuItem on.click={potluck.offer(samples.block_party())}>
         "Sample: the block party"
@@ -68,7 +73,10 @@ view ReplaceQuestion() {
     on.close={potluck.decline_offer()}
   >
     <h2>"Replace your potluck?"</h2>
-    <p>"This browser keeps one at a time. Undo can bring yours back until you leave the page."</p>
+    <p>
+      "This browser keeps one at a time. Until you leave or reload this page, "
+      "New potluck can bring back the last one that you agreed to replace here."
+    </p>
     <div class="confirm-buttons">
       <button on.click={potluck.decline_offer()}>"Cancel"</button>
       <button class="primary" on.click={potluck.accept_offer()}>"Replace"</button>
