@@ -134,3 +134,46 @@ test "a held guest is let go when a key or another tab changes the table" {
 
   expect tab.count(css(".carried")) == 0
 }
+
+const no_seat = "There's no seat here."
+
+fn pick_up(tab: BrowserTab, name: Str) {
+  point_at_seat(tab, name)
+  tab.pointer_down()
+}
+
+fn point_at_middle(tab: BrowserTab, target: Str) {
+  box = tab.bounding_box(target)
+  tab.point_at(target, box.width / 2.0, box.height / 2.0)
+}
+
+test "a drop on a dish's tag is called off, and the caption says so first" {
+  tab = open_still_tab()
+  for slot in 0..5 {
+    pick_up(tab, "Lou")
+    point_at_middle(tab, css(".tag.dish-{slot} rect"))
+    expect tab.is_visible(no_seat)
+    tab.pointer_up()
+    expect tab.name_of(face_of("Lou")) == "Lou: Tacos + Curry + Dumplings"
+    expect tab.is_disabled("Undo")
+  }
+}
+
+test "so is a drop on the caption in a short window, though the bare cloth still takes one" {
+  set_time_limit(120s)
+  tab = open_still_tab()
+  tab.resize(1000, 650)
+  for unfold in ["Unfold into bars", "Fold into platters"] {
+    pick_up(tab, "Priya")
+    point_at_middle(tab, css(".caption .words"))
+    expect tab.is_visible(no_seat)
+    tab.pointer_up()
+    expect tab.name_of(face_of("Priya")) == "Priya: Curry" and tab.is_disabled("Undo")
+    tab.click(unfold)
+  }
+
+  pick_up(tab, "Priya")
+  tab.point_at(css("#stage"), 12.0, 12.0)
+  tab.pointer_up()
+  expect tab.name_of(face_of("Priya")) == "Priya: None of these"
+}
