@@ -1,5 +1,6 @@
-import test_tabs { BrowserTab, css }
-import ../helpers { expect_truthful, face_of, open_still_tab }
+import random
+import test_tabs { BoundingBox, BrowserTab, css }
+import ../helpers { Disc, buffet, discs, expect_truthful, face_of, is_inside, load, open_still_tab }
 import ../rules/combo { combo_of }
 import ../samples
 
@@ -138,7 +139,7 @@ test "a held guest is let go when a key or another tab changes the table" {
 const no_seat = "There's no seat here."
 
 fn pick_up(tab: BrowserTab, name: Str) {
-  point_at_seat(tab, name)
+  tab.hover(face_of(name))
   tab.pointer_down()
 }
 
@@ -176,4 +177,70 @@ test "so is a drop on the caption in a short window, though the bare cloth still
   tab.point_at(css("#stage"), 12.0, 12.0)
   tab.pointer_up()
   expect tab.name_of(face_of("Priya")) == "Priya: None of these"
+}
+
+// Points at a place that's given in the window's pixels.
+fn point_in_window(tab: BrowserTab, x: F64, y: F64) {
+  tab.point_at(css("html"), x, y - tab.bounding_box(css("html")).y)
+}
+
+test "wherever a guest is carried, they're offered just the place that the host can see there" {
+  set_time_limit(180s)
+  (width, height) = each((1280, 800), (1000, 650), (700, 480))
+  var dice = random.new(width)
+  tab = open_still_tab()
+  tab.resize(width, height)
+  tab.click("Copy link")
+  pick_up(tab, "Priya")
+
+  stage = tab.bounding_box(css("#stage"))
+  cloth = BoundingBox {
+    ..stage,
+    width: tab.bounding_box(css(".sideboard")).x - stage.x,
+    height: min(stage.height, F64(height) - stage.y),
+  }
+
+  // A tag's box leaves out the half of its outline that's outside it.
+  overhang = 1.25 * stage.width / 860.0
+  tags = tab.bounding_boxes(css(".tag rect")).map(box => BoundingBox {
+    x: box.x - overhang,
+    y: box.y - overhang,
+    width: box.width + 2.0 * overhang,
+    height: box.height + 2.0 * overhang,
+  })
+
+  covers =
+    (tags + tab.bounding_boxes(css("div.caption, .toast"))).filter(box => box.overlaps(cloth))
+  platters = discs(tab, ".glaze")
+  for area in covers + List.filled(25, cloth) {
+    x = (area.x + area.width * (0.05 + 0.9 * dice.float())).round()
+    y = min((area.y + area.height * (0.05 + 0.9 * dice.float())).round(), F64(height - 1))
+    point_in_window(tab, x, y)
+
+    liked = samples.block_party().dishes
+      .filter(dish => platters[dish.slot].contains(Disc { x, y, radius: 0.0 }))
+      .map(dish => "{dish.name}")
+    if covers.any(cover => is_inside(BoundingBox { x, y, width: 0.0, height: 0.0 }, cover)) {
+      expect tab.is_visible(no_seat)
+    } else {
+      place = if liked.is_empty() { "None of these" } else { liked.join(" + ") }
+      expect tab.is_visible("Move Priya to {place}")
+    }
+  }
+}
+
+test "a caption that grows under the pointer, to name a place, doesn't take a drop either" {
+  set_time_limit(120s)
+  tab = open_still_tab()
+  load(tab, buffet(["A", "B", "C", "D", "E"].map(end => "{"W".repeat(29)}{end}")))
+  tab.resize(700, 700)
+  highest = discs(tab, ".guest .skin").min_by(face => face.y) else panic("there are guests")
+  point_in_window(tab, highest.x, highest.y)
+  tab.pointer_down()
+  point_in_window(tab, 2.0, 2.0)
+  y = tab.bounding_box(css("div.caption")).y - 3.0
+  for x in 100..600 by 50 {
+    point_in_window(tab, F64(x), y)
+    expect tab.is_visible(no_seat) or tab.bounding_box(css("div.caption")).y > y
+  }
 }
