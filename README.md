@@ -13,7 +13,9 @@ It's written in Stet, whose pages are experimental. It has been tried only in Ch
 
 - **Switch a dish** on or off, and the table rearranges itself.
 - **Point** at a guest or a region for its exact count. Nobody sits in a hatched region.
-- **Drag a guest** somewhere else, or click one, to change what they like.
+- **Drag a guest** somewhere else, or click one, to change what they like. The bare cloth is for those
+  who like nothing. A drop is called off on a dish's tag, on anything that lies over the picture, as the
+  caption may, and outside the window. The caption says "There's no seat here" beforehand.
 - **Unfold into bars** for the exact picture. The line under each bar is what its area suggested.
 - **Best pair** says which two dishes to make. **Guests** and **Menu** edit the party, and work by
   keyboard too. **New potluck** has an empty table and three samples.
@@ -242,6 +244,8 @@ link's names and pictures are checked too.
   after every step, and then undone. Each way to edit is tried in a tab that has missed a save, and each
   field for a name is tried with a reload.
 - Bringing back a replaced party, after random sessions in two tabs, and after 201 changes.
+- Where a guest can be dropped. Random points in three sizes of window are compared with what's drawn
+  there. A drop outside the window isn't tested.
 
 ## Other rules and limits
 

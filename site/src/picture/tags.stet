@@ -14,6 +14,9 @@ const cramped_room = 90.0
 
 const padding = Vector { x: 12.0, y: 4.0 }
 
+// Half of the line round a tag is outside its box.
+const outline_overhang = 1.25
+
 const directions = 48
 
 // How far from the rim a tag may be.
@@ -121,6 +124,8 @@ fn clutter(tag: Tag, cast: Cast, placed: [Tag]) -> F64 {
 
   cost
 }
+
+pub fn Tag.covers(self, point: Vector) -> Bool { @distance_to(point) <= outline_overhang }
 
 fn Tag.distance_to(self, point: Vector, inset: Vector = Vector {}) -> F64 {
   across = max(0.0, (point.x - @center.x).abs() - @width / 2.0 + inset.x)

@@ -4,6 +4,7 @@ import ../picture/chart { unfold }
 import ../picture/labels
 import ../picture/scene { narrow_frame, wide_frame }
 import ../picture/tabletop { lay_table }
+import ../picture/tags { place_tags }
 import ../picture/wording
 import ../rules/combo { Combo }
 import ./potluck
@@ -24,6 +25,7 @@ pub var shows_bars = false
 pub live is_wide = @window_width >= narrow_below
 pub live frame = if @is_wide { wide_frame } else { narrow_frame }
 pub live top = lay_table(potluck.platters, potluck.sittings, potluck.dishes, @frame)
+pub live tags = place_tags(@top.cast, potluck.dishes, @top.cloth)
 
 pub live chart = unfold(
   potluck.sittings,
@@ -36,8 +38,10 @@ pub live cast = if @shows_bars { @chart.cast } else { @top.cast }
 
 pub live faces = labels.for_faces(potluck.guest_names)
 
+// A tag isn't the place that lies under it, which is mostly outside its own platter.
 pub fn combo_at(point: Vector) -> Combo? {
-  if @shows_bars { @chart.combo_at(point, @frame) } else { @top.combo_at(point) }
+  if @shows_bars { return @chart.combo_at(point, @frame) }
+  if @tags.any(tag => tag.covers(point)) { none } else { @top.combo_at(point) }
 }
 
 pub fn toggle_bars() { @shows_bars = not @shows_bars }

@@ -1,4 +1,5 @@
 // Carrying a guest to another place in the picture, which changes what they like.
+import browser
 import ../layout/vector { Vector }
 import ../rules/combo { Combo }
 import ../rules/party { Party }
@@ -17,6 +18,7 @@ data Grip {
   pressed_at: Vector,
   party: Party,
   carried_to: Vector? = none,
+  is_over_picture: Bool = false,
 }
 
 var grip: Grip? = none
@@ -25,7 +27,11 @@ pub live carried_id = if @grip?.carried_to is none { none } else { @grip?.guest_
 pub live position = @grip?.carried_to
 
 // The combination that the guest would have if they were dropped now.
-pub live target: Combo? = if @position is some(point) { display.combo_at(point) } else { none }
+pub live target: Combo? = if @grip is some(held) and held.is_over_picture {
+  display.combo_at(try held.carried_to)
+} else {
+  none
+}
 
 live tastes = potluck.guests.map(guest => (guest.id, guest.likes))
 
@@ -39,6 +45,11 @@ task let_go_on_change {
 
 fn in_window(pointer: PointerEvent) -> Vector {
   Vector { x: pointer.client_x, y: pointer.client_y }
+}
+
+// The caption or a toast may lie over the picture, and part of it may be outside the window.
+fn is_over_picture(pointer: PointerEvent) -> Bool {
+  document.element_from_point(pointer.client_x, pointer.client_y)?.closest("#stage") is not none
 }
 
 pub fn grab(guest_id: Int, pointer: PointerEvent) {
@@ -58,7 +69,16 @@ pub fn carry(pointer: PointerEvent) {
   if held.carried_to is none and held.pressed_at.distance_to(in_window(pointer)) < wobble { return }
 
   point = Vector { x: pointer.x, y: pointer.y } * (display.frame.width / pointer.width)
-  @grip = Grip { ..held, carried_to: point }
+  @grip = Grip { ..held, carried_to: point, is_over_picture: is_over_picture(pointer) }
+  look_again(pointer)
+}
+
+// Naming the place may have made the caption tall enough to hide it.
+action look_again(pointer: PointerEvent) {
+  restart if running
+
+  await next_draw()
+  if not is_over_picture(pointer) and edit @grip is some(held) { held.is_over_picture = false }
 }
 
 pub fn release(pointer: PointerEvent) {
@@ -72,7 +92,7 @@ pub fn release(pointer: PointerEvent) {
     } else {
       pointing.pick_guest(held.guest_id)
     }
-  } else if copy @target is some(combo) {
+  } else if is_over_picture(pointer) and copy @target is some(combo) {
     potluck.move_guest(held.guest_id, combo)
   }
 

@@ -1,6 +1,6 @@
 // What lies on the table besides platters and guests: the dishes' name tags, and the hatching.
 import ../picture/outlines
-import ../picture/tags { Tag, line_pitch, place_tags }
+import ../picture/tags { Tag, line_pitch }
 import ../state/display
 import ../state/pointing
 import ../state/potluck
@@ -37,16 +37,14 @@ pub view Regions() {
 }
 
 pub view Tags() {
-  live placed = place_tags(display.top.cast, potluck.dishes, display.top.cloth)
-
   // All the strings go under all the tags, in case one found no way round.
-  for tag in @placed key key_of(tag) {
+  for tag in display.tags key key_of(tag) {
     <g class="string dish-{tag.dish.slot}">
       <line x1={tag.knot.x} y1={tag.knot.y} x2={tag.center.x} y2={tag.center.y}/>
       <circle cx={tag.knot.x} cy={tag.knot.y} r="4"/>
     </g>
   }
-  for tag in @placed key key_of(tag) { <TagView tag={tag}/> }
+  for tag in display.tags key key_of(tag) { <TagView tag={tag}/> }
 }
 
 fn key_of(tag: Tag) -> Text { "{tag.dish.slot} {tag.center.x} {tag.center.y}" }
