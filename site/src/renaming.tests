@@ -1,6 +1,8 @@
 // A click or a tap that ends a rename.
-import test_tabs { BrowserTab, css }
-import ./helpers { face_of, open_still_tab }
+import json
+import test_tabs { BrowserTab, css, role }
+import ./helpers { face_of, load, open_still_tab }
+import ./samples
 
 with test_tabs
 
@@ -60,4 +62,107 @@ test "in the menu, the press that ends a long rename removes the dish that it's 
   tab.type("Name of Tacos", long_dish)
   press(tab, "Remove Salad", pointer)
   expect tab.texts(css(".dish-switch b")) == [long_dish, "Curry", "Dumplings", "Pie"]
+}
+
+// Opens a panel of a small party, with its list sorted and something to undo.
+fn open_panel(tab: BrowserTab, panel: Str) {
+  dishes = [("🌮", "Tacos"), ("🍲", "Soup"), ("🥧", "Pie")]
+  load(tab, samples.party_of(dishes, [("Al", [0]), ("Bo Cy", [1]), ("Di", [2])]))
+  tab.set_clipboard("")
+  tab.click("Serve Pie")
+  tab.click(panel)
+  if panel == "Guests (4)" {
+    tab.click(css(".guests th button"))
+    tab.type("New guests", "Al")
+  }
+}
+
+const undo = role(:button, "Undo")
+
+// All that the page has done, including its steps to undo.
+fn outcome(tab: BrowserTab) -> List<Text> {
+  focused = if tab.count(css(":focus")) == 0 { "" } else { tab.name_of(css(":focus")) }
+  var facts: List<Text> = [tab.screen(), focused, tab.copied() else ""]
+  tab.press("escape")
+  while tab.is_enabled(undo) {
+    facts.push(tab.stored(:local, "party") else "")
+    tab.click(undo)
+  }
+
+  facts
+}
+
+fn expect_as_after_enter(panel: Str, field: Str, name: Str, target: Str, pointer: Pointer) {
+  tab = open_for(pointer)
+  if pointer == :finger { tab.resize(390, 800) }
+  [entered, pressed] = [true, false].map(presses_enter => {
+    open_panel(tab, panel)
+    tab.type(field, name)
+    if presses_enter { tab.press("enter") }
+    press(tab, target, pointer)
+    outcome(tab)
+  }) else panic("there are two ways")
+
+  expect pressed == entered
+}
+
+test "whatever is pressed to end a guest's rename, it's as if Enter had come first" {
+  set_time_limit(180s)
+  target = each(
+    "Bo likes Tacos",
+    "Remove Cy",
+    "Name of Cy",
+    "Add guest",
+    "Serve Soup",
+    undo,
+    "Copy link",
+    "Copy sheet",
+    "Paste a sheet",
+    "Menu (3)",
+  )
+  expect_as_after_enter("Guests (4)", "Name of Al", "Zed", target, each(Pointer.all))
+}
+
+test "so it is with a dish's, and with a name that's refused" {
+  set_time_limit(180s)
+  (name, target) = each(
+    (long_dish, "Remove Soup"),
+    (long_dish, "Picture for Soup"),
+    (long_dish, "Serve Soup"),
+    (long_dish, "Unfold into bars"),
+    ("pie", "Remove Pie"),
+  )
+  expect_as_after_enter("Menu (3)", "Name of Tacos", name, target, each(Pointer.all))
+}
+
+test "a press that slides off its control, or is cut short by a reload, still ends the rename" {
+  tab = open_for(:mouse)
+  open_panel(tab, "Guests (4)")
+  tab.type("Name of Al", "Zed")
+  tab.hover("Remove Bo")
+  tab.pointer_down()
+  expect tab.value(css(".name-field:is([aria-label$=Al], [aria-label$=Zed])")) == "Zed"
+  if each(true, false) {
+    tab.point_at(css("h1"), 5.0, 5.0)
+    tab.pointer_up()
+  } else {
+    tab.reload()
+  }
+
+  expect seat_of(tab, "Zed") == "Zed: Tacos" and tab.is_visible("Guests (4)")
+}
+
+test "if another tab has replaced the party, neither the rename nor the click goes to its guests" {
+  tab = open_for(:mouse)
+  open_panel(tab, "Guests (4)")
+  tab.type("Name of Al", "Zed")
+  newer = json.encode(samples.one_of_each())
+  is_heard = each(false, true)
+  if not is_heard { tab.store(:local, "party", newer, is_heard: false) }
+  tab.hover("Remove Bo")
+  tab.pointer_down()
+  if is_heard { tab.store(:local, "party", newer) }
+  tab.pointer_up()
+  expect tab.stored(:local, "party") == newer
+    and tab.has_text(css(".toast"), "changed in another tab")
 }
