@@ -19,6 +19,8 @@ It's written in Stet, whose pages are experimental. It has been tried only in Ch
 - **Unfold into bars** for the exact picture. The line under each bar is what its area suggested.
 - **Best pair** says which two dishes to make. **Guests** and **Menu** edit the party, and work by
   keyboard too. **New potluck** has an empty table and three samples.
+- A name is changed by Enter or by leaving its field. A click or tap that leaves it also does what it was
+  on, after the rename and as a step of its own to undo. Nothing moves until the button is let go.
 - The party is saved in this browser, and Undo (Ctrl+Z) takes back up to 200 changes until the page
   is left, or another tab changes the party. **Copy link** puts the whole party in a link, names and all.
 - A sample or a link asks before it replaces the host's own work. The tab where they press Replace keeps
@@ -243,6 +245,7 @@ link's names and pictures are checked too.
 - Editing, dragging, saving, Undo and links. Random sessions of edits are compared with a plain record
   after every step, and then undone. Each way to edit is tried in a tab that has missed a save, and each
   field for a name is tried with a reload.
+- A click or tap that ends a rename. Each kind of control is compared with pressing Enter first.
 - Bringing back a replaced party, after random sessions in two tabs, and after 201 changes.
 - Where a guest can be dropped. Random points in three sizes of window are compared with what's drawn
   there. A drop outside the window isn't tested.

@@ -5,6 +5,7 @@ import ./state/dragging
 import ./state/pasting
 import ./state/pointing
 import ./state/potluck
+import ./state/renaming
 import ./views/caption { Caption }
 import ./views/panel { Panel }
 import ./views/stage { Stage }
@@ -33,7 +34,7 @@ fn hear(key: KeyEvent) {
 }
 
 view Page() {
-  <div class="page" on.keydown={hear(event)}>
+  <div class="page" on.keydown={hear(event)} on.mousedown={if event.button == 0 { renaming.follow_press() }}>
     <header class="masthead">
       <hgroup>
         <h1>"Plates That Overlap"</h1>

@@ -2,21 +2,20 @@
 import browser
 import ../layout/vector { Vector }
 import ../rules/combo { Combo }
-import ../rules/party { Party }
 import ./display
 import ./pointing
 import ./potluck
+import ./renaming
 
 // A press that moves less than this many pixels is a click.
 const wobble = 6.0
 
 // `pressed_at` is in the window's pixels. `carried_to` is in the picture's units, once it has
-// moved. `party` is as it was at the press.
+// moved.
 data Grip {
   guest_id: Int,
   pointer_id: Int,
   pressed_at: Vector,
-  party: Party,
   carried_to: Vector? = none,
   is_over_picture: Bool = false,
 }
@@ -35,8 +34,7 @@ pub live target: Combo? = if @grip is some(held) and held.is_over_picture {
 
 live tastes = potluck.guests.map(guest => (guest.id, guest.likes))
 
-// The picture can change under a held guest, by a key. A new name doesn't count, since the press
-// itself ends a rename.
+// The picture can change under a held guest, by a key.
 task let_go_on_change {
   restart on @tastes, potluck.served, potluck.replacements, display.shows_bars
 
@@ -54,12 +52,7 @@ fn is_over_picture(pointer: PointerEvent) -> Bool {
 
 pub fn grab(guest_id: Int, pointer: PointerEvent) {
   if pointer.button != 0 { return }
-  @grip = Grip {
-    guest_id,
-    pointer_id: pointer.id,
-    pressed_at: in_window(pointer),
-    party: potluck.party,
-  }
+  @grip = Grip { guest_id, pointer_id: pointer.id, pressed_at: in_window(pointer) }
 }
 
 // The event has to be the stage's own, so that it's measured from the picture's corner.
@@ -87,10 +80,10 @@ pub fn release(pointer: PointerEvent) {
 
   if held.carried_to is none {
     // A click that ended a rename wasn't meant to close the card.
-    if held.party == potluck.party {
-      pointing.toggle_pick(held.guest_id)
-    } else {
+    if renaming.is_waiting {
       pointing.pick_guest(held.guest_id)
+    } else {
+      pointing.toggle_pick(held.guest_id)
     }
   } else if is_over_picture(pointer) and copy @target is some(combo) {
     potluck.move_guest(held.guest_id, combo)

@@ -16,6 +16,7 @@ import ../samples
 import ../sheet/plan { Plan }
 import ./dragging
 import ./pointing
+import ./renaming
 
 // `replacements` counts the samples and links that led to this party. An id stands for the same
 // guest in two steps only if they agree on it.
@@ -87,14 +88,16 @@ pub fn dismiss_notice() { @is_notice_dismissed = true }
 
 // A tab that was asleep hasn't heard what the others saved meanwhile, so this looks before an edit.
 // An edit that was aimed at an older party is dropped, since its ids may now be other people's.
-fn is_up_to_date() -> Bool {
-  seen = copy @party
+pub fn is_latest(take seen: Party) -> Bool {
   @store.read_again()
   if @party == seen { return true }
 
   toasts.show("The potluck was changed in another tab. This is the latest, so please try again.")
   false
 }
+
+// Every edit starts here, so it comes after any rename that its click has ended.
+fn catch_up() -> Bool { renaming.finish() and is_latest(@party) }
 
 fn go_to(next: Step) {
   if next.replacements != @replacements { pointing.clear() }
@@ -107,7 +110,7 @@ fn go_to(next: Step) {
 // Makes a change as one step to undo. A change that fails partway leaves nothing behind. Returns
 // false if it was dropped.
 fn change<E>(make_change: fn(edit Party) fails E) -> ignorable Bool fails E {
-  if not is_up_to_date() { return false }
+  if not catch_up() { return false }
 
   var changed = copy @step
   @history.change(edit changed, it => make_change(edit it.party))
@@ -116,13 +119,17 @@ fn change<E>(make_change: fn(edit Party) fails E) -> ignorable Bool fails E {
 }
 
 pub fn step_back() {
+  if not catch_up() { return }
+
   var earlier = copy @step
-  if is_up_to_date() and @history.undo(edit earlier) { go_to(earlier) }
+  if @history.undo(edit earlier) { go_to(earlier) }
 }
 
 pub fn step_forward() {
+  if not catch_up() { return }
+
   var later = copy @step
-  if is_up_to_date() and @history.redo(edit later) { go_to(later) }
+  if @history.redo(edit later) { go_to(later) }
 }
 
 // A party that's waiting for the host to agree to it, because it would replace their own work.
@@ -133,6 +140,7 @@ pub var offered: Party? = none
 pub var replaced: Party? = none
 
 pub fn offer(next: Party) {
+  renaming.finish()
   @store.read_again()
   @offered = next
   if next == @party or samples.is_disposable(@party) { accept_offer() }
@@ -140,7 +148,7 @@ pub fn offer(next: Party) {
 
 pub fn accept_offer() {
   next = replace(edit @offered, none) else return
-  if not is_up_to_date() { return }
+  if not catch_up() { return }
 
   pointing.clear()
   if next == @party { return }

@@ -5,12 +5,14 @@ import widgets/toasts
 import ../link
 import ../sheet/copying
 import ./potluck
+import ./renaming
 
 fn page_address() -> Text { "{window.origin}{router.url.cut('#').0}" }
 
 pub action copy_link() {
   skip if running
 
+  renaming.finish()
   if await Clipboard.write("{page_address()}#{link.write(potluck.party)}") {
     toasts.show("Link copied. It holds every guest's name and tastes.", kind: :success)
   } else {
@@ -21,6 +23,7 @@ pub action copy_link() {
 pub action copy_sheet() {
   skip if running
 
+  renaming.finish()
   if await Clipboard.write(copying.write(potluck.party)) {
     toasts.show("Sheet copied. Paste it into a spreadsheet.", kind: :success)
   } else {

@@ -1,27 +1,19 @@
 // Controls that the guest list, the menu and the caption share.
-import widgets/toasts
-import ../rules/combo { max_dishes }
-import ../rules/party { Dish, Refusal, max_guests, max_name_length }
-
-pub fn explain(refusal: Refusal) -> Text {
-  match refusal {
-    :blank => "A name can't be blank."
-    :too_long => "A name can have up to {max_name_length} letters."
-    :taken(name) => "The name “{name}” is taken. Add something to tell them apart."
-    :menu_full => "The menu has room for {max_dishes} dishes."
-    :party_full => "The table has room for {max_guests} guests."
-  }
-}
-
-pub fn complain(refusal: Refusal) { toasts.show(explain(refusal), kind: :error) }
+import ../rules/party { Dish }
+import ../state/renaming { Named }
 
 // A name that's edited in place. It goes back to what it was if the new one is refused.
-pub view NameField(name: Str, label: Str, on.rename: Text) {
+pub view NameField(named: Named, name: Str, label: Str) {
   var draft: Text? = none
 
-  fn finish() {
+  fn leave() {
     typed = replace(edit @draft, none) else return
-    on.rename(typed)
+    renaming.rename(named, typed)
+  }
+
+  fn finish() {
+    leave()
+    renaming.finish()
   }
 
   // A field hears no blur when its page is reloaded or closed.
@@ -36,11 +28,11 @@ pub view NameField(name: Str, label: Str, on.rename: Text) {
     class="name-field"
     aria-label={label}
     autocomplete="off"
-    value={@draft else name}
+    value={@draft else renaming.waiting_name(named) else name}
     on.input={@draft = value}
     on.keydown.enter={finish()}
     on.keydown.escape={@draft = none}
-    on.blur={finish()}
+    on.blur={leave()}
   />
 }
 

@@ -8,7 +8,8 @@ import ../picture/wording
 import ../rules/combo { Combo, combo_of }
 import ../state/pasting
 import ../state/potluck
-import ./controls { LikeBox, NameField, complain, explain }
+import ../state/refusals { explain }
+import ./controls { LikeBox, NameField }
 
 // A short list is quicker to scan than to search.
 const searchable_from = 10
@@ -50,11 +51,7 @@ pub view GuestList() {
     }
     view cell(row, field) {
       match field {
-        "name" => <NameField
-          name={row.name}
-          label="Name of {row.name}"
-          on.rename={potluck.rename_guest(row.id, value) catch refusal { complain(refusal) }}
-        />
+        "name" => <NameField named={:guest(row.id)} name={row.name} label="Name of {row.name}"/>
         "liked" => <Likes id={row.id} name={row.name} likes={row.likes}/>
         else => <button
           class="ghost icon small"

@@ -7,7 +7,8 @@ import ../picture/lettering
 import ../rules/combo { max_dishes }
 import ../rules/party { Dish }
 import ../state/potluck
-import ./controls { NameField, complain, explain }
+import ../state/refusals { explain }
+import ./controls { NameField }
 
 // On a phone, a name's field may cut off one that's wider than this.
 const field_ems = 13.0
@@ -49,11 +50,7 @@ view DishRow(dish: Dish, typed_name: Str) {
         }
       </div>
     </menus.Popover>
-    <NameField
-      name={typed_name}
-      label="Name of {dish.name}"
-      on.rename={potluck.rename_dish(dish.slot, value) catch refusal { complain(refusal) }}
-    />
+    <NameField named={:dish(dish.slot)} name={typed_name} label="Name of {dish.name}"/>
     <button
       class="ghost icon small"
       aria-label="Remove {dish.name}"

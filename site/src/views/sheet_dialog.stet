@@ -12,7 +12,7 @@ import ../sheet/replies { Problem }
 import ../sheet/report
 import ../state/pasting
 import ../state/potluck
-import ./controls { complain, explain }
+import ../state/refusals { complain, explain }
 
 // A cell may be a whole paragraph, and its start is enough to find it by.
 const quoted_letters = 30
