@@ -1,0 +1,87 @@
+// Fingers on the picture, on a phone.
+import test_tabs { BrowserTab, css, wait }
+import ./helpers { Disc, discs, face_of, open_still_tab }
+
+with test_tabs
+
+fn open_phone() -> BrowserTab {
+  tab = open_still_tab(has_touch: true)
+  tab.resize(390, 800)
+  tab
+}
+
+fn seat_of(tab: BrowserTab, name: Str) -> Disc {
+  discs(tab, ".guest[aria-label^=\"{name}:\"] .skin")[0]
+}
+
+fn scrolled(tab: BrowserTab) -> F64 { -tab.bounding_box(css("html")).y }
+
+// These two take the window's pixels.
+fn touch(tab: BrowserTab, x: F64, y: F64, finger: Int = 1) {
+  tab.finger_down(css("html"), x, y + scrolled(tab), finger: finger)
+}
+
+fn slide(tab: BrowserTab, x: F64, y: F64, finger: Int = 1) {
+  tab.finger_move(css("html"), x, y + scrolled(tab), finger: finger)
+}
+
+fn expect_untouched(tab: BrowserTab) {
+  expect tab.is_disabled("Undo") and tab.stored(:local, "party") is none
+  expect tab.count(css(".guest-card, .lifted, .carried")) == 0
+}
+
+test "a pinch with a finger on a face changes nothing" {
+  tab = open_phone()
+  Disc { x, y, .. } = seat_of(tab, "Ben")
+  touch(tab, x, y)
+  touch(tab, x + 40.0, y + 40.0, finger: 2)
+  slide(tab, x - 42.0, y - 42.0)
+  slide(tab, x + 82.0, y + 82.0, finger: 2)
+  for finger in [1, 2] { tab.finger_up(finger: finger) }
+  expect tab.name_of(face_of("Ben")) == "Ben: Tacos + Curry"
+  expect_untouched(tab)
+}
+
+test "a swipe that starts on a face scrolls the page, and changes nothing" {
+  tab = open_phone()
+  Disc { x, y, .. } = seat_of(tab, "Ben")
+  touch(tab, x, y)
+  slide(tab, x, y - 150.0)
+  tab.finger_up()
+  expect scrolled(tab) > 100.0
+  expect_untouched(tab)
+}
+
+test "a finger that rests on a face lifts it, and carries it without scrolling" {
+  tab = open_phone()
+  expect tab.has_text(css(".masthead p"), "holding a guest")
+  (ben, fern) = (seat_of(tab, "Ben"), seat_of(tab, "Fern"))
+  touch(tab, ben.x, ben.y)
+  wait(300ms)
+  expect seat_of(tab, "Ben") == ben
+  wait(200ms)
+  expect seat_of(tab, "Ben").radius > 1.5 * ben.radius
+
+  slide(tab, ben.x, ben.y - 80.0)
+  slide(tab, fern.x, fern.y)
+  tab.finger_up()
+  expect scrolled(tab) == 0.0 and tab.name_of(face_of("Ben")) == "Ben: Salad"
+  expect tab.texts(css(".dish-switch small"))
+    == ["11 fans", "10 fans", "10 fans", "8 fans", "6 fans"]
+  expect tab.count(css(".guest-card, .lifted, .carried")) == 0
+}
+
+test "a tap opens a guest's card, even if the card then lies under the finger, and another closes it" {
+  tab = open_phone()
+  tab.tap(face_of("Ben"))
+  expect tab.is_visible("Ben likes")
+  (box, ben) = (tab.bounding_box("Likes Tacos"), seat_of(tab, "Ben"))
+  below_box = 800.0 - box.y - box.height / 2.0
+  tab.tap(face_of("Ben"))
+  expect_untouched(tab)
+
+  tab.resize(390, (ben.y + below_box).to_int_clamped(0, 800))
+  tab.tap(face_of("Ben"))
+  expect tab.is_visible("Ben likes") and tab.is_disabled("Undo")
+  expect tab.bounding_box(css("div.caption")).y < ben.y
+}
