@@ -1,4 +1,5 @@
 // Fingers on the picture, on a phone.
+import random
 import test_tabs { BrowserTab, css, wait }
 import ./helpers { Disc, discs, face_of, open_still_tab }
 
@@ -84,4 +85,71 @@ test "a tap opens a guest's card, even if the card then lies under the finger, a
   tab.tap(face_of("Ben"))
   expect tab.is_visible("Ben likes") and tab.is_disabled("Undo")
   expect tab.bounding_box(css("div.caption")).y < ben.y
+}
+
+test "no swipe changes the party, however slow it is and however long it then rests" {
+  set_time_limit(180s)
+  var dice = random.new(each(0..2))
+  tab = open_phone()
+  for _ in 0..6 {
+    faces = discs(tab, ".guest .skin").filter(face => 100.0 < face.y < 700.0)
+    Disc { x, y, .. } = faces[dice.below(faces.size)]
+    (across, down) = [(0.0, -1.0), (0.0, 1.0), (1.0, 0.0), (-0.6, 0.8)][dice.below(4)]
+    touch(tab, x, y)
+    wait(100ms * dice.below(3))
+    for far in [12.0, 24.0, 40.0] {
+      slide(tab, x + across * far, y + down * far)
+      wait(250ms * dice.below(3))
+    }
+
+    tab.finger_up()
+    expect_untouched(tab)
+  }
+}
+
+type Arrival = before_it | while_resting | once_lifted | once_carried
+
+test "a second finger calls the move off, wherever and whenever it lands, and whichever lifts first" {
+  set_time_limit(180s)
+  arrival = each(Arrival.all)
+  tab = open_phone()
+  (ben, fern) = (seat_of(tab, "Ben"), seat_of(tab, "Fern"))
+  for at, place in [
+    "h1",
+    "[aria-label=Undo]",
+    ".dish-switch.dish-4",
+    "[aria-label^='Gus:'] .skin",
+  ] {
+    other = discs(tab, place)[0]
+    (x, y) = (other.x, other.y)
+    is_second_brief = (at + Int(arrival)) % 2 == 0
+    if arrival == :before_it { touch(tab, x, y, finger: 2) }
+    touch(tab, ben.x, ben.y)
+    if arrival == :while_resting { touch(tab, x, y, finger: 2) }
+    if is_second_brief and arrival is :before_it | :while_resting { tab.finger_up(finger: 2) }
+    wait(500ms)
+    if arrival == :once_lifted { touch(tab, x, y, finger: 2) }
+    if is_second_brief and arrival == :once_lifted { tab.finger_up(finger: 2) }
+    slide(tab, fern.x, fern.y)
+    if arrival == :once_carried { touch(tab, x, y, finger: 2) }
+    if is_second_brief and arrival == :once_carried { tab.finger_up(finger: 2) }
+    tab.finger_up()
+    if not is_second_brief { tab.finger_up(finger: 2) }
+    expect_untouched(tab)
+    tab.reload()
+  }
+}
+
+test "a swipe from a face doesn't end a rename, but a tap on one does, and opens its card" {
+  tab = open_still_tab(has_touch: true)
+  tab.click("Guests (26)")
+  tab.type("Name of Max", "Maxine")
+  Disc { x, y, .. } = seat_of(tab, "Ben")
+  touch(tab, x, y)
+  slide(tab, x, y - 150.0)
+  tab.finger_up()
+  expect_untouched(tab)
+
+  tab.tap(face_of("Ben"))
+  expect tab.is_visible("Ben likes") and tab.is_visible(face_of("Maxine"))
 }
