@@ -16,6 +16,9 @@ It's written in Stet, whose pages are experimental. It has been tried only in Ch
 - **Drag a guest** somewhere else, or click one, to change what they like. The bare cloth is for those
   who like nothing. A drop is called off on a dish's tag, on anything that lies over the picture, as the
   caption may, and outside the window. The caption says "There's no seat here" beforehand.
+- **On a touch screen, hold a guest** to drag them. A lone finger lifts a face after resting on it for a
+  third of a second, within ten pixels. Until then the page scrolls and zooms, and a tap opens the card. A
+  second finger, anywhere, calls the move off. A pen on such a screen counts as a finger.
 - **Unfold into bars** for the exact picture. The line under each bar is what its area suggested.
 - **Best pair** says which two dishes to make. **Guests** and **Menu** edit the party, and work by
   keyboard too. **New potluck** has an empty table and three samples.
@@ -245,6 +248,9 @@ link's names and pictures are checked too.
 - Editing, dragging, saving, Undo and links. Random sessions of edits are compared with a plain record
   after every step, and then undone. Each way to edit is tried in a tab that has missed a save, and each
   field for a name is tried with a reload.
+- That scrolling and zooming change nothing, with random swipes, and a second finger at each point of a
+  move. Touch is emulated. That a pinch does zoom, and that a swipe on a stalled page stays a swipe, were
+  tried only by hand. No real phone or pen has been tried.
 - A click or tap that ends a rename. Each kind of control is compared with pressing Enter first.
 - Bringing back a replaced party, after random sessions in two tabs, and after 201 changes.
 - Where a guest can be dropped. Random points in three sizes of window are compared with what's drawn

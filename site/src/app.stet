@@ -1,6 +1,7 @@
 import widgets/shortcuts { Command }
 import widgets/toasts
 import widgets/tooltips
+import ./state/display
 import ./state/dragging
 import ./state/pasting
 import ./state/pointing
@@ -34,11 +35,22 @@ fn hear(key: KeyEvent) {
 }
 
 view Page() {
-  <div class="page" on.keydown={hear(event)} on.mousedown={if event.button == 0 { renaming.follow_press() }}>
+  <div
+    class="page"
+    on.keydown={hear(event)}
+    on.mousedown={if event.button == 0 { renaming.follow_press() }}
+  >
     <header class="masthead">
       <hgroup>
         <h1>"Plates That Overlap"</h1>
-        <p>"A potluck, seated by taste. Try switching a dish off, or dragging a guest."</p>
+        <p>
+          "A potluck, seated by taste. Try switching a dish off, or "
+          if display.has_touch_screen {
+            "holding a guest to drag them."
+          } else {
+            "dragging a guest."
+          }
+        </p>
       </hgroup>
       <Toolbar/>
     </header>

@@ -20,6 +20,7 @@ task follow_window {
   }
 }
 
+pub var has_touch_screen = Window.matches_media("(any-pointer: coarse)")
 pub var shows_bars = false
 
 pub live is_wide = @window_width >= narrow_below

@@ -7,20 +7,34 @@ import ./pointing
 import ./potluck
 import ./renaming
 
-// A press that moves less than this many pixels is a click.
-const wobble = 6.0
+// A swipe can look just like a drag, so a finger has to rest on a face for this long to lift it.
+const rest_ms = 333
+
+// A press that moves less than `wobble` pixels has stayed where it was.
+table Hand       | wobble: F64 {
+  mouse          | 6.0
+  resting_finger | 10.0
+  lifting_finger | 10.0
+}
 
 // `pressed_at` is in the window's pixels. `carried_to` is in the picture's units, once it has
 // moved.
 data Grip {
   guest_id: Int,
   pointer_id: Int,
+  hand: Hand,
   pressed_at: Vector,
+  pressed_ms: F64,
   carried_to: Vector? = none,
   is_over_picture: Bool = false,
 }
 
 var grip: Grip? = none
+
+// The guest who has just been pressed and let go in the same place.
+var tapped_id: Int? = none
+
+pub live lifted_id = if @grip?.hand == :lifting_finger { @grip?.guest_id } else { none }
 
 pub live carried_id = if @grip?.carried_to is none { none } else { @grip?.guest_id }
 pub live position = @grip?.carried_to
@@ -41,6 +55,25 @@ task let_go_on_change {
   cancel()
 }
 
+task lift_after_resting {
+  run while @grip?.hand == :resting_finger
+
+  await sleep(Duration.from_ms(rest_ms))
+
+  // A busy page may have moves that are waiting to be heard, as they are just before a frame.
+  _ = await Window.next_frame()
+  if edit @grip is some(held) { held.hand = :lifting_finger }
+}
+
+// A touch is heard after its `pointerdown`, so this also undoes a second finger's own grab.
+task let_go_on_second_finger {
+  window.on_touchstart(
+    touch => if touch.touches.size > 1 { cancel() },
+    capture: true,
+    passive: true,
+  )
+}
+
 fn in_window(pointer: PointerEvent) -> Vector {
   Vector { x: pointer.client_x, y: pointer.client_y }
 }
@@ -52,14 +85,33 @@ fn is_over_picture(pointer: PointerEvent) -> Bool {
 
 pub fn grab(guest_id: Int, pointer: PointerEvent) {
   if pointer.button != 0 { return }
-  @grip = Grip { guest_id, pointer_id: pointer.id, pressed_at: in_window(pointer) }
+
+  // On a touch screen, a pen scrolls as a finger does.
+  can_scroll = pointer.touch or (pointer.pen and display.has_touch_screen)
+  hand = if can_scroll { Hand.resting_finger } else { :mouse }
+  @grip = Grip {
+    guest_id,
+    pointer_id: pointer.id,
+    hand,
+    pressed_at: in_window(pointer),
+    pressed_ms: pointer.time_stamp,
+  }
 }
 
 // The event has to be the stage's own, so that it's measured from the picture's corner.
 pub fn carry(pointer: PointerEvent) {
   held = copy (@grip else return)
   if pointer.id != held.pointer_id { return }
-  if held.carried_to is none and held.pressed_at.distance_to(in_window(pointer)) < wobble { return }
+
+  moved = held.pressed_at.distance_to(in_window(pointer))
+  if held.carried_to is none and moved < held.hand.wobble { return }
+
+  // A move that's heard late is still a swipe, if it was made too soon.
+  is_too_soon = held.hand == :lifting_finger and pointer.time_stamp - held.pressed_ms < F64(rest_ms)
+  if held.hand == :resting_finger or is_too_soon {
+    cancel()
+    return
+  }
 
   point = Vector { x: pointer.x, y: pointer.y } * (display.frame.width / pointer.width)
   @grip = Grip { ..held, carried_to: point, is_over_picture: is_over_picture(pointer) }
@@ -75,21 +127,25 @@ action look_again(pointer: PointerEvent) {
 }
 
 pub fn release(pointer: PointerEvent) {
+  @tapped_id = none
   held = copy (@grip else return)
   if pointer.id != held.pointer_id { return }
 
   if held.carried_to is none {
-    // A click that ended a rename wasn't meant to close the card.
-    if renaming.is_waiting {
-      pointing.pick_guest(held.guest_id)
-    } else {
-      pointing.toggle_pick(held.guest_id)
-    }
+    @tapped_id = held.guest_id
   } else if is_over_picture(pointer) and copy @target is some(combo) {
     potluck.move_guest(held.guest_id, combo)
   }
 
   cancel()
+}
+
+// The card waits for the click. If it opened as a finger let go, it could take that click itself.
+pub fn click() {
+  id = replace(edit @tapped_id, none) else return
+
+  // A click that ended a rename wasn't meant to close the card.
+  if renaming.is_waiting { pointing.pick_guest(id) } else { pointing.toggle_pick(id) }
 }
 
 pub fn cancel() { @grip = none }

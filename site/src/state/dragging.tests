@@ -1,5 +1,5 @@
 import random
-import test_tabs { BoundingBox, BrowserTab, css }
+import test_tabs { BoundingBox, BrowserTab, css, wait }
 import ../helpers { Disc, buffet, discs, expect_truthful, face_of, is_inside, load, open_still_tab }
 import ../rules/combo { combo_of }
 import ../samples
@@ -79,12 +79,14 @@ test "a drag that's called off, or that ends off the table, changes nothing" {
 test "a finger can drag a guest, and a touch that's interrupted puts them back" {
   tab = open_still_tab(has_touch: true)
   tab.finger_down(face_of("Max"), 25.0, 25.0)
+  wait(500ms)
   tab.finger_move(face_of("Zoe"), 25.0, 25.0)
   expect tab.count(css(".carried")) == 1
   tab.cancel_touch()
   expect tab.count(css(".carried")) == 0 and tab.is_disabled("Undo")
 
   tab.finger_down(face_of("Max"), 25.0, 25.0)
+  wait(500ms)
   tab.finger_move(face_of("Fern"), 25.0, 25.0)
   tab.finger_up()
   expect tab.name_of(face_of("Max")) == "Max: Salad"

@@ -23,6 +23,7 @@ pub action follow_press() {
   restart if running
 
   await Window.wait_for(["mouseup", "pointerup", "dragend", "contextmenu", "blur"])
+
   // The click comes straight after those.
   await sleep(0ms)
   finish()

@@ -108,7 +108,10 @@ view Admission() {
     <span>"Each row has the guests who like the dotted dishes, and none of the others."</span>
   } else if @hungry == potluck.guests.size {
     <b>"Nobody likes what's on the table."</b>
-    <span>"Drag a guest onto a platter, or tick their dishes under Guests."</span>
+    <span>
+      if display.has_touch_screen { "Hold a guest and drag them" } else { "Drag a guest" }
+      " onto a platter, or tick their dishes under Guests."
+    </span>
   } else if @aside > 0 {
     <b>"These circles can't tell the whole truth."</b>
     <span>

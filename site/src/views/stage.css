@@ -1,4 +1,5 @@
 svg { display: block; width: 100%; user-select: none; -webkit-user-select: none; transition: background 0.6s }
+svg { -webkit-tap-highlight-color: transparent; -webkit-touch-callout: none }
 svg.unfolded { background: var(--panel) }
 
 .china, .platter, .guest, .side-plate {
@@ -14,7 +15,7 @@ svg.unfolded { background: var(--panel) }
 }
 
 .guest.dim { opacity: 0.35 }
-.guest.carried { cursor: grabbing; opacity: 1; transition: none; filter: drop-shadow(0 4px 3px #2a180870) }
+.guest.lifted, .guest.carried { cursor: grabbing; opacity: 1; transition: none; filter: drop-shadow(0 4px 3px #2a180870) }
 
 .halo { fill: none }
 .picked .halo { stroke: var(--ink); stroke-width: 2 }

@@ -19,7 +19,11 @@ const unit = 100.0
 // The length of each dish's stripe, on a rim that several share.
 const stripe = 18
 
+// A lifted face is at least this large, so that it shows round the finger.
+const lifted_radius = 36.0
+
 pub view Stage() {
+  // allow(a11y): the keyboard edits the same tastes under Guests.
   <svg
     id="stage"
     class.unfolded={display.shows_bars}
@@ -29,6 +33,11 @@ pub view Stage() {
     on.pointermove={dragging.carry(event)}
     on.pointerup={dragging.release(event)}
     on.pointercancel={dragging.cancel()}
+    on.click={dragging.click()}
+    // A finger is the browser's until it has lifted a face. Then it neither scrolls nor opens a
+    // menu.
+    on.touchmove={if dragging.lifted_id is not none { event.prevent_default() }}
+    on.contextmenu={if dragging.lifted_id is not none { event.prevent_default() }}
   >
     <rect
       class="backdrop"
@@ -100,26 +109,27 @@ view Glaze(platter: Platter) {
 view GuestView(token: Token, text: Str) {
   live is_carried = dragging.carried_id == token.guest.id
   live at = if @is_carried { dragging.position else token.at } else { token.at }
+  live is_lifted = dragging.lifted_id == token.guest.id
+  live radius = if @is_lifted { max(1.3 * token.radius, lifted_radius) } else { token.radius }
 
   <g
     class="guest"
     class.dim={
       pointing.spotlight is some(light) and not light.shines_on(token.guest, potluck.served)
     }
+    class.lifted={@is_lifted}
     class.carried={@is_carried}
     class.picked={pointing.picked?.id == token.guest.id}
     role="img"
     aria-label="{token.guest.name}: {wording.combo_name(token.combo, potluck.dishes)}"
     style.translate="{@at.x}px {@at.y}px"
-    style.scale="{token.radius / face_radius}"
+    style.scale="{@radius / face_radius}"
     style.--lag="{token.guest.id % 12 * 18}ms"
     on.pointerenter={pointing.point_at(:exactly(token.combo))}
     on.pointerleave={pointing.leave(event)}
     on.pointerdown={dragging.grab(token.guest.id, event)}
     // Having this handler keeps the pointer captured. The stage is what follows the moves.
     on.pointermove={}
-    // Browsers ignore touch-action inside an SVG, so this is what stops a drag from scrolling.
-    on.touchstart.prevent={}
   >
     <title>{token.guest.name}</title>
     <Face nickname={text} combo={token.combo}/>
