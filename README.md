@@ -261,7 +261,8 @@ link's names and pictures are checked too.
 - A pair *pleases* a guest who likes at least one of the two. Ties go to the pair that more guests
   like both of, then to the one whose first dish is earlier on the menu, and then to the one whose
   second is. Dishes that are switched off still count.
-- Guests who like none of the served dishes get a side plate labeled "None of these".
+- Guests who like none of the served dishes get a side plate labeled "None of these". A dish that's
+  called None of these shares that label.
 - A true seat comes before a true area, so the platters bend to fit one more guest in. A group that
   the first layouts leave out is squeezed in, unless that costs over ten points of accuracy and leaves
   the areas under 55% right. With up to three tastes, there's no such limit. Faces don't shrink for a
@@ -269,6 +270,11 @@ link's names and pictures are checked too.
 - Dishes with just the same fans have platters that coincide, and share the rim in stripes.
 - A party has up to 200 guests. Names have up to 30 letters and 1,200 bytes, and two guests or two
   dishes can't share one. A name that draws nothing counts as blank.
+- Turkish İ and ı aren't matched with i and I. Names that differ in a gap or a kind of apostrophe are
+  different names.
+- A sheet's first row is always its heads, and a line break there can hide its tabs. Two stray quotes can
+  join rows.
+- In the form for new guests, commas always split names, and renaming a dish unticks it.
 - The same counts always give the same platters, so Undo and links bring back the same picture.
 - A browser that's killed may lose its last minute of saves.
 - A saved party that can't be read gives way to the sample, with a notice that stays until it's

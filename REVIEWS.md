@@ -1,5 +1,8 @@
 # Reviews
 
+Bugs 1 to 5 below have since been fixed, as have the swipe, the drops on a tag and on the caption, and
+the party that Undo forgot. The owner kept bugs 6 and 7 and the other cases, which README.md gives as limits.
+
 ## 2027-01-09, at 4be3e88
 
 Tried in Chromium: 40 random parties of up to 200 guests, from 320 to 1,920 wide, against the rules for
