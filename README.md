@@ -276,6 +276,8 @@ link's names and pictures are checked too.
   join rows.
 - In the form for new guests, commas always split names, and renaming a dish unticks it.
 - The same counts always give the same platters, so Undo and links bring back the same picture.
+- With very wide dish names in a short window, the caption can flicker under the pointer.
+- On a phone, the caption may be below the screen during a drag.
 - A browser that's killed may lose its last minute of saves.
 - A saved party that can't be read gives way to the sample, with a notice that stays until it's
   dismissed or the party is changed. That change moves the old text to the key `party.unread`. Until
