@@ -1,7 +1,7 @@
 // Whether each dish's name can be read and told from the others, as Chromium draws it.
 import test_tabs { BrowserTab, css }
 import unicode
-import ./helpers { buffet, chicken_menu, is_inside, load, open_still_tab }
+import ./helpers { buffet, chicken_menu, enter, is_inside, load, open_still_tab }
 
 with test_tabs
 
@@ -29,8 +29,7 @@ test "a name in wide capitals stays in its tag, and clear of the next head" {
   tab = open_buffet(chicken_menu, each(1280, 390))
   tab.click("Menu (5)")
   for name in ["MAMMA MIA WOW MEATBALLS", "W".repeat(30)] {
-    tab.type(css("li.dish-4 input"), name)
-    tab.press("enter")
+    enter(tab, css("li.dish-4 input"), name)
     expect_tags_fit(tab)
     tab.click("Unfold into bars")
     expect_apart(tab, ".column-name .name")

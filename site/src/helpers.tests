@@ -1,4 +1,5 @@
-// Measures the picture as Chromium has drawn it, without any of the code that laid it out.
+// What the page's tests share: ways to work the page, and to read it back. The picture is measured
+// as Chromium has drawn it, without any of the code that laid it out.
 import json
 import test_tabs { BoundingBox, BrowserTab, css, open_blank_tab }
 import ./pantry
@@ -19,6 +20,17 @@ pub fn open_still_tab(address: Str = "/", has_touch: Bool = false) -> BrowserTab
 pub fn load(tab: BrowserTab, party: Party) {
   tab.store(:local, "party", json.encode(party))
   tab.reload()
+}
+
+// Chooses an item under New potluck.
+pub fn choose_potluck(tab: BrowserTab, item: Str) {
+  tab.click("New potluck")
+  tab.click(item)
+}
+
+pub fn enter(tab: BrowserTab, field: Str, text: Str) {
+  tab.type(field, text)
+  tab.press("enter")
 }
 
 pub const chicken_menu: List<Text> = [
@@ -59,6 +71,13 @@ pub fn discs(tab: BrowserTab, selector: Str) -> List<Disc> {
 }
 
 pub fn face_of(name: Str) -> Text { css(".guest[aria-label^=\"{name}:\"]") }
+
+// What a screen reader says of a guest's one face, such as "Ben: Tacos + Curry".
+pub fn label_of(tab: BrowserTab, name: Str) -> Text { tab.name_of(face_of(name)) }
+
+pub fn labels_of(tab: BrowserTab, names: [Str]) -> List<Text> {
+  names.map(name => label_of(tab, name))
+}
 
 // Each side plate's count and label.
 pub fn side_labels(tab: BrowserTab) -> List<Text> {

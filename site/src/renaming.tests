@@ -1,7 +1,7 @@
 // A click or a tap that ends a rename.
 import json
 import test_tabs { BrowserTab, css, role }
-import ./helpers { face_of, load, open_still_tab }
+import ./helpers { face_of, label_of, load, open_still_tab }
 import ./samples
 
 with test_tabs
@@ -17,8 +17,6 @@ fn press(tab: BrowserTab, target: Str, pointer: Pointer) {
   }
 }
 
-fn seat_of(tab: BrowserTab, name: Str) -> Text { tab.name_of(face_of(name)) }
-
 test "in a sorted list, the press that ends a rename ticks or removes the guest that it's on" {
   set_time_limit(120s)
   pointer = each(Pointer.all)
@@ -28,14 +26,14 @@ test "in a sorted list, the press that ends a rename ticks or removes the guest 
   tab.type("Name of Ana", "Zana")
   if each(true, false) {
     press(tab, "Ben likes Pie", pointer)
-    expect seat_of(tab, "Ben") == "Ben: Tacos + Curry + Pie"
+    expect label_of(tab, "Ben") == "Ben: Tacos + Curry + Pie"
     expect tab.texts(css(".dish-switch.dish-4 small")) == ["7 fans"]
   } else {
     press(tab, "Remove Ben", pointer)
     expect tab.count(face_of("Ben")) == 0 and tab.is_visible("Guests (25)")
   }
 
-  expect seat_of(tab, "Zana") == "Zana: Tacos"
+  expect label_of(tab, "Zana") == "Zana: Tacos"
 }
 
 test "so does one in a searched list, even on the row that the new name takes out of it" {
@@ -50,7 +48,7 @@ test "so does one in a searched list, even on the row that the new name takes ou
   tab.type("Find a guest", "u")
   tab.type("Name of Uma", "Emma")
   press(tab, box, pointer)
-  expect seat_of(tab, "Emma") == "Emma: {emma}" and seat_of(tab, "Yuki") == "Yuki: {yuki}"
+  expect label_of(tab, "Emma") == "Emma: {emma}" and label_of(tab, "Yuki") == "Yuki: {yuki}"
 }
 
 const long_dish = "Grandma’s lemon drizzle cake"
@@ -64,8 +62,8 @@ test "in the menu, the press that ends a long rename removes the dish that it's 
   expect tab.texts(css(".dish-switch b")) == [long_dish, "Curry", "Dumplings", "Pie"]
 }
 
-// Opens a panel of a small party, with its list sorted and something to undo.
-fn open_panel(tab: BrowserTab, panel: Str) {
+// It's left on the given panel, with its list sorted and something to undo.
+fn load_small_party(tab: BrowserTab, panel: Str) {
   dishes = [("🌮", "Tacos"), ("🍲", "Soup"), ("🥧", "Pie")]
   load(tab, samples.party_of(dishes, [("Al", [0]), ("Bo Cy", [1]), ("Di", [2])]))
   tab.set_clipboard("")
@@ -96,7 +94,7 @@ fn expect_as_after_enter(panel: Str, field: Str, name: Str, target: Str, pointer
   tab = open_for(pointer)
   if pointer == :finger { tab.resize(390, 800) }
   [entered, pressed] = [true, false].map(presses_enter => {
-    open_panel(tab, panel)
+    load_small_party(tab, panel)
     tab.type(field, name)
     if presses_enter { tab.press("enter") }
     press(tab, target, pointer)
@@ -137,7 +135,7 @@ test "so it is with a dish's, and with a name that's refused" {
 
 test "a press that slides off its control, or is cut short by a reload, still ends the rename" {
   tab = open_for(:mouse)
-  open_panel(tab, "Guests (4)")
+  load_small_party(tab, "Guests (4)")
   tab.type("Name of Al", "Zed")
   tab.hover("Remove Bo")
   tab.pointer_down()
@@ -149,12 +147,12 @@ test "a press that slides off its control, or is cut short by a reload, still en
     tab.reload()
   }
 
-  expect seat_of(tab, "Zed") == "Zed: Tacos" and tab.is_visible("Guests (4)")
+  expect label_of(tab, "Zed") == "Zed: Tacos" and tab.is_visible("Guests (4)")
 }
 
 test "if another tab has replaced the party, neither the rename nor the click goes to its guests" {
   tab = open_for(:mouse)
-  open_panel(tab, "Guests (4)")
+  load_small_party(tab, "Guests (4)")
   tab.type("Name of Al", "Zed")
   newer = json.encode(samples.one_of_each())
   is_heard = each(false, true)

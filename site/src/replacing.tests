@@ -2,7 +2,7 @@
 import json
 import random
 import test_tabs { BrowserTab, css, open_tab }
-import ./helpers { face_of }
+import ./helpers { choose_potluck, face_of }
 import ./link
 import ./rules/party { Party }
 import ./samples
@@ -11,11 +11,6 @@ with test_tabs
 
 const bring_back = "Bring back the replaced potluck"
 const question = "Replace your potluck?"
-
-fn choose(tab: BrowserTab, item: Str) {
-  tab.click("New potluck")
-  tab.click(item)
-}
 
 fn offers_to_bring_back(tab: BrowserTab) -> Bool {
   tab.click("New potluck")
@@ -56,7 +51,7 @@ test "a replaced party comes back whole after another tab's edit, and that takes
   expect second.has_text(css("dialog"), "New potluck can bring back the last one that you agreed")
   second.click("Replace")
   first.click("Serve Eel")
-  choose(second, bring_back)
+  choose_potluck(second, bring_back)
   second.click("Replace")
 
   expect saved(second) == own and not offers_to_bring_back(first)
@@ -75,14 +70,14 @@ test "replacing a sample doesn't displace the kept party, in this tab or by a li
   set_time_limit(120s)
   tab = open_own_party()
   own = saved(tab)
-  choose(tab, "Sample: a picky family")
+  choose_potluck(tab, "Sample: a picky family")
   tab.click("Replace")
-  choose(tab, "Start with an empty table")
+  choose_potluck(tab, "Start with an empty table")
   expect not tab.is_visible(question)
   _ = open_tab(address_of(fish_supper()))
   expect tab.is_visible("Guests (2)")
 
-  choose(tab, bring_back)
+  choose_potluck(tab, bring_back)
   tab.click("Replace")
   expect saved(tab) == own
 }
@@ -94,7 +89,7 @@ test "a replaced party outlasts more changes than Undo can take back, but not th
   tab.visit(address_of(fish_supper()))
   tab.click("Replace")
   for _ in 0..201 { tab.click("Serve Soup") }
-  choose(tab, bring_back)
+  choose_potluck(tab, bring_back)
   tab.click("Replace")
   expect saved(tab) == own
 
@@ -104,11 +99,11 @@ test "a replaced party outlasts more changes than Undo can take back, but not th
 
 test "bringing a party back over a sample asks nothing, and closes the card" {
   tab = open_own_party()
-  choose(tab, "Sample: the block party")
+  choose_potluck(tab, "Sample: the block party")
   tab.click("Replace")
   tab.click(face_of("Ana"))
   expect tab.is_visible("Ana likes")
-  choose(tab, bring_back)
+  choose_potluck(tab, bring_back)
   expect tab.is_visible("Guests (27)") and not tab.is_visible("Ana likes")
 }
 
@@ -122,9 +117,9 @@ fn make(move: Move, fresh: Str, tab: BrowserTab) {
       tab.paste(css("#sheet"), "Name\n{fresh}")
       tab.click("Apply")
     }
-    :sample => choose(tab, "Sample: a picky family")
+    :sample => choose_potluck(tab, "Sample: a picky family")
     :link => tab.visit(address_of(samples.party_of([("🐟", "Eel")], [(fresh, [0])])))
-    :bring_back => if offers_to_bring_back(tab) { choose(tab, bring_back) }
+    :bring_back => if offers_to_bring_back(tab) { choose_potluck(tab, bring_back) }
     :undo => tab.press("ctrl+z")
     :redo => tab.press("ctrl+shift+z")
   }
@@ -153,7 +148,7 @@ test "whatever two tabs do, each can bring back the last party that the host agr
   for at, tab in tabs {
     expect offers_to_bring_back(tab) == (agreed[at] is not none)
     party = agreed[at] else continue
-    choose(tab, bring_back)
+    choose_potluck(tab, bring_back)
     if tab.is_visible(question) { tab.click("Replace") }
     expect saved(tab) == party
   }
@@ -165,9 +160,9 @@ test "a party that became a sample while the question waited doesn't displace th
   own = saved(tab)
   tab.visit(address_of(fish_supper()))
   tab.click("Replace")
-  choose(tab, "Start with an empty table")
+  choose_potluck(tab, "Start with an empty table")
   tab.store(:local, "party", json.encode(samples.family_dinner()), is_heard: each(true, false))
   tab.click("Replace")
-  choose(tab, bring_back)
+  choose_potluck(tab, bring_back)
   expect saved(tab) == own
 }

@@ -2,7 +2,7 @@
 import json
 import random
 import test_tabs { BrowserTab, css, open_tab }
-import ./helpers { load }
+import ./helpers { enter, label_of, load }
 import ./rules/party { Party }
 import ./samples
 
@@ -21,7 +21,7 @@ type Edit =
   | rename_dish
   | remove_dish
 
-fn open_panel(tab: BrowserTab, number: Int) { tab.click(css("[role=tab]:nth-of-type({number})")) }
+fn show_panel(tab: BrowserTab, number: Int) { tab.click(css("[role=tab]:nth-of-type({number})")) }
 
 fn toggle(edit names: List<Text>, name: Str) {
   if names.has(name) { names.retain(other => other != name) } else { names.push(name) }
@@ -36,7 +36,7 @@ fn make(change: Edit, fresh: Str, tab: BrowserTab, edit record: Record, edit dic
   dish = copy record.menu[dice.below(record.menu.size)]
   who = dice.below(record.people.size)
   name = copy record.people[who].name
-  open_panel(tab, if change is :add_dish | :rename_dish | :remove_dish { 3 } else { 2 })
+  show_panel(tab, if change is :add_dish | :rename_dish | :remove_dish { 3 } else { 2 })
 
   match change {
     :flip => {
@@ -55,8 +55,7 @@ fn make(change: Edit, fresh: Str, tab: BrowserTab, edit record: Record, edit dic
       record.people.push(Person { name: fresh, likes })
     }
     :rename_guest => {
-      tab.type("Name of {name}", fresh)
-      tab.press("enter")
+      enter(tab, "Name of {name}", fresh)
       record.people[who].name = fresh
     }
     :remove_guest => if record.people.size > 1 {
@@ -69,8 +68,7 @@ fn make(change: Edit, fresh: Str, tab: BrowserTab, edit record: Record, edit dic
       record.menu.push(fresh)
     }
     :rename_dish => {
-      tab.type("Name of {dish}", fresh)
-      tab.press("enter")
+      enter(tab, "Name of {dish}", fresh)
       rename(edit record.menu, dish, fresh)
       rename(edit record.switched_off, dish, fresh)
       for edit person in record.people { rename(edit person.likes, dish, fresh) }
@@ -103,7 +101,7 @@ fn expect_table(tab: BrowserTab, record: Record) {
   for person in record.people {
     liked = served.filter(dish => person.likes.has(dish))
     label = if liked.is_empty() { "None of these" } else { liked.join(" + ") }
-    expect tab.count(css(".guest[aria-label=\"{person.name}: {label}\"]")) == 1
+    expect label_of(tab, person.name) == "{person.name}: {label}"
   }
 }
 
@@ -120,7 +118,7 @@ fn expect_advice(tab: BrowserTab, record: Record) {
   // The sort is stable, so ties stay in the menu's order.
   pairs.sort_by(((_, either, both)) => (-either, -both))
   most = pairs[0].1
-  open_panel(tab, 1)
+  show_panel(tab, 1)
   if most == 0 {
     expect tab.is_visible("Once someone likes a dish, the best pair will show here.")
     return

@@ -1,7 +1,7 @@
 // Fingers on the picture, on a phone.
 import random
 import test_tabs { BrowserTab, css, wait }
-import ./helpers { Disc, discs, face_of, open_still_tab }
+import ./helpers { Disc, discs, face_of, label_of, open_still_tab }
 
 with test_tabs
 
@@ -11,7 +11,7 @@ fn open_phone() -> BrowserTab {
   tab
 }
 
-fn seat_of(tab: BrowserTab, name: Str) -> Disc {
+fn disc_of(tab: BrowserTab, name: Str) -> Disc {
   discs(tab, ".guest[aria-label^=\"{name}:\"] .skin")[0]
 }
 
@@ -33,19 +33,19 @@ fn expect_untouched(tab: BrowserTab) {
 
 test "a pinch with a finger on a face changes nothing" {
   tab = open_phone()
-  Disc { x, y, .. } = seat_of(tab, "Ben")
+  Disc { x, y, .. } = disc_of(tab, "Ben")
   touch(tab, x, y)
   touch(tab, x + 40.0, y + 40.0, finger: 2)
   slide(tab, x - 42.0, y - 42.0)
   slide(tab, x + 82.0, y + 82.0, finger: 2)
   for finger in [1, 2] { tab.finger_up(finger: finger) }
-  expect tab.name_of(face_of("Ben")) == "Ben: Tacos + Curry"
+  expect label_of(tab, "Ben") == "Ben: Tacos + Curry"
   expect_untouched(tab)
 }
 
 test "a swipe that starts on a face scrolls the page, and changes nothing" {
   tab = open_phone()
-  Disc { x, y, .. } = seat_of(tab, "Ben")
+  Disc { x, y, .. } = disc_of(tab, "Ben")
   touch(tab, x, y)
   slide(tab, x, y - 150.0)
   tab.finger_up()
@@ -56,17 +56,17 @@ test "a swipe that starts on a face scrolls the page, and changes nothing" {
 test "a finger that rests on a face lifts it, and carries it without scrolling" {
   tab = open_phone()
   expect tab.has_text(css(".masthead p"), "holding a guest")
-  (ben, fern) = (seat_of(tab, "Ben"), seat_of(tab, "Fern"))
+  (ben, fern) = (disc_of(tab, "Ben"), disc_of(tab, "Fern"))
   touch(tab, ben.x, ben.y)
   wait(300ms)
-  expect seat_of(tab, "Ben") == ben
+  expect disc_of(tab, "Ben") == ben
   wait(200ms)
-  expect seat_of(tab, "Ben").radius > 1.5 * ben.radius
+  expect disc_of(tab, "Ben").radius > 1.5 * ben.radius
 
   slide(tab, ben.x, ben.y - 80.0)
   slide(tab, fern.x, fern.y)
   tab.finger_up()
-  expect scrolled(tab) == 0.0 and tab.name_of(face_of("Ben")) == "Ben: Salad"
+  expect scrolled(tab) == 0.0 and label_of(tab, "Ben") == "Ben: Salad"
   expect tab.texts(css(".dish-switch small"))
     == ["11 fans", "10 fans", "10 fans", "8 fans", "6 fans"]
   expect tab.count(css(".guest-card, .lifted, .carried")) == 0
@@ -76,7 +76,7 @@ test "a tap opens a guest's card, even if the card then lies under the finger, a
   tab = open_phone()
   tab.tap(face_of("Ben"))
   expect tab.is_visible("Ben likes")
-  (box, ben) = (tab.bounding_box("Likes Tacos"), seat_of(tab, "Ben"))
+  (box, ben) = (tab.bounding_box("Likes Tacos"), disc_of(tab, "Ben"))
   below_box = 800.0 - box.y - box.height / 2.0
   tab.tap(face_of("Ben"))
   expect_untouched(tab)
@@ -113,7 +113,7 @@ test "a second finger calls the move off, wherever and whenever it lands, and wh
   set_time_limit(180s)
   arrival = each(Arrival.all)
   tab = open_phone()
-  (ben, fern) = (seat_of(tab, "Ben"), seat_of(tab, "Fern"))
+  (ben, fern) = (disc_of(tab, "Ben"), disc_of(tab, "Fern"))
   for at, place in [
     "h1",
     "[aria-label=Undo]",
@@ -144,7 +144,7 @@ test "a swipe from a face doesn't end a rename, but a tap on one does, and opens
   tab = open_still_tab(has_touch: true)
   tab.click("Guests (26)")
   tab.type("Name of Max", "Maxine")
-  Disc { x, y, .. } = seat_of(tab, "Ben")
+  Disc { x, y, .. } = disc_of(tab, "Ben")
   touch(tab, x, y)
   slide(tab, x, y - 150.0)
   tab.finger_up()

@@ -7,7 +7,7 @@ with test_tabs
 
 type Interruption = other_panel | reload
 
-fn open_panel(panel: Str) -> BrowserTab {
+fn open_pie_and_soup(panel: Str) -> BrowserTab {
   tab = open_tab("/")
   load(tab, samples.party_of([("🥧", "Pie"), ("🍲", "Soup")], [("Al", [0])]))
   tab.click(panel)
@@ -31,7 +31,7 @@ test "no field loses what was typed in it" {
     ("Menu (2)", "New dish", "New dish"),
     ("Menu (2)", "Name of Pie", "Name of Olive"),
   )
-  tab = open_panel(panel)
+  tab = open_pie_and_soup(panel)
   tab.type(field, "Olive")
   interrupt(tab, each(Interruption.all), panel)
   expect tab.value(afterward) == "Olive"
@@ -39,7 +39,7 @@ test "no field loses what was typed in it" {
 
 test "the new guests' ticks are kept too, and nothing comes back once they're added" {
   interruption = each(Interruption.all)
-  tab = open_panel("Guests (1)")
+  tab = open_pie_and_soup("Guests (1)")
   tab.type("New guests", "Bo")
   tab.click("New guests like Soup")
   interrupt(tab, interruption, "Guests (1)")
@@ -51,7 +51,7 @@ test "the new guests' ticks are kept too, and nothing comes back once they're ad
 }
 
 test "a tick for the new guests never passes to the dish that takes its dish's place" {
-  tab = open_panel("Menu (2)")
+  tab = open_pie_and_soup("Menu (2)")
   tab.click("Remove Pie")
   tab.type("New dish", "Eel")
   tab.click("Add dish")
@@ -64,7 +64,7 @@ test "a tick for the new guests never passes to the dish that takes its dish's p
 }
 
 test "the forms work when the browser can't keep anything" {
-  tab = open_panel("Guests (1)")
+  tab = open_pie_and_soup("Guests (1)")
   tab.set_storage_full(true)
   tab.type("New guests", "Bo")
   tab.click("New guests like Soup")

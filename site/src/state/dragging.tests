@@ -1,6 +1,8 @@
 import random
 import test_tabs { BoundingBox, BrowserTab, css, wait }
-import ../helpers { Disc, buffet, discs, expect_truthful, face_of, is_inside, load, open_still_tab }
+import ../helpers {
+  Disc, buffet, discs, expect_truthful, face_of, is_inside, label_of, load, open_still_tab,
+}
 import ../rules/combo { combo_of }
 import ../samples
 
@@ -40,25 +42,25 @@ test "a move keeps a guest's liking for dishes that are off the table" {
   carry_to_seat(tab, "June", "Ana")
   tab.pointer_up()
   tab.click("Serve Pie")
-  expect tab.name_of(face_of("June")) == "June: Tacos + Pie"
+  expect label_of(tab, "June") == "June: Tacos + Pie"
 }
 
 test "a guest can be dropped on a side plate, on the bare cloth or on a bar" {
   tab = open_still_tab()
   carry_to_seat(tab, "Ana", "Eli")
   tab.pointer_up()
-  expect tab.name_of(face_of("Ana")) == "Ana: Tacos + Salad + Pie"
+  expect label_of(tab, "Ana") == "Ana: Tacos + Salad + Pie"
 
   point_at_seat(tab, "Ben")
   tab.pointer_down()
   tab.point_at(css("#stage"), 12.0, 12.0)
   tab.pointer_up()
-  expect tab.name_of(face_of("Ben")) == "Ben: None of these"
+  expect label_of(tab, "Ben") == "Ben: None of these"
 
   tab.click("Unfold into bars")
   carry_to_seat(tab, "Ben", "Fern")
   tab.pointer_up()
-  expect tab.name_of(face_of("Ben")) == "Ben: Salad"
+  expect label_of(tab, "Ben") == "Ben: Salad"
 }
 
 test "a drag that's called off, or that ends off the table, changes nothing" {
@@ -89,7 +91,7 @@ test "a finger can drag a guest, and a touch that's interrupted puts them back" 
   wait(500ms)
   tab.finger_move(face_of("Fern"), 25.0, 25.0)
   tab.finger_up()
-  expect tab.name_of(face_of("Max")) == "Max: Salad"
+  expect label_of(tab, "Max") == "Max: Salad"
 }
 
 test "one click on a face ends a rename and picks that guest" {
@@ -157,7 +159,7 @@ test "a drop on a dish's tag is called off, and the caption says so first" {
     point_at_middle(tab, css(".tag.dish-{slot} rect"))
     expect tab.is_visible(no_seat)
     tab.pointer_up()
-    expect tab.name_of(face_of("Lou")) == "Lou: Tacos + Curry + Dumplings"
+    expect label_of(tab, "Lou") == "Lou: Tacos + Curry + Dumplings"
     expect tab.is_disabled("Undo")
   }
 }
@@ -171,14 +173,14 @@ test "so is a drop on the caption in a short window, though the bare cloth still
     point_at_middle(tab, css(".caption .words"))
     expect tab.is_visible(no_seat)
     tab.pointer_up()
-    expect tab.name_of(face_of("Priya")) == "Priya: Curry" and tab.is_disabled("Undo")
+    expect label_of(tab, "Priya") == "Priya: Curry" and tab.is_disabled("Undo")
     tab.click(unfold)
   }
 
   pick_up(tab, "Priya")
   tab.point_at(css("#stage"), 12.0, 12.0)
   tab.pointer_up()
-  expect tab.name_of(face_of("Priya")) == "Priya: None of these"
+  expect label_of(tab, "Priya") == "Priya: None of these"
 }
 
 // Points at a place that's given in the window's pixels.

@@ -1,6 +1,6 @@
 import json
 import test_tabs { BrowserTab, css }
-import ../helpers { face_of, load, open_still_tab }
+import ../helpers { choose_potluck, enter, face_of, label_of, load, open_still_tab }
 import ../link
 import ../samples
 
@@ -55,7 +55,7 @@ test "a picked guest's tastes can be changed from the caption, until Escape" {
   tab.click(face_of("Gus"))
   expect tab.is_visible("Gus likes") and tab.is_checked("Likes Pie")
   tab.click("Likes Salad")
-  expect tab.name_of(face_of("Gus")) == "Gus: Salad + Pie"
+  expect label_of(tab, "Gus") == "Gus: Salad + Pie"
   tab.press("escape")
   expect not tab.is_visible("Gus likes")
 }
@@ -73,18 +73,13 @@ test "a newcomer doesn't inherit the pick of a guest who was removed" {
 
 fn card(tab: BrowserTab) -> Text { tab.texts(css(".guest-card > b")).join("") }
 
-fn load_family(tab: BrowserTab) {
-  tab.click("New potluck")
-  tab.click("Sample: a picky family")
-}
-
 test "undoing a tick leaves the card open, but loading a sample closes it, as does undoing that" {
   tab = open_still_tab()
   tab.click(face_of("Ana"))
   tab.click("Likes Curry")
   tab.click("Undo")
   expect card(tab) == "Ana likes"
-  load_family(tab)
+  choose_potluck(tab, "Sample: a picky family")
   expect card(tab) == ""
 
   tab.click(face_of("Pip"))
@@ -125,11 +120,10 @@ test "however the party is replaced, the card closes, even if a namesake has its
 test "the card stays with its guest through ordinary edits, their Undo, and another tab's" {
   set_time_limit(120s)
   tab = open_still_tab()
-  load_family(tab)
+  choose_potluck(tab, "Sample: a picky family")
   tab.click(face_of("Sal"))
   tab.click("Guests (13)")
-  tab.type("Name of Sal", "Sally")
-  tab.press("enter")
+  enter(tab, "Name of Sal", "Sally")
   tab.click("Remove Gramps")
   expect card(tab) == "Sally likes"
   for _ in 0..2 { tab.click("Undo") }
@@ -151,7 +145,7 @@ test "the card stays with its guest through ordinary edits, their Undo, and anot
 
 test "the card stays when another tab applies a sheet with a new dish and guest, or undoes that" {
   tab = open_still_tab()
-  load_family(tab)
+  choose_potluck(tab, "Sample: a picky family")
   tab.click(face_of("Sal"))
   other = open_still_tab()
   other.click("Paste a sheet")

@@ -1,6 +1,6 @@
 import json
 import test_tabs { BrowserTab, css, open_blank_tab, open_tab, wait }
-import ../helpers { face_of, open_still_tab }
+import ../helpers { choose_potluck, enter, face_of, label_of, labels_of, open_still_tab }
 import ../link
 
 with test_tabs
@@ -81,11 +81,6 @@ type Control =
   | remove_dish
   | sheet
 
-fn enter(tab: BrowserTab, field: Str, text: Str) {
-  tab.type(field, text)
-  tab.press("enter")
-}
-
 fn use(tab: BrowserTab, control: Control) {
   if control is :tick | :add_guest | :rename_guest | :remove_guest { tab.click("Guests (13)") }
   if control is :add_dish | :rename_dish | :picture | :remove_dish { tab.click("Menu (4)") }
@@ -94,10 +89,7 @@ fn use(tab: BrowserTab, control: Control) {
     :pair => tab.click("Serve just these two")
     :undo => tab.click("Undo")
     :redo => tab.click("Redo")
-    :sample => {
-      tab.click("New potluck")
-      tab.click("Start with an empty table")
-    }
+    :sample => choose_potluck(tab, "Start with an empty table")
     :drag => tab.drag(face_of("Sal"), face_of("Pip"))
     :tick => tab.click("Sal likes Pasta")
     :add_guest => enter(tab, "New guests", "Nia")
@@ -122,8 +114,7 @@ test "no control acts on a party that the host hasn't seen, and the page catches
   set_time_limit(180s)
   control = each(Control.all)
   tab = open_still_tab()
-  tab.click("New potluck")
-  tab.click("Sample: a picky family")
+  choose_potluck(tab, "Sample: a picky family")
   tab.click("Serve Cheese")
   tab.click("Undo")
 
@@ -170,19 +161,20 @@ fn open_with_last_id(id: Int) -> BrowserTab {
   tab
 }
 
-fn seated(tab: BrowserTab) -> List<Text> {
-  names = ["Ann", "Bob", "Cy", "Di", "Eve", "Flo", "Gil"]
-  names[..tab.count(css(".guest"))].map(name => tab.name_of(face_of(name)))
+// Checks that the table has those four as they were, and besides them just these who like nothing.
+fn expect_newcomers(tab: BrowserTab, names: [Str]) {
+  expect tab.count(css(".guest")) == 4 + names.size
+  expect labels_of(tab, ["Ann", "Bob", "Cy", "Di"])
+    == ["Ann: Pie", "Bob: Soup", "Cy: None of these", "Di: Pie + Soup"]
+  for name in names { expect label_of(tab, name) == "{name}: None of these" }
 }
-
-const first_four: List<Text> = ["Ann: Pie", "Bob: Soup", "Cy: None of these", "Di: Pie + Soup"]
 
 test "a guest can be added after one who has the largest id" {
   tab = open_with_last_id(9223372036854775807)
   enter(tab, "New guests", "Eve")
-  expect seated(tab) == first_four + ["Eve: None of these"]
+  expect_newcomers(tab, ["Eve"])
   tab.reload()
-  expect seated(tab) == first_four + ["Eve: None of these"]
+  expect_newcomers(tab, ["Eve"])
 }
 
 test "whatever a saved party's ids, guests can be added to it, together or one by one" {
@@ -190,13 +182,12 @@ test "whatever a saved party's ids, guests can be added to it, together or one b
   most = Int.max_value()
   tab = open_with_last_id(each(4, 999_999_999, 1 << 53, most / 2 - 1, most / 2, most - 2, most - 1))
   for names in ["Eve, Flo", "Gil"] { enter(tab, "New guests", names) }
-  everyone = first_four + ["Eve", "Flo", "Gil"].map(name => "{name}: None of these")
-  expect seated(tab) == everyone
+  expect_newcomers(tab, ["Eve", "Flo", "Gil"])
   for _ in 0..2 { tab.click("Undo") }
-  expect seated(tab) == first_four
+  expect_newcomers(tab, [])
   for _ in 0..2 { tab.click("Redo") }
   tab.reload()
-  expect seated(tab) == everyone
+  expect_newcomers(tab, ["Eve", "Flo", "Gil"])
 }
 
 const notice = "Your saved potluck couldn't be read, so this is a sample."

@@ -1,5 +1,7 @@
 import test_tabs { BrowserTab, css, open_tab, role, wait }
-import ../helpers { buffet, chicken_menu, face_of, is_inside, load, open_still_tab, side_labels }
+import ../helpers {
+  buffet, chicken_menu, enter, face_of, is_inside, label_of, load, open_still_tab, side_labels,
+}
 
 with test_tabs
 
@@ -9,17 +11,13 @@ fn open_guests() -> BrowserTab {
   tab
 }
 
-fn is_seated(tab: BrowserTab, description: Str) -> Bool {
-  tab.count(css(".guest[aria-label=\"{description}\"]")) == 1
-}
-
 test "several guests are added at once with the same tastes, and the form is cleared" {
   tab = open_guests()
   tab.type("New guests", " Ada Lovelace,, Bea\nCal ")
   tab.click("New guests like Pie")
   tab.click("New guests like Salad")
   tab.press_in("New guests", "enter")
-  for name in ["Ada Lovelace", "Bea", "Cal"] { expect is_seated(tab, "{name}: Salad + Pie") }
+  for name in ["Ada Lovelace", "Bea", "Cal"] { expect label_of(tab, name) == "{name}: Salad + Pie" }
   expect tab.is_visible("Guests (29)")
   expect tab.value("New guests") == "" and not tab.is_checked("New guests like Pie")
 }
@@ -45,25 +43,23 @@ test "if one name is refused, nobody is added and what was typed stays" {
 test "ticking a dish moves the guest and changes the advice" {
   tab = open_guests()
   tab.click("Max likes Salad")
-  expect is_seated(tab, "Max: Salad") and side_labels(tab) == ["1 Tacos + Salad + Pie"]
+  expect label_of(tab, "Max") == "Max: Salad" and side_labels(tab) == ["1 Tacos + Salad + Pie"]
   tab.click("Best pair")
   expect tab.texts(css(".verdict b")) == ["Pleases 21 of 26 guests."]
 }
 
 test "a guest is renamed by Enter or by leaving the field, but not by Escape or to a taken name" {
   tab = open_guests()
-  tab.type("Name of Max", "Maxine")
-  tab.press("enter")
+  enter(tab, "Name of Max", "Maxine")
   tab.type("Name of Uma", "Una")
   tab.focus("New guests")
-  expect is_seated(tab, "Maxine: None of these")
-    and is_seated(tab, "Una: Curry + Salad + Dumplings")
+  expect label_of(tab, "Maxine") == "Maxine: None of these"
+    and label_of(tab, "Una") == "Una: Curry + Salad + Dumplings"
 
   tab.type("Name of Eli", "Elijah")
   tab.press("escape")
   expect tab.value("Name of Eli") == "Eli"
-  tab.type("Name of Eli", "una")
-  tab.press("enter")
+  enter(tab, "Name of Eli", "una")
   expect tab.value("Name of Eli") == "Eli" and tab.has_text(css(".toast"), "“Una” is taken")
 }
 
@@ -71,9 +67,9 @@ test "a guest is found by searching, removed, and brought back by Undo" {
   tab = open_guests()
   tab.type("Find a guest", "theo")
   tab.click("Remove Theo")
-  expect tab.count(css(".guest")) == 25 and not is_seated(tab, "Theo: Tacos")
+  expect tab.count(css(".guest")) == 25 and tab.count(face_of("Theo")) == 0
   tab.click("Undo")
-  expect is_seated(tab, "Theo: Tacos")
+  expect label_of(tab, "Theo") == "Theo: Tacos"
 }
 
 test "a list of names is still there after a look at the menu" {

@@ -1,5 +1,5 @@
 import test_tabs { BrowserTab, css, open_tab }
-import ../helpers { side_labels }
+import ../helpers { enter, side_labels }
 
 with test_tabs
 
@@ -26,8 +26,7 @@ test "a full menu takes a new dish once one is removed, and the new one has no f
 
 test "a new name and picture show on the table" {
   tab = open_menu()
-  tab.type("Name of Pie", "Figs")
-  tab.press("enter")
+  enter(tab, "Name of Pie", "Figs")
   tab.click("Picture for Figs")
   tab.click("fruit")
   expect tab.texts(css(".tag.dish-4")) == ["🍉 Figs"]
@@ -46,8 +45,7 @@ test "with one dish or none, there's no pair to recommend, and Undo brings back 
 
 test "a dish whose name looks like another's is saved as typed, and the menu says how it's shown" {
   tab = open_menu()
-  tab.type("Name of Pie", "Cur ry")
-  tab.press("enter")
+  enter(tab, "Name of Pie", "Cur ry")
   expect tab.value("Name of Cur ry #2") == "Cur ry"
   expect (tab.stored(:local, "party") else "").contains(`"Cur ry"`)
   expect tab.texts(css(".dishes small")) == ["Shown as Cur ry #2"]

@@ -1,7 +1,7 @@
 import csv
 import json
 import test_tabs { BoundingBox, BrowserTab, css, in_row, open_tab }
-import ../helpers { face_of, is_inside, load, open_still_tab, side_labels }
+import ../helpers { face_of, is_inside, label_of, labels_of, load, open_still_tab, side_labels }
 import ../pantry
 import ../rules/combo { Combo }
 import ../rules/party { Party }
@@ -36,10 +36,6 @@ fn ticked(tab: BrowserTab) -> List<Text> { tab.texts(css(".ticks li:has(:checked
 
 fn unchanged(tab: BrowserTab) -> Text { tab.texts(css(".unchanged")).join("") }
 
-fn seated(tab: BrowserTab, names: [Str]) -> List<Text> {
-  names.map(name => tab.name_of(face_of(name)))
-}
-
 const sign_ups = """
   Timestamp,Name,Tacos,Curry,Salad,Notes,Bringing
   1/8 9:00,Dee,Yes,no,x,,
@@ -53,7 +49,7 @@ const sign_ups = """
 
 fn expect_signed_up(tab: BrowserTab) {
   expect tab.count(css(".guest")) == 4
-  expect seated(tab, ["Dee", "Smith, John", "Flo", "Gil"])
+  expect labels_of(tab, ["Dee", "Smith, John", "Flo", "Gil"])
     == ["Dee: Curry + Salad", "Smith, John: Curry", "Flo: Curry + Salad", "Gil: Tacos"]
 }
 
@@ -122,7 +118,10 @@ test "late replies change just what they answer, even of a dish that's off, and 
   expect tab.texts(css(".dish-switch small"))
     == ["11 fans", "11 fans", "9 fans", "8 fans", "8 fans"]
   expect side_labels(tab).has("4 None of these")
-  for face in seated(tab, ["Theo", "Gus", "Max", "Vera"]) { expect face.ends_with("None of these") }
+  for face in labels_of(tab, ["Theo", "Gus", "Max", "Vera"]) {
+    expect face.ends_with("None of these")
+  }
+
   expect tab.is_visible("Serve just Tacos + Salad, which pleases 19")
   expect tab.is_visible("Ana likes")
   expect tab.texts(css(".guest-card .like:has(:checked) .dish-name")) == ["Tacos", "Pie"]
@@ -156,7 +155,7 @@ test "problems are listed and stop Apply, and the text and ticks outlast a reloa
   expect tab.texts(css(".ticks small")) == ["Left out, since you unticked it.", "On the menu."]
   expect lines(tab) == ["Vera likes nothing", "Walt likes Curry"]
   tab.click("Apply")
-  expect seated(tab, ["Vera", "Walt"]) == ["Vera: None of these", "Walt: Curry"]
+  expect labels_of(tab, ["Vera", "Walt"]) == ["Vera: None of these", "Walt: Curry"]
 }
 
 test "a second column for a dish, a broken quote and missing heads are each a problem" {
@@ -180,7 +179,7 @@ test "a sixth dish stops Apply until it's unticked" {
   expect tab.is_disabled("Apply")
   tab.click(box_of("Soup"))
   tab.click("Apply")
-  expect seated(tab, ["Max"]) == ["Max: Pie"] and tab.is_visible("Menu (5)")
+  expect label_of(tab, "Max") == "Max: Pie" and tab.is_visible("Menu (5)")
 }
 
 test "a form's questions become the dishes in their brackets" {
@@ -245,7 +244,7 @@ test "two questions about one dish are a problem, and a tick follows its questio
   expect tab.texts(css(".ticks li"))[0]
     == "{bring} Stands for Salad. Left out, since you unticked it."
   tab.click("Apply")
-  expect seated(tab, ["Max"]) == ["Max: Salad"]
+  expect label_of(tab, "Max") == "Max: Salad"
     and tab.texts(css(".dish-switch small"))[2] == "10 fans"
 }
 
@@ -255,7 +254,7 @@ test "only a final pair of brackets with a name in it makes a question" {
   expect lines(tab, ".dishes-added")
     == ["🍛 Curry", "🥧 Pie", "🍲 Soup []", "🍚 Rice [fried] bowl", "🍽️ Dip]"]
   tab.click("Apply")
-  expect seated(tab, ["Dee"]) == ["Dee: Curry + Pie + Soup [] + Rice [fried] bowl + Dip]"]
+  expect label_of(tab, "Dee") == "Dee: Curry + Pie + Soup [] + Rice [fried] bowl + Dip]"
 }
 
 test "a question's dish is held to 30 letters" {
@@ -267,7 +266,7 @@ test "a question's dish is held to 30 letters" {
   expect tab.is_disabled("Apply")
   retype(tab, "Name,Would you eat? [{wide}]\nDee,yes")
   tab.click("Apply")
-  expect seated(tab, ["Dee"]) == ["Dee: {wide}"]
+  expect label_of(tab, "Dee") == "Dee: {wide}"
 }
 
 test "a question can be of any length, and its tick box fits a phone" {
@@ -280,7 +279,7 @@ test "a question can be of any length, and its tick box fits a phone" {
   expect_all_in_reach(tab, 390)
   expect is_inside(tab.bounding_box(css(".ticks span")), tab.bounding_box(css(".halves")))
   tab.click("Apply")
-  expect seated(tab, ["Dee"]) == ["Dee: Tacos"]
+  expect label_of(tab, "Dee") == "Dee: Tacos"
 }
 
 test "a maybe is a problem under a dish on the menu, and leaves a new one out" {
@@ -358,7 +357,7 @@ test "a sheet can be pasted, applied and copied by keyboard" {
     tab.press(key)
   }
 
-  expect seated(tab, ["Max"]) == ["Max: Pie"] and tab.is_focused("Paste a sheet")
+  expect label_of(tab, "Max") == "Max: Pie" and tab.is_focused("Paste a sheet")
   for key in ["tab", "enter"] { tab.press(key) }
   expect (tab.copied() else "").ends_with("\nMax\tno\tno\tno\tno\tyes")
 }
@@ -453,7 +452,7 @@ test "in a tab that slept, Apply only shows the new preview, and the next Apply 
   expect tab.has_text(css(".toast"), "changed in another tab")
   expect not tab.bounding_box(css(".toast")).overlaps(tab.bounding_box("Apply"))
   tab.tap("Apply")
-  expect seated(tab, ["Ana"]) == ["Ana: Curry"] and tab.is_visible("Guests (26)")
+  expect label_of(tab, "Ana") == "Ana: Curry" and tab.is_visible("Guests (26)")
 }
 
 test "only an empty table offers to take a sheet, and a finger can fill it" {

@@ -1,17 +1,12 @@
 import test_tabs { BrowserTab, css, open_tab }
-import ../helpers { expect_truthful, open_still_tab, side_labels }
+import ../helpers { choose_potluck, expect_truthful, open_still_tab, side_labels }
 import ../samples
 
 with test_tabs
 
-fn choose(tab: BrowserTab, item: Str) {
-  tab.click("New potluck")
-  tab.click(item)
-}
-
 test "a potluck can be built from an empty table" {
   tab = open_tab("/")
-  choose(tab, "Start with an empty table")
+  choose_potluck(tab, "Start with an empty table")
   expect tab.is_visible("An empty table, waiting for dishes.")
     and tab.is_visible("Nobody's here yet.")
   for dish in ["Soup", "Bread", "Cake"] {
@@ -38,11 +33,11 @@ test "the host's own work is replaced only once they agree, and Undo brings it b
   tab = open_tab("/")
   tab.click("Menu (5)")
   tab.click("Remove Pie")
-  choose(tab, "Sample: a picky family")
+  choose_potluck(tab, "Sample: a picky family")
   tab.click("Cancel")
   expect tab.is_visible("Guests (26)")
 
-  choose(tab, "Sample: a picky family")
+  choose_potluck(tab, "Sample: a picky family")
   tab.click("Replace")
   expect tab.is_visible("Guests (13)")
   tab.click("Undo")
@@ -51,11 +46,11 @@ test "the host's own work is replaced only once they agree, and Undo brings it b
 
 test "the other samples are seated truthfully, and the impossible one says why" {
   tab = open_still_tab()
-  choose(tab, "Sample: a picky family")
+  choose_potluck(tab, "Sample: a picky family")
   expect_truthful(tab, samples.family_dinner())
   expect side_labels(tab).is_empty()
 
-  choose(tab, "Sample: too much for circles")
+  choose_potluck(tab, "Sample: too much for circles")
   expect_truthful(tab, samples.one_of_each())
   tab.hover(css("h1"))
   expect tab.has_text(
@@ -67,10 +62,10 @@ test "the other samples are seated truthfully, and the impossible one says why" 
 test "one tick is enough to make a sample the host's own work, but a switch isn't" {
   tab = open_tab("/")
   tab.click("Serve Pie")
-  choose(tab, "Sample: a picky family")
+  choose_potluck(tab, "Sample: a picky family")
   tab.click("Guests (13)")
   tab.click("Pip likes Cheese")
-  choose(tab, "Start with an empty table")
+  choose_potluck(tab, "Start with an empty table")
   expect tab.is_visible("Replace your potluck?")
   tab.click("Cancel")
   expect tab.is_checked("Pip likes Cheese")
