@@ -2,9 +2,7 @@
 import random
 import test_tabs { css, open_tab }
 import ./helpers { expect_truthful, load, open_still_tab }
-import ./rules/combo { Combo }
-import ./rules/party { Party }
-import ./samples
+import ./parties { crowd }
 
 with test_tabs
 
@@ -16,19 +14,9 @@ const dishes: List<(Str, Str)> = [
   ("🍰", "Upside-down pineapple cake"),
 ]
 
-// Each guest likes each dish with the chance, in percent, that's given for it.
-fn crowd(size: Int, chances: [Int], seed: Int) -> Party {
-  var party = samples.party_of(dishes, []), dice = random.new(seed)
-  for number in 1..=size {
-    var likes = Combo {}
-    for slot in 0..5 { likes = likes.setting(slot, dice.below(100) < chances[slot]) }
-    party.add_guest("G{number}", likes)
-  }
-
-  party
-}
-
-fn expect_truthful_at_both_widths(party: Party) {
+fn expect_truthful_at_both_widths(size: Int, chances: [F64], seed: Int) {
+  var dice = random.new(seed)
+  party = crowd(size, chances, edit dice, dishes: dishes, first: 1)
   tab = open_still_tab()
   load(tab, party)
   expect_truthful(tab, party)
@@ -40,19 +28,19 @@ fn expect_truthful_at_both_widths(party: Party) {
 
 test "the largest party, with every taste, is drawn truthfully" {
   set_time_limit(120s)
-  expect_truthful_at_both_widths(crowd(200, [50, 50, 50, 50, 50], 1))
+  expect_truthful_at_both_widths(200, [0.5; 5], 1)
 }
 
 test "so are dishes that everybody likes, that nobody likes, and that hardly anybody likes" {
   set_time_limit(120s)
-  chances = each([100, 100, 0, 0, 40], [0, 0, 0, 0, 0], [3, 3, 3, 0, 3])
-  expect_truthful_at_both_widths(crowd(60, chances, 2))
+  chances = each([1.0, 1.0, 0.0, 0.0, 0.4], [0.0; 5], [0.03, 0.03, 0.03, 0.0, 0.03])
+  expect_truthful_at_both_widths(60, chances, 2)
 }
 
 test "so are small parties" {
   set_time_limit(120s)
   size = each(1, 5, 12, 30)
-  expect_truthful_at_both_widths(crowd(size, [70, 50, 40, 30, 20], size))
+  expect_truthful_at_both_widths(size, [0.7, 0.5, 0.4, 0.3, 0.2], size)
 }
 
 test "random clicking and typing never breaks the page" {

@@ -1,7 +1,8 @@
 // Whether each dish's name can be read and told from the others, as Chromium draws it.
 import test_tabs { BrowserTab, css }
 import unicode
-import ./helpers { buffet, chicken_menu, enter, is_inside, load, open_still_tab }
+import ./helpers { enter, is_inside, load, open_still_tab }
+import ./parties { buffet, chicken_menu, widest_menu }
 
 with test_tabs
 
@@ -56,7 +57,7 @@ fn expect_tags_fit(tab: BrowserTab) {
 // Menus, each with how its names should read.
 const awkward_menus: List<List<(Text, Text)>> = [
   as_typed(chicken_menu),
-  as_typed(["A", "B", "C", "D", "E"].map(end => "{"W".repeat(29)}{end}")),
+  as_typed(widest_menu),
   as_typed(["Guacamole", "MEATBALLS", "Mushrooms", "Hamburger", "CHICKEN TIKKA MASALA WITH RICE"]),
   as_typed(["麻辣担担面".repeat(6), "🌮".repeat(30), "﷽".repeat(9), "i".repeat(30), "Щи и шашлык"]),
   [

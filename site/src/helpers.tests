@@ -2,9 +2,7 @@
 // as Chromium has drawn it, without any of the code that laid it out.
 import json
 import test_tabs { BoundingBox, BrowserTab, css, open_blank_tab }
-import ./pantry
 import ./picture/wording { nickname }
-import ./rules/combo { Combo }
 import ./rules/party { Party }
 
 // A tab in which nothing glides, so that everything can be measured at once.
@@ -31,25 +29,6 @@ pub fn choose_potluck(tab: BrowserTab, item: Str) {
 pub fn enter(tab: BrowserTab, field: Str, text: Str) {
   tab.type(field, text)
   tab.press("enter")
-}
-
-pub const chicken_menu: List<Text> = [
-  "Chicken tikka masala",
-  "Chicken tikka skewers",
-  "Tabbouleh",
-  "Pierogi",
-  "BBQ MEATBALLS",
-]
-
-// Thirty guests with twenty tastes, so that some need side plates.
-pub fn buffet(menu: [Text]) -> Party {
-  var party = Party()
-  for name in menu { party.add_dish(name, pantry.emoji_for(name)) }
-  for number in 1..=30 {
-    party.add_guest("G{number}", Combo { bits: number % 20 * 11 % 32 })
-  }
-
-  party
 }
 
 pub fn is_inside(inner: BoundingBox, outer: BoundingBox) -> Bool {

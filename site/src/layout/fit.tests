@@ -1,8 +1,4 @@
-fn counts_of(sizes: [Size]) -> Counts {
-  var counts: Counts = [0; combo_count]
-  for bits, size in sizes { counts[bits] = size }
-  counts
-}
+import ../parties { counts_of }
 
 // The largest gap between a region's area and its number of guests.
 fn worst_gap(sizes: [Size]) -> F64 {

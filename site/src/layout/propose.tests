@@ -1,11 +1,7 @@
 import random
+import ../parties { counts_of, crowd }
 import ../picture/tabletop
-
-fn counts_from(sizes: [Size]) -> Counts {
-  var counts: Counts = [0; combo_count]
-  for bits, size in sizes { counts[bits] = size }
-  counts
-}
+import ../rules/groups
 
 // How many guests who like something are left without a seat that the rules would accept.
 fn unseated(counts: Counts, dishes: Int) -> Int {
@@ -25,24 +21,24 @@ test "three dishes need no side plate, whichever combinations are liked" {
   set_time_limit(120s)
   liked = each(0..128)
   size = each(1, 4)
-  expect unseated(counts_from(List.filled_by(8, bits => ((liked << 1 >> bits) & 1) * size)), 3) == 0
+  expect unseated(counts_of(List.filled_by(8, bits => ((liked << 1 >> bits) & 1) * size)), 3) == 0
 }
 
 test "three dishes need no side plate, even if some groups dwarf the others" {
   set_time_limit(120s)
   var dice = random.new(each(0..300))
   sizes: List<Size> = [0, 0, 1, 1, 2, 5, 28]
-  counts = counts_from(List.filled_by(8, _ => sizes[dice.below(sizes.size)]))
+  counts = counts_of(List.filled_by(8, _ => sizes[dice.below(sizes.size)]))
   expect unseated(counts, 3) == 0
 }
 
 test "four circles make 13 regions at most, so of all 15 combinations, just two are set aside" {
-  expect unseated(counts_from(List.filled(16, 2)), 4) == 4
+  expect unseated(counts_of(List.filled(16, 2)), 4) == 4
 }
 
 test "the largest party fits on one platter, or on five that coincide" {
-  expect unseated(counts_from([0, 200]), 1) == 0
-  expect unseated(counts_from(List.filled(31, 0) + [200]), 5) == 0
+  expect unseated(counts_of([0, 200]), 1) == 0
+  expect unseated(counts_of(List.filled(31, 0) + [200]), 5) == 0
 }
 
 test "equal platters for three guests and one look like two each, and so are three quarters right" {
@@ -51,7 +47,7 @@ test "equal platters for three guests and one look like two each, and so are thr
     Platter { slot: 1, center: Vector { x: 9.0 }, radius: 2.0 },
   ]
 
-  counts = counts_from([5, 3, 1])
+  counts = counts_of([5, 3, 1])
   expect apparent_counts(platters, counts)[..4].map(count => count.round_to(6))
     == [0.0, 2.0, 2.0, 0.0]
   expect accuracy(platters, counts).is_near(0.75, 1e-9)
@@ -64,7 +60,7 @@ fn final_platters(counts: Counts, dishes: Int) -> List<Platter> {
 }
 
 test "two dishes with the same fans come out as true as one, beside a dish with more" {
-  counts = counts_from([0, 0, 6, 0, 0, 4, 0, 1])
+  counts = counts_of([0, 0, 6, 0, 0, 4, 0, 1])
   [tacos, curry, salad] = final_platters(counts, 3) else panic("three dishes are served")
   expect accuracy([tacos, curry, salad], counts) > 0.99 and unseated(counts, 3) == 0
   expect (curry.area() / tacos.area()).is_near(7.0 / 5.0, 0.02) and salad.area() == tacos.area()
@@ -78,10 +74,10 @@ test "a dish with the same fans as another gets the same platter, and moves noth
   original: FirstThree,
 ) {
   set_time_limit(120s)
-  var without = counts_from(sizes)
+  var without = counts_of(sizes)
   without[1 << original] += 1
 
-  var with_twin = counts_from([])
+  var with_twin = counts_of([])
   for bits in 0..8 {
     with_twin[Combo { bits }.setting(3, Combo { bits }.has(original)).bits] = without[bits]
   }
@@ -104,7 +100,7 @@ fn expect_sizes_to_follow_fans(platters: [Platter], counts: Counts) {
 test "two dishes end up true, unless a crescent has to be widened to seat someone" {
   set_time_limit(120s)
   (first, second, both) = (each(0, 1, 3, 20), each(0, 1, 2, 8), each(0, 1, 6, 30))
-  counts = counts_from([0, first, second, both])
+  counts = counts_of([0, first, second, both])
   platters = final_platters(counts, 2)
   expect_sizes_to_follow_fans(platters, counts)
 
@@ -122,7 +118,7 @@ fn party_from_circles(dishes: Int, seed: Int) -> Counts {
     radius: 4.0 + 5.0 * dice.float(),
   })
 
-  counts_from(
+  counts_of(
     regions.region_areas(circles).map(area => (area / fit.share).round().to_int_clamped(0, 200))
   )
 }
@@ -145,7 +141,7 @@ test "parties that circles can show end up nearly true, with hardly anyone set a
 }
 
 test "a dish that's off by itself doesn't cost anyone at the other three their seat" {
-  var counts = counts_from([])
+  var counts = counts_of([])
   (counts[0b0011], counts[0b0101]) = (150, 1)
   expect unseated(counts, 3) == 0
   counts[0b1000] = 10
@@ -158,7 +154,7 @@ fn uneven_party(take combos: List<Int>, tastes: Size, edit dice: random.Rng) -> 
   dice.shuffle(edit combos)
   combos.truncate(tastes)
 
-  var counts = counts_from([])
+  var counts = counts_of([])
   for bits in combos {
     size = sizes[dice.below(sizes.size)]
     if counts.sum() + size <= 200 { counts[bits] = size }
@@ -193,14 +189,10 @@ test "squeezing guests in leaves the areas of ordinary five-dish parties mostly 
   set_time_limit(120s)
   var accuracies = List<F64>()
   for seed in 0..200 {
-    var dice = random.new(seed), counts = counts_from([])
+    var dice = random.new(seed)
     popularity = List.filled_by(5, _ => dice.float())
-    for _ in 0..4 + dice.below(40) {
-      var likes = Combo {}
-      for slot in 0..5 { likes = likes.setting(slot, dice.chance(popularity[slot])) }
-      counts[likes.bits] += 1
-    }
-
+    party = crowd(4 + dice.below(40), popularity, edit dice)
+    counts = groups.count_combos(party.guests, party.served)
     loved = final_platters(counts, 5).filter(platter => fit.fans_of(platter.slot, counts) > 0)
     accuracies.push(accuracy(loved, counts))
   }

@@ -1,10 +1,10 @@
 // The picture for many more parties than a browser has time to draw.
 import random
 import ../layout/propose
+import ../parties { crowd }
 import ../rules/groups
 import ../rules/party { Dish, Party }
 import ../rules/seating { Sitting }
-import ../samples
 import ./chart
 import ./lettering
 import ./tabletop
@@ -14,15 +14,9 @@ data Laid { party: Party, platters: List<Platter>, sittings: List<Sitting>, appa
 
 // Up to 60 guests, with dishes of uneven popularity, of which some are switched off.
 fn lay_random_party(seed: Int) -> Laid {
-  var party = samples.party_of(samples.block_party().dishes.map(dish => ("🍽️", dish.name[..])), [])
   var dice = random.new(seed)
   popularity = List.filled_by(5, _ => dice.float())
-  for number in 0..dice.below(61) {
-    var likes = Combo {}
-    for slot in 0..5 { likes = likes.setting(slot, dice.chance(popularity[slot])) }
-    party.add_guest("G{number}", likes)
-  }
-
+  var party = crowd(dice.below(61), popularity, edit dice)
   party.serve(Combo { bits: dice.below(32) | dice.below(32) })
   counts = groups.count_combos(party.guests, party.served)
   proposal = propose.propose(counts, party.served)

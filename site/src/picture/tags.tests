@@ -1,6 +1,6 @@
 import random
 import ../layout/propose
-import ../rules/combo { Combo }
+import ../parties { crowd }
 import ../rules/groups
 import ../rules/party { Party }
 import ../rules/seating
@@ -16,16 +16,9 @@ const long_names = [
 ]
 
 fn party_of_thirty(seed: Int) -> Party {
-  var party = samples.party_of(samples.block_party().dishes.map(dish => ("🍽️", dish.name[..])), [])
   var dice = random.new(seed)
   popularity = List.filled_by(5, _ => if seed % 2 == 0 { 0.5 } else { dice.float() })
-  for number in 0..30 {
-    var likes = Combo {}
-    for slot in 0..5 { likes = likes.setting(slot, dice.chance(popularity[slot])) }
-    party.add_guest("G{number}", likes)
-  }
-
-  party
+  crowd(30, popularity, edit dice)
 }
 
 test "on a phone, no tag's string runs through another's words" {

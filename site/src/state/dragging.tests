@@ -1,8 +1,9 @@
 import random
 import test_tabs { BoundingBox, BrowserTab, css, wait }
 import ../helpers {
-  Disc, buffet, discs, expect_truthful, face_of, is_inside, label_of, load, open_still_tab,
+  Disc, discs, expect_truthful, face_of, is_inside, label_of, load, open_still_tab,
 }
+import ../parties { buffet, widest_menu }
 import ../rules/combo { combo_of }
 import ../samples
 
@@ -236,7 +237,7 @@ test "wherever a guest is carried, they're offered just the place that the host 
 test "a caption that grows under the pointer, to name a place, doesn't take a drop either" {
   set_time_limit(120s)
   tab = open_still_tab()
-  load(tab, buffet(["A", "B", "C", "D", "E"].map(end => "{"W".repeat(29)}{end}")))
+  load(tab, buffet(widest_menu))
   tab.resize(700, 700)
   highest = discs(tab, ".guest .skin").min_by(face => face.y) else panic("there are guests")
   point_in_window(tab, highest.x, highest.y)

@@ -1,7 +1,6 @@
 import test_tabs { BrowserTab, css, open_tab, role, wait }
-import ../helpers {
-  buffet, chicken_menu, enter, face_of, is_inside, label_of, load, open_still_tab, side_labels,
-}
+import ../helpers { enter, face_of, is_inside, label_of, load, open_still_tab, side_labels }
+import ../parties { buffet, chicken_menu, widest_menu }
 
 with test_tabs
 
@@ -104,11 +103,7 @@ test "the form, the list and the card each say Pierogi in words" {
 
 test "every box has its dish's name on it, or at the head of its column however far that's scrolled" {
   set_time_limit(120s)
-  menus: List<List<Text>> = [
-    chicken_menu,
-    ["Pie"],
-    ["A", "B", "C", "D", "E"].map(end => "{"W".repeat(29)}{end}"),
-  ]
+  menus: List<List<Text>> = [chicken_menu, ["Pie"], widest_menu]
   menu = each(menus)
   tab = open_all_boxes(menu)
   for width in [1280, 390] {
