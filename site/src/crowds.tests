@@ -31,13 +31,13 @@ test "the largest party, with every taste, is drawn truthfully" {
   expect_truthful_at_both_widths(200, [0.5; 5], 1)
 }
 
-test "so are dishes that everybody likes, that nobody likes, and that hardly anybody likes" {
+test "dishes that everybody, nobody or hardly anybody likes are drawn truthfully" {
   set_time_limit(120s)
   chances = each([1.0, 1.0, 0.0, 0.0, 0.4], [0.0; 5], [0.03, 0.03, 0.03, 0.0, 0.03])
   expect_truthful_at_both_widths(60, chances, 2)
 }
 
-test "so are small parties" {
+test "small parties are drawn truthfully" {
   set_time_limit(120s)
   size = each(1, 5, 12, 30)
   expect_truthful_at_both_widths(size, [0.7, 0.5, 0.4, 0.3, 0.2], size)

@@ -58,6 +58,23 @@ pub fn labels_of(tab: BrowserTab, names: [Str]) -> List<Text> {
   names.map(name => label_of(tab, name))
 }
 
+// Moves the pointer to a guest's seat, by way of the stage so that it doesn't matter who's on top.
+pub fn point_at_seat(tab: BrowserTab, name: Str) {
+  (seat, stage) = (tab.bounding_box(face_of(name)), tab.bounding_box(css("#stage")))
+  tab.point_at(
+    css("#stage"),
+    seat.x + seat.width / 2.0 - stage.x,
+    seat.y + seat.height / 2.0 - stage.y,
+  )
+}
+
+// Leaves the button down.
+pub fn carry_to_seat(tab: BrowserTab, name: Str, neighbor: Str) {
+  point_at_seat(tab, name)
+  tab.pointer_down()
+  point_at_seat(tab, neighbor)
+}
+
 // Each side plate's count and label.
 pub fn side_labels(tab: BrowserTab) -> List<Text> {
   List.filled_by(tab.count(css(".side-plate")), at => {

@@ -1,4 +1,4 @@
-// Getting back a party that the host agreed to replace.
+// Replacing the host's own party, and getting it back.
 import json
 import random
 import test_tabs { BrowserTab, css, open_tab }
@@ -38,6 +38,33 @@ fn open_own_party() -> BrowserTab {
   tab.click("Add guest")
   tab.click("Best pair")
   tab
+}
+
+test "the host's own work is replaced only once they agree, and Undo brings it back" {
+  tab = open_tab("/")
+  tab.click("Menu (5)")
+  tab.click("Remove Pie")
+  choose_potluck(tab, "Sample: a picky family")
+  tab.click("Cancel")
+  expect tab.is_visible("Guests (26)")
+
+  choose_potluck(tab, "Sample: a picky family")
+  tab.click("Replace")
+  expect tab.is_visible("Guests (13)")
+  tab.click("Undo")
+  expect tab.is_visible("Guests (26)") and tab.is_visible("Menu (4)")
+}
+
+test "one tick is enough to make a sample the host's own work, but a switch isn't" {
+  tab = open_tab("/")
+  tab.click("Serve Pie")
+  choose_potluck(tab, "Sample: a picky family")
+  tab.click("Guests (13)")
+  tab.click("Pip likes Cheese")
+  choose_potluck(tab, "Start with an empty table")
+  expect tab.is_visible("Replace your potluck?")
+  tab.click("Cancel")
+  expect tab.is_checked("Pip likes Cheese")
 }
 
 test "a replaced party comes back whole after another tab's edit, and that takes one Undo" {

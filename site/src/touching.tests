@@ -72,6 +72,22 @@ test "a finger that rests on a face lifts it, and carries it without scrolling" 
   expect tab.count(css(".guest-card, .lifted, .carried")) == 0
 }
 
+test "a finger can drag a guest, and a touch that's interrupted puts them back" {
+  tab = open_still_tab(has_touch: true)
+  tab.finger_down(face_of("Max"), 25.0, 25.0)
+  wait(500ms)
+  tab.finger_move(face_of("Zoe"), 25.0, 25.0)
+  expect tab.count(css(".carried")) == 1
+  tab.cancel_touch()
+  expect tab.count(css(".carried")) == 0 and tab.is_disabled("Undo")
+
+  tab.finger_down(face_of("Max"), 25.0, 25.0)
+  wait(500ms)
+  tab.finger_move(face_of("Fern"), 25.0, 25.0)
+  tab.finger_up()
+  expect label_of(tab, "Max") == "Max: Salad"
+}
+
 test "a tap opens a guest's card, even if the card then lies under the finger, and another closes it" {
   tab = open_phone()
   tab.tap(face_of("Ben"))

@@ -37,7 +37,7 @@ test "no field loses what was typed in it" {
   expect tab.value(afterward) == "Olive"
 }
 
-test "the new guests' ticks are kept too, and nothing comes back once they're added" {
+test "the new guests' ticks are kept, and nothing comes back once they're added" {
   interruption = each(Interruption.all)
   tab = open_pie_and_soup("Guests (1)")
   tab.type("New guests", "Bo")

@@ -42,7 +42,7 @@ fn all_texts(letters: Str, most: Size) -> List<Text> {
   texts
 }
 
-// The ticket's rule, by pairing the brackets from the left.
+// The rule for a question, by pairing the brackets from the left.
 fn read_slowly(head: Str) -> Text {
   var open = List<Int>()
   for at, byte in head.bytes {

@@ -96,7 +96,7 @@ fn enroll(edit names: List<Text>, name: Str) -> Text {
   names.first_where(known => known.equals_no_case_ascii(name)) else panic("it was added")
 }
 
-// The ticket's rules, a cell at a time. Each row has a name and then a cell for each head.
+// The rules for a sheet, a cell at a time. Each row has a name and then a cell for each head.
 fn retyped(take record: Record, heads: [Text], rows: [List<Text>]) -> Record {
   for at, head in heads {
     is_known = record.menu.any(dish => dish.equals_no_case_ascii(head))
@@ -189,7 +189,7 @@ test "any party's copied sheet gives that party back, and changes nothing in it"
   for seed in 0..2000 { expect_random_round_trip(awkward_pieces, seed) }
 }
 
-test "so does one whose names are full of brackets" {
+test "a copied sheet gives back a party whose names are full of brackets" {
   set_time_limit(120s)
   pieces = awkward_pieces + ["[", "]", "[x]", "'"].flat_map(piece => List.filled(8, "{piece}"))
   for seed in 0..2000 { expect_random_round_trip(pieces, seed) }
@@ -202,7 +202,11 @@ test "so does one whose names are full of brackets" {
   expect_round_trip(party)
 }
 
-test "so does one with any names at all" (dishes: List<Text>, guests: List<Text>, seed: Int) {
+test "a copied sheet gives back any names at all" (
+  dishes: List<Text>,
+  guests: List<Text>,
+  seed: Int,
+) {
   var dice = random.new(seed)
   expect_round_trip(random_party(dishes, guests, edit dice))
 }

@@ -1,29 +1,14 @@
 import random
-import test_tabs { BoundingBox, BrowserTab, css, wait }
+import test_tabs { BoundingBox, BrowserTab, css }
 import ../helpers {
-  Disc, discs, expect_truthful, face_of, is_inside, label_of, load, open_still_tab,
+  Disc, carry_to_seat, discs, expect_truthful, face_of, is_inside, label_of, load, open_still_tab,
+  point_at_seat,
 }
 import ../parties { buffet, widest_menu }
 import ../rules/combo { combo_of }
 import ../samples
 
 with test_tabs
-
-// Moves the pointer to a guest's seat, by way of the stage so that it doesn't matter who's on top.
-fn point_at_seat(tab: BrowserTab, name: Str) {
-  (seat, stage) = (tab.bounding_box(face_of(name)), tab.bounding_box(css("#stage")))
-  tab.point_at(
-    css("#stage"),
-    seat.x + seat.width / 2.0 - stage.x,
-    seat.y + seat.height / 2.0 - stage.y,
-  )
-}
-
-fn carry_to_seat(tab: BrowserTab, name: Str, neighbor: Str) {
-  point_at_seat(tab, name)
-  tab.pointer_down()
-  point_at_seat(tab, neighbor)
-}
 
 test "a guest who's dropped in a region comes to like exactly its dishes" {
   tab = open_still_tab()
@@ -79,54 +64,6 @@ test "a drag that's called off, or that ends off the table, changes nothing" {
   expect_truthful(tab, samples.block_party())
 }
 
-test "a finger can drag a guest, and a touch that's interrupted puts them back" {
-  tab = open_still_tab(has_touch: true)
-  tab.finger_down(face_of("Max"), 25.0, 25.0)
-  wait(500ms)
-  tab.finger_move(face_of("Zoe"), 25.0, 25.0)
-  expect tab.count(css(".carried")) == 1
-  tab.cancel_touch()
-  expect tab.count(css(".carried")) == 0 and tab.is_disabled("Undo")
-
-  tab.finger_down(face_of("Max"), 25.0, 25.0)
-  wait(500ms)
-  tab.finger_move(face_of("Fern"), 25.0, 25.0)
-  tab.finger_up()
-  expect label_of(tab, "Max") == "Max: Salad"
-}
-
-test "one click on a face ends a rename and picks that guest" {
-  tab = open_still_tab()
-  tab.click("Guests (26)")
-  tab.type("Name of Max", "Maxine")
-  tab.click(face_of("Ana"))
-  expect tab.is_visible(face_of("Maxine")) and tab.is_visible("Ana likes")
-}
-
-type Gesture = click | click_picked | drag
-
-test "no press on a face is lost to the rename that it ends" {
-  set_time_limit(120s)
-  (panel, field) = each(("Guests (26)", "Name of Max"), ("Menu (5)", "Name of Pie"))
-  gesture = each(Gesture.all)
-  tab = open_still_tab()
-  if gesture == :click_picked { tab.click(face_of("Max")) }
-  tab.click(panel)
-
-  // As a dish's name, this moves Max's side plate from under the pointer.
-  tab.type(field, "A very much longer name")
-  if gesture == :drag {
-    carry_to_seat(tab, "Max", "Zoe")
-    tab.pointer_up()
-    expect tab.name_of(css(".guest:last-child")).ends_with(": Tacos + Curry")
-  } else {
-    tab.click(face_of("Max"))
-    expect tab.count(css(".guest.picked:last-child")) == 1
-  }
-
-  expect tab.is_visible("Name of A very much longer name")
-}
-
 test "a held guest is let go when a key or another tab changes the table" {
   tab = open_still_tab()
   tab.click("Serve Pie")
@@ -165,7 +102,7 @@ test "a drop on a dish's tag is called off, and the caption says so first" {
   }
 }
 
-test "so is a drop on the caption in a short window, though the bare cloth still takes one" {
+test "a drop on the caption in a short window is called off, though the bare cloth takes one" {
   set_time_limit(120s)
   tab = open_still_tab()
   tab.resize(1000, 650)
@@ -234,7 +171,7 @@ test "wherever a guest is carried, they're offered just the place that the host 
   }
 }
 
-test "a caption that grows under the pointer, to name a place, doesn't take a drop either" {
+test "a caption that grows under the pointer, to name a place, doesn't take a drop" {
   set_time_limit(120s)
   tab = open_still_tab()
   load(tab, buffet(widest_menu))

@@ -56,12 +56,3 @@ test "where the areas are true, the line under each bar is as long as the bar" {
   expect bars.size == 3
   for at, bar in bars { expect (marks[at].width - bar.width).abs() < 12.0 }
 }
-
-test "the caption admits to side plates only when circles are the reason" {
-  tab = open_tab("/")
-  expect tab.has_text(css(".caption [role=status]"), "They have no room for 1 guest.")
-  for dish in ["Salad", "Dumplings", "Pie"] { tab.click("Serve {dish}") }
-  expect tab.is_visible("These circles have a place for every taste.")
-  for dish in ["Tacos", "Curry"] { tab.click("Serve {dish}") }
-  expect tab.is_visible("The table is bare.")
-}

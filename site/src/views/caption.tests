@@ -1,4 +1,4 @@
-import test_tabs { BrowserTab, css }
+import test_tabs { BrowserTab, css, open_tab }
 import ../helpers { Disc, discs, load, open_still_tab }
 import ../rules/party { Party }
 import ../samples
@@ -55,4 +55,13 @@ test "the areas on the screen are as right as the caption says, and it warns whe
     expect (stated - measured).abs() < 1.0 and measured > least
     expect note.ends_with("so count the faces.") == (stated < 95.0)
   }
+}
+
+test "the caption admits to side plates only when circles are the reason" {
+  tab = open_tab("/")
+  expect tab.has_text(css(".caption [role=status]"), "They have no room for 1 guest.")
+  for dish in ["Salad", "Dumplings", "Pie"] { tab.click("Serve {dish}") }
+  expect tab.is_visible("These circles have a place for every taste.")
+  for dish in ["Tacos", "Curry"] { tab.click("Serve {dish}") }
+  expect tab.is_visible("The table is bare.")
 }

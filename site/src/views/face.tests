@@ -40,7 +40,7 @@ test "names that differ only in their spaces have faces that differ" {
   expect faces(tab) == ["Al B", "Al B #2"]
 }
 
-test "the names beside the faces in the bars differ too" {
+test "names that begin alike read differently beside the faces in the bars" {
   tab = open_tab("/")
   invite(tab, ["Christopher Lee", "Christopher Ray", "Bartholomew Cubbins"])
   tab.click("Unfold into bars")

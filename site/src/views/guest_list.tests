@@ -1,5 +1,5 @@
 import test_tabs { BrowserTab, css, open_tab, role, wait }
-import ../helpers { enter, face_of, is_inside, label_of, load, open_still_tab, side_labels }
+import ../helpers { face_of, is_inside, label_of, load, open_still_tab, side_labels }
 import ../parties { buffet, chicken_menu, widest_menu }
 
 with test_tabs
@@ -45,21 +45,6 @@ test "ticking a dish moves the guest and changes the advice" {
   expect label_of(tab, "Max") == "Max: Salad" and side_labels(tab) == ["1 Tacos + Salad + Pie"]
   tab.click("Best pair")
   expect tab.texts(css(".verdict b")) == ["Pleases 21 of 26 guests."]
-}
-
-test "a guest is renamed by Enter or by leaving the field, but not by Escape or to a taken name" {
-  tab = open_guests()
-  enter(tab, "Name of Max", "Maxine")
-  tab.type("Name of Uma", "Una")
-  tab.focus("New guests")
-  expect label_of(tab, "Maxine") == "Maxine: None of these"
-    and label_of(tab, "Una") == "Una: Curry + Salad + Dumplings"
-
-  tab.type("Name of Eli", "Elijah")
-  tab.press("escape")
-  expect tab.value("Name of Eli") == "Eli"
-  enter(tab, "Name of Eli", "una")
-  expect tab.value("Name of Eli") == "Eli" and tab.has_text(css(".toast"), "“Una” is taken")
 }
 
 test "a guest is found by searching, removed, and brought back by Undo" {

@@ -1,4 +1,4 @@
-import test_tabs { BrowserTab, css, open_tab }
+import test_tabs { css, open_tab }
 import ../helpers { choose_potluck, expect_truthful, open_still_tab, side_labels }
 import ../samples
 
@@ -29,21 +29,6 @@ test "a potluck can be built from an empty table" {
     == ["Pleases 2 of 2 guests. It ties with 1 other pair. Nobody goes hungry."]
 }
 
-test "the host's own work is replaced only once they agree, and Undo brings it back" {
-  tab = open_tab("/")
-  tab.click("Menu (5)")
-  tab.click("Remove Pie")
-  choose_potluck(tab, "Sample: a picky family")
-  tab.click("Cancel")
-  expect tab.is_visible("Guests (26)")
-
-  choose_potluck(tab, "Sample: a picky family")
-  tab.click("Replace")
-  expect tab.is_visible("Guests (13)")
-  tab.click("Undo")
-  expect tab.is_visible("Guests (26)") and tab.is_visible("Menu (4)")
-}
-
 test "the other samples are seated truthfully, and the impossible one says why" {
   tab = open_still_tab()
   choose_potluck(tab, "Sample: a picky family")
@@ -57,16 +42,4 @@ test "the other samples are seated truthfully, and the impossible one says why" 
     css(".caption [role=status]"),
     "They have no room for 2 guests. No 4 circles can make more than 13 regions, and there are 15 tastes.",
   )
-}
-
-test "one tick is enough to make a sample the host's own work, but a switch isn't" {
-  tab = open_tab("/")
-  tab.click("Serve Pie")
-  choose_potluck(tab, "Sample: a picky family")
-  tab.click("Guests (13)")
-  tab.click("Pip likes Cheese")
-  choose_potluck(tab, "Start with an empty table")
-  expect tab.is_visible("Replace your potluck?")
-  tab.click("Cancel")
-  expect tab.is_checked("Pip likes Cheese")
 }

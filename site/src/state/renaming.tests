@@ -1,8 +1,8 @@
-// A click or a tap that ends a rename.
+// Renaming a guest or a dish, and the click or tap that ends it.
 import json
-import test_tabs { BrowserTab, css, role }
-import ./helpers { face_of, label_of, load, open_still_tab }
-import ./samples
+import test_tabs { BrowserTab, css, open_tab, role }
+import ../helpers { carry_to_seat, enter, face_of, label_of, load, open_still_tab }
+import ../samples
 
 with test_tabs
 
@@ -15,6 +15,22 @@ fn press(tab: BrowserTab, target: Str, pointer: Pointer) {
     :mouse => tab.click(target)
     :finger => tab.tap(target)
   }
+}
+
+test "a guest is renamed by Enter or by leaving the field, but not by Escape or to a taken name" {
+  tab = open_tab("/")
+  tab.click("Guests (26)")
+  enter(tab, "Name of Max", "Maxine")
+  tab.type("Name of Uma", "Una")
+  tab.focus("New guests")
+  expect label_of(tab, "Maxine") == "Maxine: None of these"
+    and label_of(tab, "Una") == "Una: Curry + Salad + Dumplings"
+
+  tab.type("Name of Eli", "Elijah")
+  tab.press("escape")
+  expect tab.value("Name of Eli") == "Eli"
+  enter(tab, "Name of Eli", "una")
+  expect tab.value("Name of Eli") == "Eli" and tab.has_text(css(".toast"), "“Una” is taken")
 }
 
 test "in a sorted list, the press that ends a rename ticks or removes the guest that it's on" {
@@ -36,7 +52,7 @@ test "in a sorted list, the press that ends a rename ticks or removes the guest 
   expect label_of(tab, "Zana") == "Zana: Tacos"
 }
 
-test "so does one in a searched list, even on the row that the new name takes out of it" {
+test "in a searched list, the press that ends a rename ticks its box, even on a row that then goes" {
   set_time_limit(120s)
   pointer = each(Pointer.all)
   (box, emma, yuki) = each(
@@ -49,6 +65,38 @@ test "so does one in a searched list, even on the row that the new name takes ou
   tab.type("Name of Uma", "Emma")
   press(tab, box, pointer)
   expect label_of(tab, "Emma") == "Emma: {emma}" and label_of(tab, "Yuki") == "Yuki: {yuki}"
+}
+
+test "one click on a face ends a rename and picks that guest" {
+  tab = open_still_tab()
+  tab.click("Guests (26)")
+  tab.type("Name of Max", "Maxine")
+  tab.click(face_of("Ana"))
+  expect tab.is_visible(face_of("Maxine")) and tab.is_visible("Ana likes")
+}
+
+type Gesture = click | click_picked | drag
+
+test "no press on a face is lost to the rename that it ends" {
+  set_time_limit(120s)
+  (panel, field) = each(("Guests (26)", "Name of Max"), ("Menu (5)", "Name of Pie"))
+  gesture = each(Gesture.all)
+  tab = open_still_tab()
+  if gesture == :click_picked { tab.click(face_of("Max")) }
+  tab.click(panel)
+
+  // As a dish's name, this moves Max's side plate from under the pointer.
+  tab.type(field, "A very much longer name")
+  if gesture == :drag {
+    carry_to_seat(tab, "Max", "Zoe")
+    tab.pointer_up()
+    expect tab.name_of(css(".guest:last-child")).ends_with(": Tacos + Curry")
+  } else {
+    tab.click(face_of("Max"))
+    expect tab.count(css(".guest.picked:last-child")) == 1
+  }
+
+  expect tab.is_visible("Name of A very much longer name")
 }
 
 const long_dish = "Grandma’s lemon drizzle cake"
@@ -121,7 +169,7 @@ test "whatever is pressed to end a guest's rename, it's as if Enter had come fir
   expect_as_after_enter("Guests (4)", "Name of Al", "Zed", target, each(Pointer.all))
 }
 
-test "so it is with a dish's, and with a name that's refused" {
+test "whatever is pressed to end a dish's rename, even a refused one, it's as if Enter had come first" {
   set_time_limit(180s)
   (name, target) = each(
     (long_dish, "Remove Soup"),
