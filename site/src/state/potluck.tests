@@ -41,13 +41,6 @@ test "two tabs share the party, and neither can undo the other's work" {
   expect one.is_disabled("Undo")
 }
 
-test "a saved party that can't be read gives way to the sample" {
-  tab = open_tab("/")
-  tab.store(:local, "party", `{"served":{"bits":1}}`)
-  tab.reload()
-  expect tab.count(css(".guest")) == 26
-}
-
 test "the page goes on working when the browser can't save" {
   tab = open_tab("/")
   tab.set_storage_full(true)
@@ -216,6 +209,7 @@ type Ending = dismissal | change_and_undo | unsaved_change
 test "whatever is wrong with a save, the notice stays until it's dismissed or the party changes" {
   damaged = each("", "null", "[1", `{"served":{"bits":1}}`)
   tab = open_with_save(damaged)
+  expect tab.count(css(".guest")) == 26
   tab.click("Unfold into bars")
   wait(10m)
   expect tab.is_visible(notice)

@@ -67,15 +67,7 @@ test "in a searched list, the press that ends a rename ticks its box, even on a 
   expect label_of(tab, "Emma") == "Emma: {emma}" and label_of(tab, "Yuki") == "Yuki: {yuki}"
 }
 
-test "one click on a face ends a rename and picks that guest" {
-  tab = open_still_tab()
-  tab.click("Guests (26)")
-  tab.type("Name of Max", "Maxine")
-  tab.click(face_of("Ana"))
-  expect tab.is_visible(face_of("Maxine")) and tab.is_visible("Ana likes")
-}
-
-type Gesture = click | click_picked | drag
+type Gesture = click | click_picked | click_other | drag
 
 test "no press on a face is lost to the rename that it ends" {
   set_time_limit(120s)
@@ -91,12 +83,16 @@ test "no press on a face is lost to the rename that it ends" {
     carry_to_seat(tab, "Max", "Zoe")
     tab.pointer_up()
     expect tab.name_of(css(".guest:last-child")).ends_with(": Tacos + Curry")
+  } else if gesture == :click_other {
+    tab.click(face_of("Ana"))
+    expect tab.is_visible("Ana likes")
   } else {
     tab.click(face_of("Max"))
     expect tab.count(css(".guest.picked:last-child")) == 1
   }
 
   expect tab.is_visible("Name of A very much longer name")
+  expect tab.is_visible(face_of("A very much longer name")) == (field == "Name of Max")
 }
 
 const long_dish = "Grandma’s lemon drizzle cake"

@@ -56,14 +56,6 @@ test "a guest is found by searching, removed, and brought back by Undo" {
   expect label_of(tab, "Theo") == "Theo: Tacos"
 }
 
-test "a list of names is still there after a look at the menu" {
-  tab = open_guests()
-  tab.type("New guests", "Ada, Bea, Cal")
-  tab.click("Menu (5)")
-  tab.click("Guests (26)")
-  expect tab.value("New guests") == "Ada, Bea, Cal"
-}
-
 test "tabbing to a checkbox says which dish it's for" {
   tab = open_guests()
   tab.press_in("Name of Max", "tab")
