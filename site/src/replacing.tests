@@ -2,7 +2,7 @@
 import json
 import random
 import test_tabs { BrowserTab, css, open_tab }
-import ./helpers { choose_potluck, face_of }
+import ./helpers { choose_potluck, enter, face_of, label_of }
 import ./link
 import ./rules/party { Party }
 import ./samples
@@ -122,6 +122,45 @@ test "a replaced party outlasts more changes than Undo can take back, but not th
 
   tab.reload()
   expect not offers_to_bring_back(tab)
+}
+
+test "a rename that New potluck ends makes the party the host's own, and comes back with it" {
+  tab = open_tab("/")
+  tab.click("Guests (26)")
+  tab.type("Name of Ana", "Zana")
+  choose_potluck(tab, "Sample: a picky family")
+  expect tab.is_visible(question)
+  tab.click("Replace")
+  choose_potluck(tab, bring_back)
+
+  var own = samples.block_party()
+  own.rename_guest(1, "Zana")
+  expect not tab.is_visible(question) and saved(tab) == own
+  expect tab.is_visible("Guests (26)") and label_of(tab, "Zana") == "Zana: Tacos"
+}
+
+test "the host's own link asks nothing in a new tab, which has nothing to undo or bring back" {
+  tab = open_own_party()
+  tab.click("Copy link")
+  (_, some(fragment)) = (tab.copied() else "").cut('#') else panic("no link was copied")
+  other = open_tab("/#{fragment}")
+  expect not other.is_visible(question) and other.is_visible("Guests (27)")
+  expect other.is_disabled("Undo") and not offers_to_bring_back(other)
+}
+
+test "bringing a party back over the host's own work makes the two change places" {
+  set_time_limit(120s)
+  tab = open_own_party()
+  choose_potluck(tab, "Sample: a picky family")
+  tab.click("Replace")
+  tab.click("Guests (13)")
+  enter(tab, "New guests", "Walt")
+  for (count, present, absent) in [(27, "Vera", "Walt"), (14, "Walt", "Vera")] {
+    choose_potluck(tab, bring_back)
+    tab.click("Replace")
+    expect tab.count(css(".guest")) == count
+    expect tab.count(face_of(present)) == 1 and tab.count(face_of(absent)) == 0
+  }
 }
 
 test "bringing a party back over a sample asks nothing, and closes the card" {

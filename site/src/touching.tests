@@ -169,3 +169,14 @@ test "a swipe from a face doesn't end a rename, but a tap on one does, and opens
   tab.tap(face_of("Ben"))
   expect tab.is_visible("Ben likes") and tab.is_visible(face_of("Maxine"))
 }
+
+test "a name that's still being typed isn't entered by a finger's move" {
+  tab = open_still_tab(has_touch: true)
+  tab.click("Guests (26)")
+  tab.type("Name of Max", "Maxi")
+  tab.finger_down(face_of("Ben"), 25.0, 25.0)
+  wait(500ms)
+  tab.finger_move(face_of("Fern"), 25.0, 25.0)
+  tab.finger_up()
+  expect label_of(tab, "Ben") == "Ben: Salad" and tab.value("Name of Max") == "Maxi"
+}

@@ -26,6 +26,20 @@ test "doing the same thing twice is one step to undo" {
   expect tab.count(css(".platter")) == 5 and tab.is_disabled("Undo")
 }
 
+test "Undo takes back just the last 200 changes" {
+  set_time_limit(300s)
+  tab = open_tab("/")
+  tab.click("Serve Salad")
+  for _ in 0..200 { tab.click("Serve Pie") }
+  for _ in 0..200 {
+    expect tab.is_enabled("Undo")
+    tab.click("Undo")
+  }
+
+  expect tab.is_disabled("Undo")
+  expect tab.texts(css(".dish-switch:has(:checked) b")) == ["Tacos", "Curry", "Dumplings", "Pie"]
+}
+
 test "the party outlasts a reload" {
   tab = open_tab("/")
   tab.click("Serve Pie")

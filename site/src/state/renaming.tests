@@ -2,6 +2,7 @@
 import json
 import test_tabs { BrowserTab, css, open_tab, role }
 import ../helpers { carry_to_seat, enter, face_of, label_of, load, open_still_tab }
+import ../rules/combo { Combo }
 import ../samples
 
 with test_tabs
@@ -177,6 +178,19 @@ test "whatever is pressed to end a dish's rename, even a refused one, it's as if
   expect_as_after_enter("Menu (3)", "Name of Tacos", name, target, each(Pointer.all))
 }
 
+test "a rename that a click on Redo ends leaves nothing to redo" {
+  tab = open_for(:mouse)
+  tab.click("Serve Pie")
+  tab.click(undo)
+  tab.click("Guests (26)")
+  tab.type("Name of Ana", "Zana")
+  tab.click("Redo")
+  expect label_of(tab, "Zana") == "Zana: Tacos"
+  expect tab.is_checked("Serve Pie") and tab.is_disabled("Redo")
+  tab.click(undo)
+  expect label_of(tab, "Ana") == "Ana: Tacos" and tab.is_disabled(undo)
+}
+
 test "a press that slides off its control, or is cut short by a reload, still ends the rename" {
   tab = open_for(:mouse)
   load_small_party(tab, "Guests (4)")
@@ -207,4 +221,44 @@ test "if another tab has replaced the party, neither the rename nor the click go
   tab.pointer_up()
   expect tab.stored(:local, "party") == newer
     and tab.has_text(css(".toast"), "changed in another tab")
+}
+
+test "a rename waits for its press to end, even while the next name is being typed" {
+  tab = open_for(:mouse)
+  load_small_party(tab, "Guests (4)")
+  tab.type("Name of Al", "Zed")
+  tab.hover("Name of Bo")
+  tab.pointer_down()
+  tab.type("Name of Bo", "Yves")
+  expect tab.texts(css(".guest text")) == ["Al", "Bo", "Cy", "Di"]
+  expect tab.value("Name of Al") == "Zed" and tab.value("Name of Bo") == "Yves"
+
+  if each(true, false) {
+    tab.pointer_up()
+    expect tab.texts(css(".guest text")) == ["Zed", "Bo", "Cy", "Di"]
+    tab.press("enter")
+  } else {
+    tab.reload()
+  }
+
+  expect tab.texts(css(".guest text")) == ["Zed", "Yves", "Cy", "Di"]
+}
+
+test "a name that's still being typed outlasts another tab's edit, but not its own field" {
+  tab = open_tab("/")
+  tab.click("Guests (26)")
+  tab.type("Name of Max", "Maxine")
+  var party = samples.block_party()
+  party.remove_guest(1)
+  tab.store(:local, "party", json.encode(party))
+  expect tab.value("Name of Max") == "Maxine"
+
+  // Nia gets the id that Max had.
+  party.remove_guest(26)
+  tab.store(:local, "party", json.encode(party))
+  party.add_guest("Nia", Combo {})
+  tab.store(:local, "party", json.encode(party))
+  expect tab.value("Name of Nia") == "Nia"
+  tab.reload()
+  expect tab.stored(:local, "party") == json.encode(party)
 }

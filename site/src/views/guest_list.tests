@@ -1,5 +1,5 @@
 import test_tabs { BrowserTab, css, open_tab, role, wait }
-import ../helpers { face_of, is_inside, label_of, load, open_still_tab, side_labels }
+import ../helpers { enter, face_of, is_inside, label_of, load, open_still_tab, side_labels }
 import ../parties { buffet, chicken_menu, widest_menu }
 
 with test_tabs
@@ -37,6 +37,20 @@ test "if one name is refused, nobody is added and what was typed stays" {
   expect tab.is_visible("The name “Priya” is taken. Add something to tell them apart.")
   expect tab.is_visible("Guests (26)") and tab.value("New guests") == "Bea, priya"
   expect tab.is_disabled("Undo")
+}
+
+test "a list that would overfill the table adds nobody, and what was typed stays" {
+  set_time_limit(120s)
+  tab = open_guests()
+  enter(tab, "New guests", List.filled_by(173, at => "G{at + 1}").join(", "))
+  tab.type("New guests", "Silva, Anna")
+  tab.click("Add guest")
+  expect tab.is_visible("The table has room for 200 guests.")
+  expect tab.value("New guests") == "Silva, Anna" and tab.is_visible("Guests (199)")
+  tab.click("Best pair")
+  expect tab.texts(css(".verdict")) == [
+    "Pleases 20 of 199 guests. No other pair does as well. It misses Priya, Gus, Yuki, Cleo, Jin, Max and 173 others.",
+  ]
 }
 
 test "ticking a dish moves the guest and changes the advice" {

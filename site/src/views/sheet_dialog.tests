@@ -1,7 +1,9 @@
 import csv
 import json
 import test_tabs { BoundingBox, BrowserTab, css, in_row, open_tab }
-import ../helpers { face_of, is_inside, label_of, labels_of, load, open_still_tab, side_labels }
+import ../helpers {
+  choose_potluck, face_of, is_inside, label_of, labels_of, load, open_still_tab, side_labels,
+}
 import ../pantry
 import ../rules/combo { Combo }
 import ../rules/party { Party }
@@ -35,6 +37,30 @@ fn lines(tab: BrowserTab, part: Str = "") -> List<Text> { tab.texts(css(".outcom
 fn ticked(tab: BrowserTab) -> List<Text> { tab.texts(css(".ticks li:has(:checked) b")) }
 
 fn unchanged(tab: BrowserTab) -> Text { tab.texts(css(".unchanged")).join("") }
+
+test "the example in README.md runs as shown" {
+  tab = open_tab("/")
+  choose_potluck(tab, "Start with an empty table")
+  paste_sheet(tab, """
+    Name,Tacos,Curry,Pie
+    Al,yes,yes,no
+    Bo,yes,yes,no
+    Cy,yes,no,no
+    Di,no,no,yes
+    Ed,no,no,no
+    """)
+  tab.click("Apply")
+  expect tab.texts(css(".dish-switch b")) == ["Tacos", "Curry", "Pie"]
+  expect tab.texts(css(".dish-switch small")) == ["3 fans", "2 fans", "1 fan"]
+  expect side_labels(tab) == ["1 None of these"]
+  expect labels_of(tab, ["Al", "Bo", "Cy", "Di", "Ed"])
+    == ["Al: Tacos + Curry", "Bo: Tacos + Curry", "Cy: Tacos", "Di: Pie", "Ed: None of these"]
+
+  tab.click("Best pair")
+  expect tab.texts(css(".recommendation h2")) == ["Tacos + Pie"]
+  expect tab.texts(css(".verdict"))
+    == ["Pleases 4 of 5 guests. No other pair does as well. It misses Ed."]
+}
 
 const sign_ups = """
   Timestamp,Name,Tacos,Curry,Salad,Notes,Bringing
@@ -170,6 +196,24 @@ test "a second column for a dish, a broken quote and missing heads are each a pr
     expect lines(tab, ".problems").size == 1 and lines(tab)[0].starts_with(problem)
     expect tab.is_disabled("Apply")
   }
+}
+
+test "a headless or repeated column goes by its letter, and emptying the text forgets its tick" {
+  text = "Name,Pie,,pie\nMax,yes,hi,no"
+  problem = "Row 1, under pie: This is a second column for Pie. Untick one of them."
+  tab = open_tab("/")
+  paste_sheet(tab, text)
+  expect tab.texts(css(".ticks li")) == [
+    "Pie On the menu.",
+    "Column C Left out, since it has no head.",
+    "pie (column D) On the menu.",
+  ]
+  expect lines(tab, ".problems") == [problem]
+
+  tab.click(box_of("pie (column D)"))
+  expect lines(tab) == ["Max now likes Pie"] and tab.is_enabled("Apply")
+  retype(tab, text)
+  expect lines(tab, ".problems") == [problem] and tab.is_disabled("Apply")
 }
 
 test "a sixth dish stops Apply until it's unticked" {
