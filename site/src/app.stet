@@ -3,10 +3,12 @@ import widgets/toasts
 import widgets/tooltips
 import ./state/display
 import ./state/dragging
+import ./state/editing
 import ./state/pasting
 import ./state/pointing
 import ./state/potluck
 import ./state/renaming
+import ./state/saving
 import ./views/caption { Caption }
 import ./views/panel { Panel }
 import ./views/stage { Stage }
@@ -25,8 +27,8 @@ var listener = shortcuts.Listener()
 
 fn hear(key: KeyEvent) {
   match (@listener.press(key, commands) else return) {
-    :undo => potluck.step_back()
-    :redo => potluck.step_forward()
+    :undo => editing.undo()
+    :redo => editing.redo()
     :let_go => {
       dragging.cancel()
       pointing.clear()
@@ -54,10 +56,10 @@ view Page() {
       </hgroup>
       <Toolbar/>
     </header>
-    if potluck.has_notice {
+    if saving.has_notice {
       <div class="alert warning notice" role="alert">
         <span>"Your saved potluck couldn't be read, so this is a sample."</span>
-        <button class="small" on.click={potluck.dismiss_notice()}>"Dismiss"</button>
+        <button class="small" on.click={saving.dismiss_notice()}>"Dismiss"</button>
       </div>
     }
     <main>

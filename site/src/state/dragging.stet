@@ -3,6 +3,8 @@ import browser
 import ../layout/vector { Vector }
 import ../rules/combo { Combo }
 import ./display
+import ./editing
+import ./history
 import ./pointing
 import ./potluck
 import ./renaming
@@ -50,7 +52,7 @@ live tastes = potluck.guests.map(guest => (guest.id, guest.likes))
 
 // The picture can change under a held guest, by a key.
 task let_go_on_change {
-  restart on @tastes, potluck.served, potluck.replacements, display.shows_bars
+  restart on @tastes, potluck.served, history.replacements, display.shows_bars
 
   cancel()
 }
@@ -134,7 +136,7 @@ pub fn release(pointer: PointerEvent) {
   if held.carried_to is none {
     @tapped_id = held.guest_id
   } else if is_over_picture(pointer) and copy @target is some(combo) {
-    potluck.move_guest(held.guest_id, combo)
+    editing.move_guest(held.guest_id, combo)
   }
 
   cancel()

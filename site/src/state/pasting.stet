@@ -1,10 +1,9 @@
 // The sheet that's been pasted, and not yet applied.
 import json { Json }
 import storage
-import ../rules/party { looks_blank }
 import ../sheet/columns { Choices, ColumnId }
 import ../sheet/plan { Plan }
-import ./potluck
+import ./editing
 
 data Draft is Json { text: Text = "", choices: Choices = Choices {}, is_open: Bool = false }
 
@@ -17,12 +16,6 @@ pub live is_open = @draft.value.is_open
 
 pub fn open() { @draft.set(Draft { ..@draft.value, is_open: true }) }
 pub fn close() { @draft.set(Draft { ..@draft.value, is_open: false }) }
-
-// Whether a list of guests is really a sheet. A tab that's only beside a name doesn't make it one.
-pub fn is_sheet(list: Str) -> Bool {
-  potluck.names_in(list)
-    .any(name => name.split('\t').list().count(word => not looks_blank(word)) > 1)
-}
 
 pub fn open_with(sheet: Str) { @draft.set(Draft { text: sheet, is_open: true }) }
 
@@ -43,5 +36,5 @@ pub fn tick(column: ColumnId, is_on: Bool) {
 
 // If the party has changed unseen, the sheet stays open, with the preview that it now has.
 pub fn apply(previewed: Plan) {
-  if potluck.apply(previewed) { @draft.set(Draft {}) }
+  if editing.apply(previewed) { @draft.set(Draft {}) }
 }

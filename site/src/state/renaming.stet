@@ -2,8 +2,9 @@
 // can move or remove what's under it, so a rename waits until that press has had its click.
 import ../rules/combo { Slot }
 import ../rules/party { Party }
-import ./potluck
+import ./history
 import ./refusals { complain }
+import ./saving
 
 pub type Named = guest(id: Int) | dish(slot: Slot)
 
@@ -38,22 +39,19 @@ task finish_on_leaving {
 
 pub fn rename(named: Named, name: Str) {
   finish()
-  @waiting = Rename { named, name, party: potluck.party }
+  @waiting = Rename { named, name, party: saving.party }
   if not follow_press.running { finish() }
 }
 
-// Whatever a click does with the party comes after the rename, so it calls this first. Returns
-// false if the rename was dropped, because another tab has changed the party.
+// Returns false if the rename was dropped, because another tab has changed the party.
 pub fn finish() -> ignorable Bool {
   Rename { named, name, party } = replace(edit @waiting, none) else return true
-  if not potluck.is_latest(party) { return false }
+  if saving.catch_up(party) == :try_again { return false }
 
-  {
-    match named {
-      :guest(id) => potluck.rename_guest(id, name)
-      :dish(slot) => potluck.rename_dish(slot, name)
-    }
-  } catch refusal {
+  history.change(it => match named {
+    :guest(id) => it.rename_guest(id, name)
+    :dish(slot) => it.rename_dish(slot, name)
+  }) catch refusal {
     complain(refusal)
   }
 

@@ -4,16 +4,17 @@ import router
 import widgets/toasts
 import ../link
 import ../sheet/copying
-import ./potluck
-import ./renaming
+import ./editing
+import ./replacing
+import ./saving
 
 fn page_address() -> Text { "{window.origin}{router.url.cut('#').0}" }
 
 pub action copy_link() {
   skip if running
 
-  renaming.finish()
-  if await Clipboard.write("{page_address()}#{link.write(potluck.party)}") {
+  party = editing.settled_party()
+  if await Clipboard.write("{page_address()}#{link.write(party)}") {
     toasts.show("Link copied. It holds every guest's name and tastes.", kind: :success)
   } else {
     toasts.show("This browser wouldn't copy the link.", kind: :error)
@@ -23,8 +24,8 @@ pub action copy_link() {
 pub action copy_sheet() {
   skip if running
 
-  renaming.finish()
-  if await Clipboard.write(copying.write(potluck.party)) {
+  party = editing.settled_party()
+  if await Clipboard.write(copying.write(party)) {
     toasts.show("Sheet copied. Paste it into a spreadsheet.", kind: :success)
   } else {
     toasts.show("This browser wouldn't copy the sheet.", kind: :error)
@@ -37,11 +38,11 @@ task open_link {
   fragment = router.fragment()
   if not fragment.starts_with(link.prefix) { return }
   if link.read(fragment) is some(party) {
-    had_notice = potluck.has_notice
-    potluck.offer(party)
+    had_notice = saving.has_notice
+    replacing.offer(party)
 
     // The link has taken the notice away before it could be seen.
-    if had_notice and not potluck.has_notice {
+    if had_notice and not saving.has_notice {
       toasts.show("Your saved potluck couldn't be read.", kind: :warning, duration: 0s)
     }
   } else {

@@ -3,6 +3,7 @@ import ../picture/wording
 import ../rules/combo { Combo, combo_of }
 import ../rules/groups { count_fans }
 import ../rules/pairs { Pair }
+import ../state/editing
 import ../state/pointing
 import ../state/potluck
 
@@ -57,9 +58,9 @@ view Recommendation(best: Pair) {
       }
     </p>
     if potluck.served != dishes_of(best) {
-      <button on.click={potluck.serve(dishes_of(best))}>"Serve just these two"</button>
+      <button on.click={editing.serve(dishes_of(best))}>"Serve just these two"</button>
     } else if potluck.dishes.size > 2 {
-      <button on.click={potluck.serve(potluck.menu)}>"Serve everything"</button>
+      <button on.click={editing.serve(potluck.menu)}>"Serve everything"</button>
     }
   </div>
 }
@@ -69,7 +70,7 @@ view Rival(pair: Pair) {
     class="plain rival"
     aria-label="Serve just {name_of(pair)}, which pleases {pair.pleased}"
     aria-pressed={potluck.served == dishes_of(pair)}
-    on.click={potluck.serve(dishes_of(pair))}
+    on.click={editing.serve(dishes_of(pair))}
     on.pointerenter={pointing.point_at(:any_of(dishes_of(pair)))}
     on.pointerleave={pointing.leave(event)}
   >

@@ -7,6 +7,7 @@ import ../rules/combo { Combo }
 import ../rules/party { Guest }
 import ../state/display
 import ../state/dragging
+import ../state/editing
 import ../state/pointing
 import ../state/potluck
 import ./controls { LikeBox }
@@ -52,7 +53,7 @@ view GuestCard(guest: Guest) {
         dish={dish}
         label="Likes {dish.name}"
         is_liked={guest.likes.has(dish.slot)}
-        on.toggle={potluck.set_like(guest.id, dish.slot, value)}
+        on.toggle={editing.set_like(guest.id, dish.slot, value)}
       />
     }
     <button class="ghost" on.click={pointing.clear()}>"Done"</button>

@@ -4,8 +4,10 @@ import icons { Icon }
 import json { Json }
 import storage
 import extra/data_table
+import ../name_list
 import ../picture/wording
 import ../rules/combo { Combo, combo_of }
+import ../state/editing
 import ../state/pasting
 import ../state/potluck
 import ../state/refusals { explain }
@@ -56,7 +58,7 @@ pub view GuestList() {
         else => <button
           class="ghost icon small"
           aria-label="Remove {row.name}"
-          on.click={potluck.remove_guest(row.id)}
+          on.click={editing.remove_guest(row.id)}
         >
           <Icon name={icons.x}/>
         </button>
@@ -85,7 +87,7 @@ view Likes(id: Int, name: Str, likes: Combo) {
         label="{name} likes {dish.name}"
         is_liked={likes.has(dish.slot)}
         is_in_column={true}
-        on.toggle={potluck.set_like(id, dish.slot, value)}
+        on.toggle={editing.set_like(id, dish.slot, value)}
       />
     }
   </div>
@@ -109,13 +111,13 @@ view NewGuests() {
 
   fn submit() {
     Window.focus("new-guests")
-    if pasting.is_sheet(@draft.value.names) {
+    if name_list.is_sheet(@draft.value.names) {
       pasting.open_with(@draft.value.names)
       @draft.set(Newcomers { ..@draft.value, names: "" })
       return
     }
 
-    is_added = potluck.add_guests(@draft.value.names, @likes) catch refusal {
+    is_added = editing.add_guests(@draft.value.names, @likes) catch refusal {
       @problem = explain(refusal)
       return
     }

@@ -6,6 +6,7 @@ import ../pantry
 import ../picture/lettering
 import ../rules/combo { max_dishes }
 import ../rules/party { Dish }
+import ../state/editing
 import ../state/potluck
 import ../state/refusals { explain }
 import ./controls { NameField }
@@ -41,7 +42,7 @@ view DishRow(dish: Dish, typed_name: Str) {
             aria-label={picture.words[0]}
             aria-pressed={picture.emoji == dish.emoji}
             on.click={
-              potluck.set_emoji(dish.slot, picture.emoji)
+              editing.set_emoji(dish.slot, picture.emoji)
               menus.close_popover()
             }
           >
@@ -54,7 +55,7 @@ view DishRow(dish: Dish, typed_name: Str) {
     <button
       class="ghost icon small"
       aria-label="Remove {dish.name}"
-      on.click={potluck.remove_dish(dish.slot)}
+      on.click={editing.remove_dish(dish.slot)}
     >
       <Icon name={icons.x}/>
     </button>
@@ -70,7 +71,7 @@ view NewDish() {
   var problem: Text? = none
 
   fn submit() {
-    is_added = potluck.add_dish(@name.value) catch refusal {
+    is_added = editing.add_dish(@name.value) catch refusal {
       @problem = explain(refusal)
       return
     }

@@ -1,5 +1,6 @@
 // A switch for each dish, which puts it on the table or takes it off.
 import ../rules/groups { count_fans }
+import ../state/editing
 import ../state/potluck
 
 pub view Switches() {
@@ -16,7 +17,7 @@ pub view Switches() {
           role="switch"
           aria-label="Serve {dish.name}"
           checked={potluck.served.has(dish.slot)}
-          on.change={potluck.set_served(dish.slot, checked)}
+          on.change={editing.set_served(dish.slot, checked)}
         />
       </label>
     }

@@ -4,8 +4,10 @@ import widgets/dialog
 import widgets/menus
 import ../rules/party { Party }
 import ../samples
+import ../state/editing
+import ../state/history
 import ../state/pasting
-import ../state/potluck
+import ../state/replacing
 import ../state/sharing
 import ./sheet_dialog { SheetDialog }
 
@@ -15,8 +17,8 @@ pub view Toolbar() {
       class="ghost icon"
       aria-label="Undo"
       data-tip="Undo"
-      disabled={not potluck.can_undo}
-      on.click={potluck.step_back()}
+      disabled={not history.can_undo}
+      on.click={editing.undo()}
     >
       <Icon name={icons.undo_2}/>
     </button>
@@ -24,8 +26,8 @@ pub view Toolbar() {
       class="ghost icon"
       aria-label="Redo"
       data-tip="Redo"
-      disabled={not potluck.can_redo}
-      on.click={potluck.step_forward()}
+      disabled={not history.can_redo}
+      on.click={editing.redo()}
     >
       <Icon name={icons.redo_2}/>
     </button>
@@ -43,26 +45,28 @@ pub view Toolbar() {
         <Icon name={icons.utensils}/>
         "New potluck"
       }
-      <menus.MenuItem on.click={potluck.offer(Party())}>"Start with an empty table"</menus.MenuItem>
-      if potluck.replaced is some(party) {
-        <menus.MenuItem on.click={potluck.offer(party)}>
+      <menus.MenuItem on.click={replacing.offer(Party())}>
+        "Start with an empty table"
+      </menus.MenuItem>
+      if replacing.replaced is some(party) {
+        <menus.MenuItem on.click={replacing.offer(party)}>
           "Bring back the replaced potluck"
         </menus.MenuItem>
       }
       <hr/>
-      <menus.MenuItem on.click={potluck.offer(samples.block_party())}>
+      <menus.MenuItem on.click={replacing.offer(samples.block_party())}>
         "Sample: the block party"
       </menus.MenuItem>
-      <menus.MenuItem on.click={potluck.offer(samples.family_dinner())}>
+      <menus.MenuItem on.click={replacing.offer(samples.family_dinner())}>
         "Sample: a picky family"
       </menus.MenuItem>
-      <menus.MenuItem on.click={potluck.offer(samples.one_of_each())}>
+      <menus.MenuItem on.click={replacing.offer(samples.one_of_each())}>
         "Sample: too much for circles"
       </menus.MenuItem>
     </menus.Menu>
   </div>
   if pasting.is_open { <SheetDialog/> }
-  if potluck.offered is not none { <ReplaceQuestion/> }
+  if replacing.offered is not none { <ReplaceQuestion/> }
 }
 
 // This isn't `dialog.confirm`, which declines a question that's asked just as a link arrives.
@@ -70,7 +74,7 @@ view ReplaceQuestion() {
   <dialog.AlertDialog
     class="confirm"
     aria-label="Replace your potluck"
-    on.close={potluck.decline_offer()}
+    on.close={replacing.decline_offer()}
   >
     <h2>"Replace your potluck?"</h2>
     <p>
@@ -78,8 +82,8 @@ view ReplaceQuestion() {
       "New potluck can bring back the last one that you agreed to replace here."
     </p>
     <div class="confirm-buttons">
-      <button on.click={potluck.decline_offer()}>"Cancel"</button>
-      <button class="primary" on.click={potluck.accept_offer()}>"Replace"</button>
+      <button on.click={replacing.decline_offer()}>"Cancel"</button>
+      <button class="primary" on.click={replacing.accept_offer()}>"Replace"</button>
     </div>
   </dialog.AlertDialog>
 }

@@ -2,10 +2,10 @@
 import json
 import random
 import test_tabs { BrowserTab, css, open_tab }
-import ./helpers { choose_potluck, enter, face_of, label_of }
-import ./link
-import ./rules/party { Party }
-import ./samples
+import ../helpers { choose_potluck, enter, face_of, label_of }
+import ../link
+import ../rules/party { Party }
+import ../samples
 
 with test_tabs
 
