@@ -262,3 +262,16 @@ test "a name that's still being typed outlasts another tab's edit, but not its o
   tab.reload()
   expect tab.stored(:local, "party") == json.encode(party)
 }
+
+test "a name whose field has gone from a searched list isn't entered by a reload" {
+  tab = open_tab("/")
+  tab.click("Guests (26)")
+  tab.type("Find a guest", "Max")
+  tab.type("Name of Max", "Maxine")
+  var party = samples.block_party()
+  party.rename_guest(26, "Nia")
+  tab.store(:local, "party", json.encode(party))
+  expect tab.count(css(".name-field")) == 0
+  tab.reload()
+  expect label_of(tab, "Nia") == "Nia: None of these"
+}

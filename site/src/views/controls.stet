@@ -4,35 +4,21 @@ import ../state/renaming { Named }
 
 // A name that's edited in place. It goes back to what it was if the new one is refused.
 pub view NameField(named: Named, name: Str, label: Str) {
-  var draft: Text? = none
-
-  fn leave() {
-    typed = replace(edit @draft, none) else return
-    renaming.rename(named, typed)
-  }
-
-  fn finish() {
-    leave()
-    renaming.finish()
-  }
-
-  // A field hears no blur when its page is reloaded or closed.
-  task finish_on_leaving {
-    run while @draft is not none
-
-    await Window.wait_for(["pagehide"])
-    finish()
+  // A field that's removed hears no blur, and what was typed in it goes with it.
+  task call_off_on_removal {
+    on_exit(() => renaming.call_off(named))
+    await sleep(forever)
   }
 
   <input
     class="name-field"
     aria-label={label}
     autocomplete="off"
-    value={@draft else renaming.waiting_name(named) else name}
-    on.input={@draft = value}
-    on.keydown.enter={finish()}
-    on.keydown.escape={@draft = none}
-    on.blur={leave()}
+    value={renaming.unfinished_name(named) else name}
+    on.input={renaming.type_name(named, value)}
+    on.keydown.enter={renaming.submit(named)}
+    on.keydown.escape={renaming.call_off(named)}
+    on.blur={renaming.leave_field(named)}
   />
 }
 
