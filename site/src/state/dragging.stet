@@ -1,4 +1,5 @@
-// Carrying a guest to another place in the picture, which changes what they like.
+// Pressing on a guest's face. A tap opens their card, and carrying them to another place in the
+// picture changes what they like.
 import browser
 import ../layout/vector { Vector }
 import ../rules/combo { Combo }
@@ -13,39 +14,164 @@ import ./renaming
 const rest_ms = 333
 
 // A press that moves less than `wobble` pixels has stayed where it was.
-table Hand       | wobble: F64 {
-  mouse          | 6.0
-  resting_finger | 10.0
-  lifting_finger | 10.0
+table Device | wobble: F64 | first_stage: Stage {
+  mouse      | 6.0         | :held
+  finger     | 10.0        | :resting
 }
 
-// `pressed_at` is in the window's pixels. `carried_to` is in the picture's units, once it has
-// moved.
-data Grip {
+type Stage =
+  // A finger is down, but it's still the browser's to scroll with.
+  | resting
+  // The guest will follow the next move.
+  | held
+  // `to` is in the picture's units. It's hidden if the host sees something else there.
+  | carried(to: Vector, is_hidden: Bool)
+  // It was let go where it began. The card waits for the click, which it could otherwise take
+  // itself by opening under a finger.
+  | tapped
+
+// `began_at` is in the window's pixels.
+data Press {
   guest_id: Int,
   pointer_id: Int,
-  hand: Hand,
-  pressed_at: Vector,
-  pressed_ms: F64,
-  carried_to: Vector? = none,
-  is_over_picture: Bool = false,
+  device: Device,
+  began_at: Vector,
+  began_ms: F64,
+  stage: Stage,
 }
 
-var grip: Grip? = none
+type Happening = rested | moved(PointerEvent) | let_go(PointerEvent) | clicked | called_off
 
-// The guest who has just been pressed and let go in the same place.
-var tapped_id: Int? = none
+var press: Press? = none
 
-pub live lifted_id = if @grip?.hand == :lifting_finger { @grip?.guest_id } else { none }
+// How a press becomes a tap, a swipe, a move or nothing. The first arm that fits is taken.
+fn follow(happening: Happening) {
+  now = copy (@press else return)
+  match (now.stage, happening) {
+    // A tap. Its click may never come, in which case the next press mustn't stand in for it.
+    (:tapped, :clicked) => finish_tap(now.guest_id)
+    (:tapped, :let_go(_)) => end()
+    (:tapped, _) => {}
 
-pub live carried_id = if @grip?.carried_to is none { none } else { @grip?.guest_id }
-pub live position = @grip?.carried_to
+    // Nothing.
+    (_, :called_off) => end()
+    (_, :moved(pointer) | :let_go(pointer)) if pointer.id != now.pointer_id => {}
+
+    // It stays where it began.
+    (:resting, :rested) => go_to(:held)
+    (:resting | :held, :moved(pointer)) if now.is_wobble(pointer) => {}
+    (:resting | :held, :let_go(_)) => go_to(:tapped)
+
+    // A swipe, which is left to the browser.
+    (:resting, :moved(_)) => end()
+    (_, :moved(pointer)) if now.is_too_soon(pointer) => end()
+
+    // A move.
+    (_, :moved(pointer)) => carry_to(pointer)
+    (:carried(_, _), :let_go(pointer)) => finish_move(now.guest_id, pointer)
+
+    else => {}
+  }
+}
+
+fn go_to(stage: Stage) {
+  if edit @press is some(now) { now.stage = stage }
+}
+
+fn end() { @press = none }
+
+fn Press.is_wobble(self, pointer: PointerEvent) -> Bool {
+  @began_at.distance_to(in_window(pointer)) < @device.wobble
+}
+
+// A finger's move that's heard late is still a swipe, if it was made before the rest was up.
+fn Press.is_too_soon(self, pointer: PointerEvent) -> Bool {
+  @device == :finger and pointer.time_stamp - @began_ms < F64(rest_ms)
+}
+
+fn in_window(pointer: PointerEvent) -> Vector {
+  Vector { x: pointer.client_x, y: pointer.client_y }
+}
+
+fn finish_tap(guest_id: Int) {
+  end()
+
+  // A click that ended a rename wasn't meant to close the card.
+  if renaming.is_waiting { pointing.pick_guest(guest_id) } else { pointing.toggle_pick(guest_id) }
+}
+
+action carry_to(pointer: PointerEvent) {
+  restart if running
+
+  point = Vector { x: pointer.x, y: pointer.y } * (display.frame.width / pointer.width)
+  go_to(:carried(point, false))
+  look_under(pointer)
+
+  // Naming the place may have made the caption tall enough to hide it.
+  await next_draw()
+  look_under(pointer)
+}
+
+fn finish_move(guest_id: Int, pointer: PointerEvent) {
+  look_under(pointer)
+  if copy @target is some(combo) { editing.move_guest(guest_id, combo) }
+  end()
+}
+
+// The caption or a toast may lie over the picture, and part of it may be outside the window. A
+// place that has once been hidden stays so until the pointer moves.
+fn look_under(pointer: PointerEvent) {
+  on_top = document.element_from_point(pointer.client_x, pointer.client_y)
+  if on_top?.closest("#stage") is none and @position is some(to) { go_to(:carried(to, true)) }
+}
+
+// The guest whom a finger has lifted, whether or not it has carried them yet.
+pub live lifted_id: Int? = match @press {
+  some(Press { guest_id, device: :finger, stage: :held | :carried(_, _), .. }) => guest_id
+  else => none
+}
+
+pub live position: Vector? = if @press?.stage is some(:carried(to, _)) { to } else { none }
+pub live carried_id = if @position is none { none } else { @press?.guest_id }
 
 // The combination that the guest would have if they were dropped now.
-pub live target: Combo? = if @grip is some(held) and held.is_over_picture {
-  display.combo_at(try held.carried_to)
+pub live target: Combo? = if @press?.stage is some(:carried(to, false)) {
+  display.combo_at(to)
 } else {
   none
+}
+
+pub fn grab(guest_id: Int, pointer: PointerEvent) {
+  if pointer.button != 0 { return }
+
+  // On a touch screen, a pen scrolls as a finger does.
+  can_scroll = pointer.touch or (pointer.pen and display.has_touch_screen)
+  device = if can_scroll { Device.finger } else { :mouse }
+  @press = Press {
+    guest_id,
+    pointer_id: pointer.id,
+    device,
+    began_at: in_window(pointer),
+    began_ms: pointer.time_stamp,
+    stage: device.first_stage,
+  }
+}
+
+// The event has to be the stage's own, so that it's measured from the picture's corner.
+pub fn carry(pointer: PointerEvent) { follow(:moved(pointer)) }
+
+pub fn release(pointer: PointerEvent) { follow(:let_go(pointer)) }
+pub fn click() { follow(:clicked) }
+pub fn cancel() { follow(:called_off) }
+
+task lift_after_resting {
+  run while @press?.stage == :resting
+
+  await sleep(Duration.from_ms(rest_ms))
+
+  // A busy page may have moves that are waiting to be heard, as they are just before a frame.
+  _ = await Window.next_frame()
+  follow(:rested)
 }
 
 live tastes = potluck.guests.map(guest => (guest.id, guest.likes))
@@ -57,16 +183,6 @@ task let_go_on_change {
   cancel()
 }
 
-task lift_after_resting {
-  run while @grip?.hand == :resting_finger
-
-  await sleep(Duration.from_ms(rest_ms))
-
-  // A busy page may have moves that are waiting to be heard, as they are just before a frame.
-  _ = await Window.next_frame()
-  if edit @grip is some(held) { held.hand = :lifting_finger }
-}
-
 // A touch is heard after its `pointerdown`, so this also undoes a second finger's own grab.
 task let_go_on_second_finger {
   window.on_touchstart(
@@ -75,79 +191,3 @@ task let_go_on_second_finger {
     passive: true,
   )
 }
-
-fn in_window(pointer: PointerEvent) -> Vector {
-  Vector { x: pointer.client_x, y: pointer.client_y }
-}
-
-// The caption or a toast may lie over the picture, and part of it may be outside the window.
-fn is_over_picture(pointer: PointerEvent) -> Bool {
-  document.element_from_point(pointer.client_x, pointer.client_y)?.closest("#stage") is not none
-}
-
-pub fn grab(guest_id: Int, pointer: PointerEvent) {
-  if pointer.button != 0 { return }
-
-  // On a touch screen, a pen scrolls as a finger does.
-  can_scroll = pointer.touch or (pointer.pen and display.has_touch_screen)
-  hand = if can_scroll { Hand.resting_finger } else { :mouse }
-  @grip = Grip {
-    guest_id,
-    pointer_id: pointer.id,
-    hand,
-    pressed_at: in_window(pointer),
-    pressed_ms: pointer.time_stamp,
-  }
-}
-
-// The event has to be the stage's own, so that it's measured from the picture's corner.
-pub fn carry(pointer: PointerEvent) {
-  held = copy (@grip else return)
-  if pointer.id != held.pointer_id { return }
-
-  moved = held.pressed_at.distance_to(in_window(pointer))
-  if held.carried_to is none and moved < held.hand.wobble { return }
-
-  // A move that's heard late is still a swipe, if it was made too soon.
-  is_too_soon = held.hand == :lifting_finger and pointer.time_stamp - held.pressed_ms < F64(rest_ms)
-  if held.hand == :resting_finger or is_too_soon {
-    cancel()
-    return
-  }
-
-  point = Vector { x: pointer.x, y: pointer.y } * (display.frame.width / pointer.width)
-  @grip = Grip { ..held, carried_to: point, is_over_picture: is_over_picture(pointer) }
-  look_again(pointer)
-}
-
-// Naming the place may have made the caption tall enough to hide it.
-action look_again(pointer: PointerEvent) {
-  restart if running
-
-  await next_draw()
-  if not is_over_picture(pointer) and edit @grip is some(held) { held.is_over_picture = false }
-}
-
-pub fn release(pointer: PointerEvent) {
-  @tapped_id = none
-  held = copy (@grip else return)
-  if pointer.id != held.pointer_id { return }
-
-  if held.carried_to is none {
-    @tapped_id = held.guest_id
-  } else if is_over_picture(pointer) and copy @target is some(combo) {
-    editing.move_guest(held.guest_id, combo)
-  }
-
-  cancel()
-}
-
-// The card waits for the click. If it opened as a finger let go, it could take that click itself.
-pub fn click() {
-  id = replace(edit @tapped_id, none) else return
-
-  // A click that ended a rename wasn't meant to close the card.
-  if renaming.is_waiting { pointing.pick_guest(id) } else { pointing.toggle_pick(id) }
-}
-
-pub fn cancel() { @grip = none }

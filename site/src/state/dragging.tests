@@ -186,3 +186,16 @@ test "a caption that grows under the pointer, to name a place, doesn't take a dr
     expect tab.is_visible(no_seat) or tab.bounding_box(css("div.caption")).y > y
   }
 }
+
+test "a mouse that moves under six pixels has clicked a face, and one that moves more carries it" {
+  (pixels, is_click) = each((5.0, true), (7.0, false))
+  tab = open_still_tab()
+  face = tab.bounding_box(face_of("Gus"))
+  (x, y) = ((face.x + face.width / 2.0).round(), (face.y + face.height / 2.0).round())
+  point_in_window(tab, x, y)
+  tab.pointer_down()
+  point_in_window(tab, x + pixels, y)
+  expect tab.is_visible("Move Gus to Pie") != is_click
+  tab.pointer_up()
+  expect tab.is_visible("Gus likes") == is_click and tab.is_disabled("Undo")
+}
