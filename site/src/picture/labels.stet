@@ -88,19 +88,26 @@ pub fn for_dishes(dishes: [Dish]) -> List<Dish> {
     result[at].slot == dish.slot and result[at].emoji == dish.emoji
   }
 
+  names = for_dish_names(dishes.map(dish => dish.name))
+  List.filled_by(dishes.size, at => Dish { ..dishes[at], name: names[at] })
+}
+
+// The same for a menu's names alone, such as those of dishes that are yet to be added.
+pub fn for_dish_names(names: [Text]) -> List<Text> {
+  claim result.size == names.size and all_differ(result)
+
   // A line can break in the middle of a word, so a space isn't enough to tell two dishes apart.
-  spellings = dishes.map(dish => reading(dish.name).replace(" ", ""))
-  wanted = List.filled_by(dishes.size, at => {
+  spellings = names.map(name => reading(name).replace(" ", ""))
+  wanted = List.filled_by(names.size, at => {
     // Beside Rice, a dish that's called Rice + beans would pass for two dishes.
     is_sum =
       spellings[at].has('+') and spellings[at].split('+').list().any(part => spellings.has(part))
-    name = if is_sum { "“{tidied(dishes[at].name)}”" } else { tidied(dishes[at].name) }
+    name = if is_sum { "“{tidied(names[at])}”" } else { tidied(names[at]) }
     twins = spellings[..at].count(other => other == spellings[at])
     if twins == 0 { name } else { "{name} #{twins + 1}" }
   })
 
-  names = settled(wanted, dishes.map(_ => List<Text>()))
-  List.filled_by(dishes.size, at => Dish { ..dishes[at], name: names[at] })
+  settled(wanted, names.map(_ => List<Text>()))
 }
 
 // Each name's `usual` short form, or if that reads like another's, some other letters of the name.

@@ -19,6 +19,16 @@ pub data Guest is Json { key id: Int, name: Name, likes: Combo }
 
 pub type Refusal = blank | too_long | taken(Text) | menu_full | party_full
 
+pub fn Refusal.explanation(self) -> Text {
+  match self {
+    :blank => "A name can't be blank."
+    :too_long => "A name can have up to {max_name_length} letters."
+    :taken(name) => "The name “{name}” is taken. Add something to tell them apart."
+    :menu_full => "The menu has room for {max_dishes} dishes."
+    :party_full => "The table has room for {max_guests} guests."
+  }
+}
+
 pub type Party {
   pub readonly dishes: List<Dish> = [],
   pub readonly guests: List<Guest> = [],

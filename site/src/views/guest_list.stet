@@ -10,7 +10,6 @@ import ../rules/combo { Combo, combo_of }
 import ../state/editing
 import ../state/pasting
 import ../state/potluck
-import ../state/refusals { explain }
 import ./controls { LikeBox, NameField }
 
 // A short list is quicker to scan than to search.
@@ -118,7 +117,7 @@ view NewGuests() {
     }
 
     is_added = editing.add_guests(@draft.value.names, @likes) catch refusal {
-      @problem = explain(refusal)
+      @problem = refusal.explanation()
       return
     }
 

@@ -8,7 +8,6 @@ import ../rules/combo { max_dishes }
 import ../rules/party { Dish }
 import ../state/editing
 import ../state/potluck
-import ../state/refusals { explain }
 import ./controls { NameField }
 
 // On a phone, a name's field may cut off one that's wider than this.
@@ -72,7 +71,7 @@ view NewDish() {
 
   fn submit() {
     is_added = editing.add_dish(@name.value) catch refusal {
-      @problem = explain(refusal)
+      @problem = refusal.explanation()
       return
     }
 
