@@ -53,30 +53,30 @@ pub data Column {
 pub fn Column.has_box(self) -> Bool { @kind is not :names | :unused | :headless }
 
 // Just one of the columns has the names.
-pub fn survey(heads: Row, rows: [Row], menu: [Dish], choices: Choices) -> List<Column> {
+pub fn survey(head_row: Row, rows: [Row], menu: [Dish], choices: Choices) -> List<Column> {
   // Each column stands for the dish in its own head.
-  claim result.size >= heads.cells.size
+  claim result.size >= head_row.cells.size
   claim every at, column in result {
     column.at == at
-      and column.head == heads.cell(at)
+      and column.head == head_row.cell(at)
       and column.dish == dish_in(column.head)
       and column.dish_key == unicode.name_key(column.dish)
   }
 
-  width = max(heads.cells.size, rows.map(row => row.cells.size).max() else 0)
+  width = max(head_row.cells.size, rows.map(row => row.cells.size).max() else 0)
   var ids = List<ColumnId>(), counts = Map<Text, Int>()
   for at in 0..width {
-    head_key = unicode.name_key(heads.cell(at))
+    head_key = unicode.name_key(head_row.cell(at))
     edit twins = counts.get_or_insert(head_key, 0)
     ids.push(ColumnId { head_key, twins })
     twins += 1
   }
 
-  usual_names = heads.cells.find_where(head => is_name_head(head)) else 0
+  usual_names = head_row.cells.find_where(head => is_name_head(head)) else 0
   names_at = ids.find_where(id => choices.names == id) else usual_names
   menu_keys = menu.map(dish => unicode.name_key(dish.name))
   List.filled_by(width, at => {
-    (id, head) = (ids[at], heads.cell(at))
+    (id, head) = (ids[at], head_row.cell(at))
     dish = dish_in(head)
     dish_key = unicode.name_key(dish)
     kind: Kind = if at == names_at {

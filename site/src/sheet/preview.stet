@@ -25,12 +25,12 @@ pub fn Preview.to_apply(self) -> Plan? {
 
 pub fn of_text(text: Str, choices: Choices, party: Party) -> Preview {
   all_rows = cells.read(text)
-  heads = all_rows.first() else return Preview {}
-  if heads.broken_at is not none or is_a_reply(heads) { return without_heads(all_rows) }
+  head_row = all_rows.first() else return Preview {}
+  if head_row.broken_at is not none or is_a_reply(head_row) { return without_heads(all_rows) }
 
   rows = all_rows[1..]
-  found = columns.survey(heads, rows.filter(row => row.broken_at is none), party.dishes, choices)
-  (gathered, problems) = replies.gather(heads, rows, found)
+  found = columns.survey(head_row, rows.filter(row => row.broken_at is none), party.dishes, choices)
+  (gathered, problems) = replies.gather(head_row, rows, found)
   drawn_up = plan.draw_up(party, gathered)
   Preview {
     columns: found,

@@ -49,7 +49,7 @@ spec fn is_given(
 }
 
 // Whatever has a problem is left out of the replies.
-pub fn gather(heads: Row, rows: [Row], columns: [Column]) -> (Replies, List<Problem>) {
+pub fn gather(head_row: Row, rows: [Row], columns: [Column]) -> (Replies, List<Problem>) {
   claim result.0.are_trimmed()
 
   // Each dish is one that a ticked column stands for, and never the question around it.
@@ -68,12 +68,16 @@ pub fn gather(heads: Row, rows: [Row], columns: [Column]) -> (Replies, List<Prob
   ticked = columns.filter(column => column.is_ticked)
   for column in ticked {
     name = checked_name(column.dish, []) catch refusal {
-      problems.push(Problem { fault: :bad_name(refusal), row: heads.number, head: column.head })
+      problems.push(Problem { fault: :bad_name(refusal), row: head_row.number, head: column.head })
       continue
     }
 
     if replies.dishes.get(column.dish_key) is some(first) {
-      problems.push(Problem { fault: :second_column(first), row: heads.number, head: column.head })
+      problems.push(Problem {
+        fault: :second_column(first),
+        row: head_row.number,
+        head: column.head,
+      })
     } else {
       replies.dishes[column.dish_key] = name
     }
@@ -82,7 +86,7 @@ pub fn gather(heads: Row, rows: [Row], columns: [Column]) -> (Replies, List<Prob
   names = columns.first_where(column => column.kind == :names) else panic("a column has the names")
   for row in rows {
     if row.broken_at is some(at) {
-      problems.push(Problem { fault: :broken_quote, row: row.number, head: heads.cell(at) })
+      problems.push(Problem { fault: :broken_quote, row: row.number, head: head_row.cell(at) })
       continue
     }
 
