@@ -36,8 +36,7 @@ pub fn unfold(sittings: [Sitting], served: [Dish], apparent: [F64], frame: Frame
     scene.faces_of(guest, result.cast.tokens) == sittings.sum(sitting => sitting.seats_for(guest))
   }
 
-  is_wide = frame.width > frame.height
-  (column_width, notes_width) = if is_wide { (56.0, 130.0) } else { (26.0, 44.0) }
+  (column_width, notes_width) = if frame.is_wide() { (56.0, 130.0) } else { (26.0, 44.0) }
   (heads, top) = column_heads(served, column_width, frame)
   start = 2.0 * edge + column_width * F64(heads.size)
 

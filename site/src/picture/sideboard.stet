@@ -1,7 +1,7 @@
 // Sets out the side plates in rows, each with its label beneath it.
 import math
 import ../layout/vector { Vector }
-import ../rules/geometry { Point, seat_radius }
+import ../rules/geometry { seat_radius }
 import ../rules/groups { Group }
 import ../rules/party { Dish, Guest }
 import ../rules/seating { Sitting }
@@ -33,23 +33,6 @@ pub spec fn faces_on(guest: Guest, plates: [SidePlate]) -> Int {
 
 pub spec fn seats_aside(guest: Guest, sittings: [Sitting]) -> Int {
   sittings.sum(sitting => if sitting.side_plate is none { 0 } else { sitting.seats_for(guest) })
-}
-
-// A point of the seating rules, in seat radii.
-pub fn in_seats(point: Point) -> Vector {
-  Vector { x: F64(point.x), y: F64(point.y) } * (1.0 / F64(seat_radius))
-}
-
-// A sitting's guests, drawn with the radius `scale`, and with the rules' origin at `origin`.
-pub fn tokens_of(sitting: Sitting, origin: Vector, scale: F64) -> List<Token> {
-  claim every guest: Guest { scene.faces_of(guest, result) == sitting.seats_for(guest) }
-
-  List.filled_by(sitting.group.guests.size, at => Token {
-    guest: sitting.group.guests[at],
-    combo: sitting.group.combo,
-    at: origin + in_seats(sitting.spots[at]) * scale,
-    radius: scale,
-  })
 }
 
 // Fills `space` with the sittings that have side plates, and makes it taller if they need that.
@@ -87,7 +70,7 @@ pub fn set_out(sittings: [Sitting], dishes: [Dish], space: Box, scale: F64) -> S
 
       placed.push(plate.moved_to(Vector {
         x: x + plate.width() / 2.0,
-        y: y + padding + widest(row),
+        y: y + padding + largest_radius(row),
       }))
 
       x += plate.width()
@@ -109,7 +92,7 @@ fn plate_for(sitting: Sitting, dishes: [Dish], scale: F64, room: F64) -> SidePla
     radius: radius * own_scale,
     label: wording.combo_lines(sitting.group.combo, dishes, 16)
       .map(text => lettering.fit(text, 12.5, room - 2.0 * padding)),
-    tokens: tokens_of(sitting, Vector {}, own_scale),
+    tokens: scene.tokens_of(sitting, Vector {}, own_scale),
   }
 }
 
@@ -146,9 +129,9 @@ fn in_rows(plates: [SidePlate], width: F64) -> List<List<SidePlate>> {
 
 fn row_width(row: [SidePlate]) -> F64 { math.sum(row.map(plate => plate.width())) }
 
-fn widest(row: [SidePlate]) -> F64 { row.map(plate => plate.radius).max() else 0.0 }
+fn largest_radius(row: [SidePlate]) -> F64 { row.map(plate => plate.radius).max() else 0.0 }
 
 fn row_height(row: [SidePlate]) -> F64 {
   lines = row.map(plate => plate.label.size).max() else 0
-  2.0 * (widest(row) + padding) + line_height * F64(lines)
+  2.0 * (largest_radius(row) + padding) + line_height * F64(lines)
 }

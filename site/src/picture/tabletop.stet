@@ -20,7 +20,7 @@ pub data Tabletop { cast: Cast, cloth: Box, sideboard: Sideboard? }
 pub fn served_platters(circles: [Circle], served: Combo) -> List<Platter> {
   served.slots().map(slot => Platter {
     slot,
-    center: sideboard.in_seats(circles[slot].center),
+    center: scene.in_seats(circles[slot].center),
     radius: F64(circles[slot].radius) / F64(seat_radius),
   })
 }
@@ -47,7 +47,7 @@ pub fn lay_table(
         == sittings[..at].sum(done => done.seats_for(guest))
     }
 
-    if sitting.side_plate is none { tokens.append(sideboard.tokens_of(sitting, origin, scale)) }
+    if sitting.side_plate is none { tokens.append(scene.tokens_of(sitting, origin, scale)) }
   }
 
   var height = cloth.height
@@ -101,7 +101,7 @@ fn divide(
     return (Box { ..whole, height: 0.0 }, sideboard.set_out(sittings, dishes, whole, largest_token))
   }
 
-  if frame.width > frame.height {
+  if frame.is_wide() {
     cloth = Box { ..whole, width: frame.width - column_width }
     column = Box { ..whole, x: cloth.width, width: column_width }
     scale = scale_to_fit(platters, cloth)

@@ -23,8 +23,7 @@ task follow_window {
 pub var has_touch_screen = Window.matches_media("(any-pointer: coarse)")
 pub var shows_bars = false
 
-pub live is_wide = @window_width >= narrow_below
-pub live frame = if @is_wide { wide_frame } else { narrow_frame }
+pub live frame = if @window_width >= narrow_below { wide_frame } else { narrow_frame }
 pub live top = lay_table(potluck.platters, potluck.sittings, potluck.dishes, @frame)
 pub live tags = place_tags(@top.cast, potluck.dishes, @top.cloth)
 

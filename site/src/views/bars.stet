@@ -82,7 +82,7 @@ view BarView(bar: Bar, chart: Chart) {
     }
     <text class="total" x={box.x + box.width + 8.0} y="5">
       <tspan>"{count}"</tspan>
-      if bar.is_aside and display.is_wide {
+      if bar.is_aside and display.frame.is_wide() {
         <tspan class="note" dx="8">
           if combo.is_empty() { "none of these" } else { "on a side plate" }
         </tspan>

@@ -3,4 +3,4 @@
 .eyes, .mouth { fill: none; stroke: var(--ink); stroke-linecap: round; stroke-linejoin: round }
 .eyes { stroke-width: 2.2 }
 .mouth { stroke-width: 1.3 }
-.nickname { fill: var(--ink); font-weight: 650; text-anchor: middle }
+.face-text { fill: var(--ink); font-weight: 650; text-anchor: middle }

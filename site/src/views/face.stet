@@ -5,11 +5,11 @@ import ./lettered { Lettered }
 
 pub const face_radius = 20.0
 
-pub view Face(nickname: Str, combo: Combo) {
+pub view Face(text: Str, combo: Combo) {
   <circle class="skin" r={face_radius}/>
   <ColorRing combo={combo} radius={face_radius - 1.6}/>
   <path class="eyes" d="M-4.5 -10v1.6M4.5 -10v1.6"/>
-  <Lettered class="nickname" y="3.2" line={lettering.fit(nickname, 11.5, 30.0)}/>
+  <Lettered class="face-text" y="3.2" line={lettering.fit(text, 11.5, 30.0)}/>
   <path class="mouth" d={mouth(combo.slots().size)}/>
 }
 

@@ -132,7 +132,7 @@ view GuestView(token: Token, text: Str) {
     on.pointermove={}
   >
     <title>{token.guest.name}</title>
-    <Face nickname={text} combo={token.combo}/>
+    <Face text={text} combo={token.combo}/>
     <circle class="halo" r={face_radius + 3.0}/>
   </g>
 }
