@@ -28,9 +28,10 @@ tried only in Chromium. Run `stet run --watch`, and open http://127.0.0.1:8080. 
 
 ## What's proved and what's only tested
 
-It's proved that every guest gets one true seat, that the counts are exact, and that no pair beats the
-recommended one. It's also proved that an edit changes only what it should, that no two guests or dishes
-are given names that read the same, and that Apply carries out just the plan behind a sheet's preview.
+It's proved that every guest gets one seat, inside just the platters that they like or on a side plate,
+that the counts are exact, and that no pair beats the recommended one. It's also proved that an edit
+changes only what it should, that no two faces or dishes are given texts that read the same, and that an
+Apply that goes through carries out just the plan behind a sheet's preview.
 
 The search for a good layout is only tested, and so is all that the page draws. So are reading a sheet's
 text, telling which names read the same, the controls, dragging, saving, Undo and links.
@@ -44,8 +45,8 @@ The first three come from SPEC.md.
 2. The count for each combination is exact, even when the areas are approximate.
 3. The recommended pair of dishes pleases at least as many guests as any other pair.
 4. No two faces read the same, and nor do two names in the bars, or two dishes.
-5. A dish's name can always be read. It's shown whole, and every tick box has it alongside or at the head
-   of its column. No pointer line is drawn over a tag's words, and no head touches the list's sort arrow.
+5. A dish's name is always shown whole, and each of its boxes has it alongside or at the head of its column.
+   No pointer line is drawn over a tag's words, and no dish's head touches the guest list's sort arrow.
 6. A guest's card never passes to another guest.
 7. A click acts on what was pressed, even if it ends a rename.
 8. Scrolling and zooming never change the party.
